@@ -1,12 +1,21 @@
 // Who may do what. A server belongs to one organization, whose staff all work on the same history.
 // Each role includes those below it, and someone who has only signed up has none.
+import json { Json }
 import server/verbs
 
 pub const marketer = 1
 pub const reviewer = 2
 pub const admin = 3
 
-// A handler takes one of these as its caller.
+// A handler takes one of these as its caller, or `http.Staff` for an admin.
 pub type Marketer = verbs.HasRole<Text, marketer>
 pub type Reviewer = verbs.HasRole<Text, reviewer>
-pub type Admin = verbs.HasRole<Text, admin>
+
+// The roles that an admin can give. Admins themselves come from the server's settings.
+pub table Role | level: Int {
+  no_role      | 0
+  marketer     | marketer
+  reviewer     | reviewer
+}
+
+pub Role is Json

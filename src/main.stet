@@ -30,7 +30,7 @@ fn main() {
   port = settings.port("PORT") else 8080
 
   // The log shows each write's :id, and never an address.
-  http_config = http.Config { max_body: 65_536, logged_params: ["id"] }
+  http_config = http.Config { max_body: 65_536, logged_params: ["id"], staff_role: access.admin }
 
   // Check the settings first, since opening the data may upgrade it, and that can't be undone.
   http_config.validate(host)

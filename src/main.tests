@@ -12,6 +12,16 @@ fn enter(path: Str, name: Str) -> TestClient {
 
 fn admin() -> TestClient { enter("/login", "ada") }
 
+fn set_role(client: TestClient, name: Str, role: Str) -> Reply {
+  client.put("/people/{name}/role", "\{\"role\":\"{role}\"}")
+}
+
+fn hire(name: Str, role: Str) -> TestClient {
+  person = enter("/join", name)
+  expect set_role(admin(), name, role).status() == 204
+  person
+}
+
 fn add_topic(client: TestClient, topic: Str) -> Reply {
   client.post("/topics", "\{\"topic\":\"{topic}\"}")
 }
@@ -28,5 +38,32 @@ test "topics form a tree, which survives a crash" with scenarios {
     kill()
     start([])
     expect ada.get("/topics").json_at("topics") == `["all","news","news.sport"]`
+  })
+}
+
+test "a person can do only what their role allows, from their next request on" with scenarios {
+  with_server(() => {
+    (ada, sam) = (admin(), enter("/join", "sam"))
+    expect anonymous().get("/topics").status() == 401
+    expect sam.get("/topics").status() == 403
+
+    expect set_role(ada, "sam", "marketer").status() == 204
+    expect sam.get("/topics").status() == 200 and add_topic(sam, "news").status() == 403
+
+    expect set_role(ada, "sam", "reviewer").status() == 204
+    expect add_topic(sam, "news").status() == 201
+
+    expect set_role(ada, "sam", "no_role").status() == 204
+    expect sam.get("/topics").status() == 403
+  })
+}
+
+test "only an admin gives roles, and can't lose their own" with scenarios {
+  with_server(() => {
+    (rex, _) = (hire("rex", "reviewer"), enter("/join", "sam"))
+    expect set_role(rex, "sam", "marketer").status() == 403
+    expect set_role(admin(), "sam", "admin").status() == 400
+    expect set_role(admin(), "ada", "no_role").status() == 403
+    expect set_role(admin(), "nobody", "marketer").status() == 404
   })
 }
