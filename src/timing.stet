@@ -1,0 +1,65 @@
+// When something happened, as far as a list says.
+import time { Date, TimeOfDay, YearMonth }
+import zone { Zone }
+
+// It happened at some instant from `earliest` to `latest`, in microseconds since 1970.
+pub data When { written: Text, earliest: Int, latest: Int } where earliest <= latest
+
+// This isn't bounded by the time of its upload, or the order of imports would matter.
+pub const undated = When { written: "", earliest: Int.min_value(), latest: Int.max_value() }
+
+pub spec fn When.could_be(self, instant: Int) -> Bool { @earliest <= instant <= @latest }
+
+pub fn When.is_certainly_after(self, other: When) -> Bool {
+  // It's later whenever each of the two really happened.
+  claim result == every mine: Int {
+    every theirs: Int {
+      if @could_be(mine) and other.could_be(theirs) { mine > theirs }
+    }
+  }
+
+  prove @could_be(@earliest) and other.could_be(other.latest)
+  @earliest > other.latest
+}
+
+pub proof fn undated_is_in_no_order(other: When) {
+  claim not undated.is_certainly_after(other) and not other.is_certainly_after(undated)
+}
+
+pub fn When.is_in_the_future(self, now: Moment) -> Bool { @earliest > now.micros() }
+
+// Reads an RFC 3339 time, a day, a month, a year or "". A time has its own offset, and the others
+// are on the calendar of `local`.
+pub fn parse(written: Str, local: Zone) -> When? {
+  if written == "" { return undated }
+  if Date.parse(written) is some(day) { return from_days(written, day, day, local) }
+  if YearMonth.parse(written) is some(month) {
+    return from_days(written, month.first_day(), month.last_day(), local)
+  }
+
+  if written.size == 4 and written.to_u64() is some(year) {
+    return from_days(written, try Date.of(Int(year), 1, 1), try Date.of(Int(year), 12, 31), local)
+  }
+
+  parse_time(written)
+}
+
+const last_millisecond = TimeOfDay { hour: 23, minute: 59, second: 59, ms: 999 }
+
+fn from_days(written: Str, first: Date, last: Date, local: Zone) -> When {
+  end = match local.to_moment(zone.LocalTime { date: last, time: last_millisecond }) {
+    :unique(moment) | :ambiguous(_, moment) | :skipped(_, moment) => moment
+  }
+
+  When { written, earliest: local.start_of_day(first).micros(), latest: end.micros() + 999 }
+}
+
+// A time is only as exact as its last digit, so 10:00:00 may be anywhere in that second.
+fn parse_time(written: Str) -> When? {
+  earliest = (try time.parse(written)).micros()
+  if written.contains(":60") { return none }  // A leap second would be read as the next day.
+
+  (_, fraction) = written.cut('.')
+  places = if fraction is some(digits) { digits.skip(0, ascii_set("0123456789")) } else { 0 }
+  When { written, earliest, latest: earliest + 10.pow(6 - min(places, 6)) - 1 }
+}

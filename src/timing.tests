@@ -1,0 +1,83 @@
+import tzdata
+
+fn in_zone(name: Str, written: Str) -> When {
+  parse(written, tzdata.load(name) else panic("no such zone")) else panic("not a time")
+}
+
+fn is_after(later: Str, earlier: Str) -> Bool {
+  in_zone("UTC", later).is_certainly_after(in_zone("UTC", earlier))
+}
+
+test "these are certainly in order" {
+  (earlier, later) = each(
+    ("2024-02", "2024-03"),
+    ("2024-02", "2024-03-01T00:00:00Z"),
+    ("2024-02-29T23:59:59.999999Z", "2024-03"),
+    ("2023", "2024-01-01"),
+    ("2024-03-05", "2024-03-06"),
+    ("2024-03-05T10:00:00Z", "2024-03-05T10:00:01Z"),
+    ("2024-03-05T10:00:00.1Z", "2024-03-05T10:00:00.2Z"),
+    ("2024-03-05T11:00:00+02:00", "2024-03-05T10:00:00Z"),
+    ("0000", "9999"),
+  )
+
+  expect is_after(later, earlier) and not is_after(earlier, later)
+}
+
+test "these could be in either order" {
+  (one, other) = each(
+    ("2024-03", "2024-03"),
+    ("2024-02", "2024-02-29T23:59:59.999999Z"),
+    ("2024-03", "2024-03-01T00:00:00.000000Z"),
+    ("2024", "2024-12-31"),
+    ("2024-03-05T10:00:00Z", "2024-03-05T12:00:00+02:00"),
+    ("2024-03-05T10:00:00Z", "2024-03-05T10:00:00.999Z"),
+    ("2024-03-05T10:00:00.0000001Z", "2024-03-05T10:00:00.0000009Z"),
+    ("", "2024-03-05T10:00:00Z"),
+    ("", ""),
+  )
+
+  expect not is_after(one, other) and not is_after(other, one)
+}
+
+test "a month ends by its own zone's clocks" {
+  february = in_zone("America/New_York", "2024-02")
+  expect not in_zone("UTC", "2024-03-01T04:59:59Z").is_certainly_after(february)
+  expect in_zone("UTC", "2024-03-01T05:00:00Z").is_certainly_after(february)
+}
+
+test "a day includes the hour that's repeated at its end" {
+  day = in_zone("America/Sao_Paulo", "2018-02-17")
+  expect day.latest - day.earliest + 1 == 25h.micros()
+}
+
+test "every zone can read the calendar's ends, and a day that Samoa skipped" {
+  for name in tzdata.names() {
+    for written in ["0000", "0000-01-01", "9999", "9999-12-31", "2011-12-30"] {
+      expect in_zone(name, written).written == written
+    }
+  }
+}
+
+test "a day and a month include each of their instants" (day: Date, clock: TimeOfDay) {
+  instant = day.at(clock).micros()
+  for written in ["{day}", "{day.year_month()}", day.year.zero_pad(4)] {
+    when = in_zone("UTC", written)
+    expect when.earliest <= instant <= when.latest
+  }
+}
+
+test "what's malformed or ambiguous isn't guessed at" {
+  written = each(
+    "2024-13",
+    "2023-02-29",
+    "03/04/2024",
+    "24",
+    "+024",
+    "soon",
+    "2024-03-05T10:00:00",
+    "2016-12-31T23:59:60Z",
+  )
+
+  expect parse(written, Zone.new_utc()) is none
+}
