@@ -1,0 +1,147 @@
+// Weighs one address's sign-ups and opt-outs, and says whether it may be contacted about a topic.
+import json { Json }
+import ./timing { When }
+import ./topics { covers }
+
+pub type Action = sign_up | opt_out
+pub Action is Json
+
+// One row of a list. `batch` and `line` say where it came from.
+pub data Statement { action: Action, topic: Text, when: When, batch: Text, line: Int }
+
+pub type Status = reachable | opted_out | no_consent
+pub Status is Json
+
+// The status, and the latest sign-up and opt-out that cover the topic, which between them decide
+// it.
+pub data Verdict { status: Status, sign_up: Statement?, opt_out: Statement? }
+
+pub spec fn Statement.is_sign_up_for(self, topic: Str) -> Bool {
+  @action is :sign_up and covers(@topic, topic)
+}
+
+pub spec fn Statement.is_opt_out_for(self, topic: Str) -> Bool {
+  @action is :opt_out and covers(@topic, topic)
+}
+
+// An opt-out stands unless a sign-up covering that topic is certainly later.
+pub spec fn stands(opt_out: Statement, history: [Statement], topic: Str) -> Bool {
+  opt_out.is_opt_out_for(topic) and not any later in history {
+    later.is_sign_up_for(topic) and later.when.is_certainly_after(opt_out.when)
+  }
+}
+
+// The rule, in the spec's words.
+pub spec fn may_contact(history: [Statement], topic: Str) -> Bool {
+  (any statement in history { statement.is_sign_up_for(topic) })
+    and not any statement in history { stands(statement, history, topic) }
+}
+
+pub fn weigh(history: [Statement], topic: Str) -> Verdict {
+  claim (result.status is :reachable) == may_contact(history, topic)
+
+  // The evidence bears the status out. One sign-up overrides every opt-out, or one opt-out stands.
+  claim if result.status is :reachable {
+    result.sign_up is some(consent)
+      and history.has(consent)
+      and consent.is_sign_up_for(topic)
+      and every other in history {
+        if other.is_opt_out_for(topic) { consent.when.is_certainly_after(other.when) }
+      }
+  }
+
+  claim if result.status is :opted_out {
+    result.opt_out is some(refusal) and history.has(refusal) and stands(refusal, history, topic)
+  }
+
+  claim (result.status is :no_consent) == every other in history { not covers(other.topic, topic) }
+
+  sign_up = latest(history, :sign_up, topic)
+  opt_out = latest(history, :opt_out, topic)
+  status: Status = match (sign_up, opt_out) {
+    (none, none) => :no_consent
+    (some(_), none) => :reachable
+    (some(joined), some(left)) if history[joined].when.is_certainly_after(history[left].when) =>
+      :reachable
+    (_, some(_)) => :opted_out
+  }
+
+  Verdict {
+    status,
+    sign_up: sign_up.map(at => history[at]),
+    opt_out: opt_out.map(at => history[at]),
+  }
+}
+
+// Every doubt goes against contact, so a sign-up counts from its earliest possible instant, and an
+// opt-out from its last.
+fn Statement.counts_from(self) -> Int {
+  match @action {
+    :sign_up => @when.earliest
+    :opt_out => @when.latest
+  }
+}
+
+// Returns the position of the latest statement of this kind that covers the topic.
+fn latest(history: [Statement], action: Action, topic: Str) -> Size? {
+  claim if result is some(at) {
+    at < history.size and history[at].action == action and covers(history[at].topic, topic)
+  }
+
+  claim every other in history {
+    if other.action == action and covers(other.topic, topic) {
+      result is some(at) and other.counts_from() <= history[at].counts_from()
+    }
+  }
+
+  var best: Size? = none
+  for at, statement in history {
+    if statement.action != action or not covers(statement.topic, topic) { continue }
+    if best is some(leader) and statement.counts_from() <= history[leader].counts_from() {
+      continue
+    }
+
+    best = at
+  }
+
+  best
+}
+
+// Neither the order of the statements nor any repeats of them change who may be contacted. Nor does
+// the batch or the line that each came from.
+pub proof fn order_is_ignored(one: [Statement], other: [Statement], topic: Str) {
+  require says_all_of(one, other), says_all_of(other, one)
+
+  claim weigh(one, topic).status == weigh(other, topic).status
+}
+
+pub spec fn says_all_of(whole: [Statement], part: [Statement]) -> Bool {
+  every a in part {
+    any b in whole {
+      a.action == b.action and a.topic == b.topic and a.when == b.when
+    }
+  }
+}
+
+// Someone who has left a topic, and hasn't certainly signed up for anything since, is contacted
+// neither about it nor about anything beneath it.
+pub proof fn leaving_stops_all_beneath(history: [Statement], left: Statement, topic: Str) {
+  require history.has(left), left.action is :opt_out, covers(left.topic, topic)
+  require every other in history {
+    if other.action is :sign_up { other.when.earliest <= left.when.latest }
+  }
+
+  claim weigh(history, topic).status is :opted_out
+}
+
+// Learning of one more opt-out never makes anyone reachable, whatever its topic and its date.
+pub proof fn an_opt_out_never_opens_a_topic(
+  before: [Statement],
+  after: [Statement],
+  left: Statement,
+  topic: Str,
+) {
+  require left.action is :opt_out, after == before + [left]
+
+  claim if weigh(after, topic).status is :reachable { weigh(before, topic).status is :reachable }
+}
