@@ -1,0 +1,14 @@
+// Email addresses, each with one spelling, so that an opt-out meets the sign-ups that it's against.
+import unicode
+import server/account
+
+pub type Address = Text where it.size <= 254
+
+// Ignores case and surrounding spaces. Dots and +tags are kept, since only some providers ignore
+// them. A domain outside ASCII is refused, since it would be a second spelling of its xn-- form.
+pub fn normalize(written: Str) -> Address? {
+  address = unicode.nfc(unicode.fold_simple(unicode.nfc(unicode.trim(written))))
+  domain = try address.cut('@').1
+  if not account.is_email(address) or not domain.is_ascii() { return none }
+  Address.of(address)
+}

@@ -1,0 +1,84 @@
+// Reads an uploaded list, which is a CSV file. One bad row refuses the whole list, since skipping
+// it could lose an opt-out.
+import csv
+import json { Json }
+import zone { Zone }
+import ./addresses { Address }
+import ./consent { Action }
+import ./timing { When }
+
+pub const max_rows = 20_000
+const max_columns = 200
+const max_problems = 100
+const max_when_bytes = 64
+const columns = ["address", "action", "topic", "when"]
+
+pub data Row { line: Int, address: Address, action: Action, topic: Text, when: When }
+
+pub data Problem is Json { line: Int, message: Text }
+pub data BadList { problems: List<Problem> }
+
+// What a list's rows are checked against.
+pub data Context { topics: Set<Text>, zone: Zone, now: Moment }
+
+// Returns every row, or fails with the first problems that it finds.
+pub fn parse(file: [u8], context: Context) -> List<Row> {
+  text = file.utf8() else fail refusal(1, "the file must be UTF-8")
+  parse_rows(text, context) catch csv.ParseError(e) { fail refusal(e.line, "{e.kind.message()}") }
+}
+
+fn refusal(line: Int, message: Str) -> BadList { BadList { problems: [Problem { line, message }] } }
+
+fn parse_rows(text: Str, context: Context) -> List<Row> {
+  var reader = csv.named_reader(text, ',', max_columns)
+  reader.rename_columns(name => name.trim().lower_ascii())
+  for column in columns {
+    if not reader.names.has(column) { fail refusal(1, "there's no column called {column}") }
+  }
+
+  var rows = List<Row>(), problems = List<Problem>()
+  while problems.size < max_problems and reader.next() {
+    if rows.size == max_rows {
+      fail refusal(reader.line, "a batch has at most {max_rows} rows")
+    }
+
+    row = parse_row(reader, context) catch problem {
+      problems.push(problem)
+      continue
+    }
+
+    rows.push(row)
+  }
+
+  if not problems.is_empty() { fail BadList { problems } }
+  if rows.is_empty() { fail refusal(1, "the list has no rows") }
+  rows
+}
+
+fn parse_row(reader: csv.Reader, context: Context) -> Row {
+  line = reader.line
+  address = addresses.normalize(cell(reader, "address"))
+    else fail Problem { line, message: "address must be one email address, with an ASCII domain" }
+  action = Action.from_name(cell(reader, "action").lower_ascii())
+    else fail Problem { line, message: "action must be sign_up or opt_out" }
+
+  topic = cell(reader, "topic").lower_ascii()
+  if not context.topics.has(topic) {
+    fail Problem { line, message: "topic must be one that exists" }
+  }
+
+  written = cell(reader, "when")
+  when = (if written.size <= max_when_bytes { timing.parse(written, context.zone) } else { none })
+    else fail Problem {
+      line,
+      message: "when must be empty, or like 2024, 2024-03, 2024-03-05 or 2024-03-05T10:00:00Z",
+    }
+
+  // A sign-up that's dated next year would override every opt-out until then.
+  if when.is_in_the_future(context.now) { fail Problem { line, message: "when is in the future" } }
+  Row { line, address, action, topic, when }
+}
+
+fn cell(reader: csv.Reader, column: Str) -> Str {
+  (reader.get(column) else panic("the header has every column")).trim()
+}

@@ -1,0 +1,65 @@
+import time
+
+const header = "address,action,topic,when\n"
+
+fn read_list(file: [u8]) -> List<Row> {
+  now = time.parse("2027-03-15T09:00:00Z") else panic("that's a time")
+  parse(file, Context { topics: Set.of(["all", "news"]), zone: Zone.new_utc(), now })
+}
+
+fn problems_in(file: [u8]) -> List<Text> {
+  _ = read_list(file) catch e { return e.problems.map(it => "{it.line}: {it.message}") }
+  []
+}
+
+test "a spreadsheet's columns may come in any order, among others" {
+  rows = read_list(
+    "\u{feff}Name, When ,Topic,Action,Address\r\n\"Lee,\nAnn\",2024-03, News ,OPT_OUT,Ann@x.org\r\n\r\nBo,,all,sign_up,bo@x.org"
+  )
+
+  expect rows.map(row => "{row.line} {row.address} {row.action} {row.topic} {row.when.written}")
+    == ["2 ann@x.org opt_out news 2024-03", "5 bo@x.org sign_up all "]
+}
+
+test "each bad row is reported with its line" {
+  rows = """
+    ann@x.org,sign_up,news,2024
+    ann,opt_out,news,2024
+    ann@x.org,maybe,news,2024
+    ann@x.org,opt_out,nwes,2024
+    ann@x.org,opt_out,,2024
+    ann@x.org,opt_out,news,03/04/2024
+    """
+
+  expect problems_in(header + rows).map(problem => problem.cut_text(" must").0)
+    == ["3: address", "4: action", "5: topic", "6: topic", "7: when"]
+}
+
+test "a date may include the present, but can't be all in the future" {
+  for when in ["2027", "2027-03", "2027-03-15", "2027-03-15T09:00:00Z"] {
+    expect problems_in("{header}ann@x.org,sign_up,news,{when}").is_empty()
+  }
+
+  for when in ["9999", "2027-04", "2027-03-16", "2027-03-15T09:00:01Z"] {
+    expect problems_in("{header}ann@x.org,sign_up,news,{when}") == ["2: when is in the future"]
+  }
+}
+
+test "a file that isn't a list is refused" {
+  expect problems_in([0xff]) == ["1: the file must be UTF-8"]
+  expect problems_in(header) == ["1: the list has no rows"]
+  expect problems_in("address,action,topic,date\n") == ["1: there's no column called when"]
+  expect problems_in("address,action,topic,when,Action\nann@x.org,sign_up,news,,opt_out").size == 1
+  expect problems_in("{header}ann@x.org,opt_out,news") is [problem] and problem.starts_with("2: ")
+}
+
+test "rows and problems are limited" {
+  row = "ann@x.org,sign_up,news,\n"
+  expect read_list(header + row.repeat(20_000)).size == 20_000
+  expect problems_in(header + row.repeat(20_001)) == ["20002: a batch has at most 20000 rows"]
+  expect problems_in(header + ",,,\n".repeat(500)).size == 100
+}
+
+test "no cell makes the reader panic" (address: Text, when: Text) {
+  expect problems_in("{header}{address},opt_out,news,\nann@x.org,opt_out,news,{when}").size <= 100
+}
