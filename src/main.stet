@@ -11,12 +11,14 @@ import server/members
 import server/saved_state
 import ./access
 import ./accounts
+import ./batch_routes
 import ./state { database }
 import ./topic_routes
 
 fn add_routes(edit router: http.Router<Text>) {
   accounts.add_routes(edit router)
   topic_routes.add_routes(edit router)
+  batch_routes.add_routes(edit router)
   router.health("/healthz", () => true)
 }
 

@@ -1,4 +1,5 @@
 // These tests run the real server on a simulated network, disk and clock.
+import tasks
 import server/scenarios { Reply, TestClient, anonymous, as_user, kill, start }
 
 fn with_server(scene: fn()) {
@@ -65,5 +66,57 @@ test "only an admin gives roles, and can't lose their own" with scenarios {
     expect set_role(admin(), "sam", "admin").status() == 400
     expect set_role(admin(), "ada", "no_role").status() == 403
     expect set_role(admin(), "nobody", "marketer").status() == 404
+  })
+}
+
+// Runs a scene with a marketer, a reviewer and a few topics.
+fn with_team(scene: fn(TestClient, TestClient)) {
+  with_server(() => {
+    (mia, rex) = (hire("mia", "marketer"), hire("rex", "reviewer"))
+    for topic in ["news", "news.sport", "offers"] { expect add_topic(rex, topic).status() == 201 }
+    scene(mia, rex)
+  })
+}
+
+fn upload(client: TestClient, rows: Str, query: Str = "source=shop") -> Reply {
+  client.post("/batches?{query}", "address,action,topic,when\n{rows}", :text)
+}
+
+test "an uploaded batch waits for review" with scenarios {
+  with_team((mia, rex) => {
+    rows = "ann@x.org,sign_up,news,2024\nann@x.org,opt_out,news,\nbo@x.org,sign_up,all,"
+    first = upload(mia, rows).text_at("id")
+    second = upload(mia, rows, "source=fair").text_at("id")
+
+    batch = rex.get("/batches/{first}")
+    expect batch.text_at("status") == "pending" and batch.text_at("uploaded_by") == "mia"
+    expect batch.int_at("sign_ups") == 2 and batch.int_at("opt_outs") == 1
+    expect rex.get("/batches/unknown").status() == 404
+
+    page = rex.get("/batches?status=pending&limit=1")
+    expect page.text_at("batches.0.id") == second
+    expect rex.get("/batches?from={page.text_at("next")}").text_at("batches.0.id") == first
+    expect rex.get("/batches?status=accepted").int_at("batches.size") == 0
+  })
+}
+
+test "a bad upload saves nothing, and says what's wrong" with scenarios {
+  with_team((mia, _) => {
+    refusal = upload(mia, "ann@x.org,sign_up,news,2024\nann@x.org,opt_out,nwes,2025")
+    expect refusal.status() == 422 and refusal.int_at("problems.0.line") == 3
+    expect upload(mia, "ann@x.org,sign_up,news,2099").status() == 422
+    for query in ["", "source=+", "source=shop&zone=Mars"] {
+      expect upload(mia, "ann@x.org,sign_up,news,2024", query).status() == 400
+    }
+
+    expect mia.get("/batches").int_at("batches.size") == 0
+  })
+}
+
+test "a person has at most 100 batches waiting" with scenarios {
+  with_team((mia, rex) => {
+    statuses = tasks.map_index(101, _ => upload(mia, "ann@x.org,sign_up,news,").status())
+    expect statuses.count(it => it == 201) == 100 and statuses.has(409)
+    expect upload(rex, "ann@x.org,sign_up,news,").status() == 201
   })
 }

@@ -1,14 +1,32 @@
 // These tests break each rule in `State.rules` on purpose. The routes never do, so nothing else
 // would notice if a rule were weakened or removed.
+import ./timing
 
 fn signed_by(member_id: Str) -> Signature {
   Signature { member_id, name: member_id, at: Moment.epoch() }
 }
 
-// Returns whether the rules let this member make this edit.
+const batch_by_mia = Batch {
+  source: "shop",
+  zone: "UTC",
+  sign_ups: 0,
+  opt_outs: 1,
+  uploaded: signed_by("mia"),
+}
+
+const anns_opt_out = lists.Row {
+  line: 2,
+  address: "ann@x.org",
+  action: :opt_out,
+  topic: "news",
+  when: timing.undated,
+}
+
+// Returns whether the rules let this member make this edit, when Mia's batch "first" is pending.
 fn is_allowed(member_id: Str, role: Int, make_edit: fn(edit State)) -> Bool {
   var before = State {}
   before.topics.put("news", signed_by("rex"))
+  before.add_batch("first", batch_by_mia, [anns_opt_out])
   var after = copy before, tx = saved_state.fake_tx(member_id, Moment.epoch(), role)
   make_edit(edit after)
   saved_state.run_rules(before, after, edit tx)
@@ -19,4 +37,24 @@ test "only a reviewer adds a topic, and it then stays" {
   expect is_allowed("rex", access.reviewer, state => state.topics.put("shop", signed_by("rex")))
   expect not is_allowed("mia", access.marketer, state => state.topics.put("shop", signed_by("mia")))
   expect not is_allowed("ada", access.admin, state => state.topics.remove("news"))
+}
+
+test "a batch starts out pending, in its uploader's name" {
+  expect is_allowed("mia", access.marketer, state => state.add_batch("new", batch_by_mia, [
+    anns_opt_out,
+  ]))
+  expect not is_allowed("mia", 0, state => state.add_batch("new", batch_by_mia, []))
+  expect not is_allowed("rex", access.reviewer, state => state.add_batch("new", batch_by_mia, []))
+
+  accepted = Batch { ..batch_by_mia, stage: :accepted, decided: signed_by("rex") }
+  expect not is_allowed("mia", access.reviewer, state => state.add_batch("new", accepted, []))
+}
+
+test "rows arrive with their batch, and never change" {
+  key = each(("ann@x.org", "first"), ("bo@x.org", "first"), ("bo@x.org", "no such batch"))
+  expect not is_allowed("ada", access.admin, state => state.entries.put(key, Entry {
+    statements: [],
+  }))
+
+  expect not is_allowed("ada", access.admin, state => state.entries.remove(("ann@x.org", "first")))
 }

@@ -1,0 +1,71 @@
+// Uploading batches, and looking them up.
+import error
+import json { Json }
+import tzdata
+import server/http { Created, Reply, Request, Response }
+import server/verbs { Verbs }
+import ./access { Marketer }
+import ./batches { Batch, Source, Stage }
+import ./lists
+import ./replies { BatchReply, PageSize }
+import ./state { database, signature }
+
+const max_pending_per_person = 100
+
+pub fn add_routes(edit router: http.Router<Text>) {
+  router.read("GET /batches", list)
+  router.read("GET /batches/:id", show)
+  router.with(http.Options { max_body: 16 << 20, cpu: 5s }, group => {
+    group.write("POST /batches", upload)
+  })
+}
+
+data Upload is http.Query { source: Source, zone: Text = "UTC" }
+data Refusal is Json { error: Text, message: Text, problems: List<lists.Problem> }
+
+fn upload(marketer: Marketer, request: Request, given: Upload, file: http.Body) -> Response {
+  zone = error.check_field("zone", tzdata.load(given.zone), "must be a name such as Europe/Berlin")
+
+  // Topics are never removed, so these are all still there when the batch is saved.
+  context = lists.Context { topics: Set.of(database.state().topic_names()), zone, now: Clock.now() }
+  rows = lists.parse(file.bytes, context) catch e {
+    message = "Nothing was saved. Mend these lines, and upload the list again."
+    return http.json(422, json.encode(Refusal { error: "bad_list", message, problems: e.problems }))
+  }
+
+  database.write(request, marketer.caller, (state, tx) => {
+    if state.pending_count(tx.user_id) >= max_pending_per_person {
+      fail error.conflict("Too many of your batches are waiting for review.", code: "too_many")
+    }
+
+    id = tx.new_id()
+    batch = Batch {
+      source: given.source,
+      zone: given.zone,
+      sign_ups: rows.count(row => row.action is :sign_up),
+      opt_outs: rows.count(row => row.action is :opt_out),
+      uploaded: signature(tx),
+    }
+
+    state.add_batch(id, batch, rows)
+    Created(replies.batch(id, batch)).respond()
+  })
+}
+
+data Wanted is http.Query { status: Stage? = none, from: Text = "", limit: PageSize = 100 }
+data BatchList is Json { batches: List<BatchReply>, next: Text? }
+
+fn list(_: Marketer, request: Request, wanted: Wanted) -> BatchList {
+  database.read(request, state => {
+    page = state.batches.all().reversed().page(wanted.from, wanted.limit, (id, batch) => {
+      if wanted.status is some(stage) and batch.stage != stage { return none }
+      some(replies.batch(id, batch))
+    })
+
+    BatchList { batches: page.items, next: page.next }
+  })
+}
+
+fn show(_: Marketer, request: Request, id: Str) -> BatchReply {
+  database.read(request, state => replies.batch(id, error.found(state.batches.get(id))))
+}
