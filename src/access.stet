@@ -2,6 +2,7 @@
 // Each role includes those below it, and someone who has only signed up has none.
 import json { Json }
 import server/verbs
+import ./batches { Batch, Stage }
 
 pub const marketer = 1
 pub const reviewer = 2
@@ -19,3 +20,13 @@ pub table Role | level: Int {
 }
 
 pub Role is Json
+
+// Returns whether this member may move the batch to `stage`.
+pub fn may_decide(member_id: Str, role: Int, batch: Batch, stage: Stage) -> Bool {
+  is_uploader = member_id == batch.uploaded.member_id
+  match stage {
+    :accepted | :rejected => role >= reviewer and not is_uploader
+    :withdrawn => is_uploader
+    :pending => false
+  }
+}

@@ -120,3 +120,45 @@ test "a person has at most 100 batches waiting" with scenarios {
     expect upload(rex, "ann@x.org,sign_up,news,").status() == 201
   })
 }
+
+fn accept(client: TestClient, id: Str) -> Reply { client.post("/batches/{id}/accept", "") }
+
+test "a batch is accepted by a reviewer who didn't upload it" with scenarios {
+  with_team((mia, rex) => {
+    id = upload(rex, "ann@x.org,sign_up,news,2024").text_at("id")
+    expect accept(mia, id).status() == 403 and accept(rex, id).status() == 403
+
+    batch = accept(admin(), id)
+    expect batch.text_at("status") == "accepted" and batch.text_at("decided_by") == "ada"
+    expect rex.post("/batches/{id}/withdraw", "").text_at("error") == "already_decided"
+  })
+}
+
+test "a reviewer can reject a batch, and only its uploader can withdraw it" with scenarios {
+  with_team((mia, rex) => {
+    for (verb, allowed, refused, status) in [
+      ("reject", rex, mia, "rejected"),
+      ("withdraw", mia, rex, "withdrawn"),
+    ] {
+      id = upload(mia, "ann@x.org,sign_up,news,2024").text_at("id")
+      expect refused.post("/batches/{id}/{verb}", "").status() == 403
+      expect allowed.post("/batches/{id}/{verb}", "").text_at("status") == status
+      expect accept(rex, id).text_at("error") == "already_decided"
+    }
+  })
+}
+
+test "when three people decide a batch at once, one of them does" with scenarios {
+  with_team((mia, rex) => {
+    (ada, id) = (admin(), upload(mia, "ann@x.org,sign_up,news,2024").text_at("id"))
+    replies = simulate(only: [], () => tasks.map_index(3, i => match i {
+      0 => accept(rex, id)
+      1 => ada.post("/batches/{id}/reject", "")
+      else => mia.post("/batches/{id}/withdraw", "")
+    }))
+
+    expect replies.map(reply => reply.status()).sorted() == [200, 409, 409]
+    winner = replies.first_where(reply => reply.status() == 200) else panic("one succeeded")
+    expect mia.get("/batches/{id}").body == winner.body
+  })
+}

@@ -1,8 +1,9 @@
 // The stored data, and the rules that every change to it has to keep.
+import error
 import server/saved_state { Tx }
 import server/store
 import ./access
-import ./batches { Batch, Signature }
+import ./batches { Batch, Signature, Stage }
 import ./consent { Statement }
 import ./lists
 import ./topics
@@ -30,6 +31,9 @@ pub type State {
 
   // An entry is part of the consent history only once its batch is accepted.
   pub entries: store.Table<(Text, Text), Entry, store.InMemory, EntryIndexes> = store.Table(),
+
+  // This goes up whenever an audience may have changed.
+  pub revision: Int = 0,
 }
 
 pub State is store.Tables
@@ -48,6 +52,20 @@ pub fn State.topic_names(self) -> List<Text> {
   var names: List<Text> = [topics.root]
   names.append(@topics.all().keys())
   names
+}
+
+pub fn State.add_topic(edit self, topic: Str, take by: Signature) {
+  @topics.insert(topic, by)
+  @revision += 1
+}
+
+pub fn State.pending_batch(self, id: Str) -> Batch {
+  batch = error.found(@batches.get(id))
+  if batch.stage is not :pending {
+    fail error.conflict("That batch is already {batch.stage}.", code: "already_decided")
+  }
+
+  batch
 }
 
 pub fn State.pending_count(self, member_id: Str) -> Int {
@@ -72,13 +90,28 @@ pub fn State.add_batch(edit self, id: Str, take batch: Batch, rows: [lists.Row])
   for address, statements in by_address { @entries.insert((address, id), Entry { statements }) }
 }
 
+// Accepting a batch edits none of its entries, so they all join the history at once.
+pub fn State.decide(edit self, id: Str, stage: Stage, take by: Signature) {
+  require stage is not :pending
+
+  batch = @batches.get(id) else panic("only a batch that exists is decided")
+  @batches.put(id, Batch { ..batch, stage, decided: by })
+  if stage is :accepted {
+    @revision += 1
+  } else {
+    for (address, _) in @entries.all_with_key(it => it.batch, id).keys() {
+      @entries.remove((address, id))
+    }
+  }
+}
+
 pub State is saved_state.Stored {
   keeps_members = true
 
   // This runs after every change, whichever route made it. If a rule is broken, nothing is saved.
   fn rules(before: State, after: State, edit tx: Tx) {
     // A new table won't compile until it's listed here.
-    State { topics: _, batches: _, entries: _ } = after
+    State { topics: _, batches: _, entries: _, revision: _ } = after
 
     topics_stay = after.topics.all_changes(before.topics, (_, earlier, _) => {
       earlier is none and tx.role >= access.reviewer
@@ -96,10 +129,44 @@ pub State is saved_state.Stored {
 
     tx.guard_rule("a batch starts out pending, in its uploader's name", starts_pending)
 
-    rows_are_fixed = after.entries.all_changes(before.entries, ((_, id), earlier, _) => {
-      earlier is none and not before.batches.has(id) and after.batches.has(id)
+    decided_once = after.batches.all_changes(before.batches, (_, earlier, later) => {
+      was = earlier else return true
+      was.stage is :pending
+        and later is some(batch)
+        and batch.decided?.member_id == tx.user_id
+        and batch == Batch { ..was, stage: batch.stage, decided: batch.decided }
     })
 
-    tx.guard_rule("rows arrive with their batch, and never change", rows_are_fixed)
+    tx.guard_rule("a batch is decided once, and is otherwise never changed", decided_once)
+
+    second_person = after.batches.all_changes(before.batches, (_, _, later) => {
+      batch = later else return true
+      batch.stage is not :accepted
+        or (tx.role >= access.reviewer and tx.user_id != batch.uploaded.member_id)
+    })
+
+    tx.guard_rule("only a reviewer who didn't upload a batch accepts it", second_person)
+
+    rows_are_fixed = after.entries.all_changes(before.entries, ((_, id), earlier, later) => {
+      match (earlier, later) {
+        (none, _) => not before.batches.has(id) and after.batches.has(id)
+        (_, none) => after.batches.get(id)?.stage is some(:rejected | :withdrawn)
+        else => false
+      }
+    })
+
+    tx.guard_rule(
+      "rows arrive with their batch, never change, and go only if it's turned down",
+      rows_are_fixed,
+    )
+
+    no_audience_changed = after.topics.all_changes(before.topics, (_, _, _) => false)
+      and after.batches.all_changes(
+        before.batches,
+        (_, _, later) => later?.stage != some(:accepted),
+      )
+    is_counted = after.revision > before.revision
+      or (after.revision == before.revision and no_audience_changed)
+    tx.guard_rule("the revision goes up when a topic is added or a batch is accepted", is_counted)
   }
 }

@@ -22,11 +22,14 @@ const anns_opt_out = lists.Row {
   when: timing.undated,
 }
 
-// Returns whether the rules let this member make this edit, when Mia's batch "first" is pending.
+// Returns whether the rules let this member make this edit, when Mia's batch "first" is pending and
+// her batch "done" is accepted.
 fn is_allowed(member_id: Str, role: Int, make_edit: fn(edit State)) -> Bool {
   var before = State {}
   before.topics.put("news", signed_by("rex"))
   before.add_batch("first", batch_by_mia, [anns_opt_out])
+  before.add_batch("done", batch_by_mia, [anns_opt_out])
+  before.decide("done", :accepted, signed_by("rex"))
   var after = copy before, tx = saved_state.fake_tx(member_id, Moment.epoch(), role)
   make_edit(edit after)
   saved_state.run_rules(before, after, edit tx)
@@ -34,9 +37,12 @@ fn is_allowed(member_id: Str, role: Int, make_edit: fn(edit State)) -> Bool {
 }
 
 test "only a reviewer adds a topic, and it then stays" {
-  expect is_allowed("rex", access.reviewer, state => state.topics.put("shop", signed_by("rex")))
-  expect not is_allowed("mia", access.marketer, state => state.topics.put("shop", signed_by("mia")))
-  expect not is_allowed("ada", access.admin, state => state.topics.remove("news"))
+  expect is_allowed("rex", access.reviewer, state => state.add_topic("shop", signed_by("rex")))
+  expect not is_allowed("mia", access.marketer, state => state.add_topic("shop", signed_by("mia")))
+  expect not is_allowed("ada", access.admin, state => {
+    state.topics.remove("news")
+    state.revision += 1
+  })
 }
 
 test "a batch starts out pending, in its uploader's name" {
@@ -50,11 +56,61 @@ test "a batch starts out pending, in its uploader's name" {
   expect not is_allowed("mia", access.reviewer, state => state.add_batch("new", accepted, []))
 }
 
-test "rows arrive with their batch, and never change" {
+test "rows arrive with their batch, never change, and go only if it's turned down" {
   key = each(("ann@x.org", "first"), ("bo@x.org", "first"), ("bo@x.org", "no such batch"))
   expect not is_allowed("ada", access.admin, state => state.entries.put(key, Entry {
     statements: [],
   }))
 
   expect not is_allowed("ada", access.admin, state => state.entries.remove(("ann@x.org", "first")))
+  expect not is_allowed("ada", access.admin, state => state.entries.remove(("ann@x.org", "done")))
+  expect is_allowed("rex", access.reviewer, state => {
+    state.decide("first", :rejected, signed_by("rex"))
+    expect state.entries.all().keys() == [("ann@x.org", "done")]
+  })
+}
+
+test "a batch is decided once, and is otherwise never changed" {
+  expect not is_allowed(
+    "rex",
+    access.reviewer,
+    state => state.decide("done", :rejected, signed_by("rex")),
+  )
+  expect not is_allowed(
+    "rex",
+    access.reviewer,
+    state => state.decide("first", :rejected, signed_by("ada")),
+  )
+  expect not is_allowed("rex", access.reviewer, state => state.batches.remove("done"))
+  expect not is_allowed("rex", access.reviewer, state => {
+    state.decide("first", :accepted, signed_by("rex"))
+    _ = state.batches.update("first", batch => { batch.source = "fair" })
+  })
+}
+
+test "only a reviewer who didn't upload a batch accepts it" {
+  expect is_allowed(
+    "rex",
+    access.reviewer,
+    state => state.decide("first", :accepted, signed_by("rex")),
+  )
+  expect not is_allowed(
+    "max",
+    access.marketer,
+    state => state.decide("first", :accepted, signed_by("max")),
+  )
+  expect not is_allowed(
+    "mia",
+    access.admin,
+    state => state.decide("first", :accepted, signed_by("mia")),
+  )
+}
+
+test "the revision goes up when a topic is added or a batch is accepted" {
+  expect not is_allowed("rex", access.reviewer, state => state.topics.put("shop", signed_by("rex")))
+  expect not is_allowed("rex", access.reviewer, state => { state.revision -= 1 })
+  expect not is_allowed("rex", access.reviewer, state => {
+    state.decide("first", :accepted, signed_by("rex"))
+    state.revision -= 1
+  })
 }

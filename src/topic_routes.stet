@@ -35,7 +35,7 @@ fn add(reviewer: Reviewer, request: Request, new: NewTopic) -> Response {
       fail error.conflict("There can be at most {max_topics} topics.", code: "too_many_topics")
     }
 
-    state.topics.insert(new.topic, signature(tx))
+    state.add_topic(new.topic, signature(tx))
     Created(new).respond()
   })
 }
