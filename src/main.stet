@@ -12,6 +12,7 @@ import server/saved_state
 import ./access
 import ./accounts
 import ./batch_routes
+import ./history_routes
 import ./review_routes
 import ./state { database }
 import ./topic_routes
@@ -21,6 +22,7 @@ fn add_routes(edit router: http.Router<Text>) {
   topic_routes.add_routes(edit router)
   batch_routes.add_routes(edit router)
   review_routes.add_routes(edit router)
+  history_routes.add_routes(edit router)
   router.health("/healthz", () => true)
 }
 

@@ -162,3 +162,56 @@ test "when three people decide a batch at once, one of them does" with scenarios
     expect mia.get("/batches/{id}").body == winner.body
   })
 }
+
+// Uploads these rows and has them accepted. Returns the batch's id.
+fn import_rows(mia: TestClient, rex: TestClient, rows: Str, query: Str = "source=shop") -> Text {
+  id = upload(mia, rows, query).text_at("id")
+  expect accept(rex, id).status() == 200
+  id
+}
+
+test "an address's standing is explained for each topic, from accepted batches alone"
+    with scenarios {
+  with_team((mia, rex) => {
+    _ = import_rows(mia, rex, "Ann@X.org,sign_up,news,2024-03-20\nann@x.org,sign_up,offers,2024-04")
+    old_tool = import_rows(
+      mia,
+      rex,
+      "bo@x.org,opt_out,all,\nANN@x.org,opt_out,all,2024-03",
+      "source=old+tool",
+    )
+    _ = upload(mia, "ann@x.org,sign_up,all,2025")
+
+    ann = mia.get("/addresses/Ann@x.org")
+    expect ann.text_at("topics.news.status") == "opted_out"
+    expect ann.text_at("topics.news.reason")
+      == "They left all (2024-03), and their sign-up for news (2024-03-20) isn't certainly later."
+    expect ann.text_at("topics.news.opt_out.source") == "old tool"
+    expect ann.text_at("topics.news.opt_out.batch") == old_tool
+    expect ann.int_at("topics.news.opt_out.line") == 3
+    expect ann.text_at("topics.offers.status") == "reachable"
+    expect ann.text_at("topics.offers.reason")
+      == "They left all (2024-03), and their sign-up for offers (2024-04) is certainly later."
+
+    expect mia.get("/addresses/bo@x.org").text_at("topics.news.reason")
+      == "They left all (no date), and no sign-up covers this topic."
+    expect mia.get("/addresses/ann@x.org.uk").text_at("topics.offers.status") == "no_consent"
+    expect mia.get("/addresses/ann").status() == 400
+
+    first = mia.get("/addresses/ann@x.org/history?limit=1")
+    rest = mia.get("/addresses/ann@x.org/history?from={first.text_at("next")}")
+    expect first.int_at("history.size") == 2 and rest.int_at("history.size") == 1
+    expect rest.text_at("history.0.action") == "opt_out"
+  })
+}
+
+test "a batch's days and months are read in its zone" with scenarios {
+  with_team((mia, rex) => {
+    _ = import_rows(mia, rex, "a/b@x.org,sign_up,news,2024-03-01T02:00:00Z")
+    _ = import_rows(mia, rex, "a/b@x.org,opt_out,news,2024-02")
+    expect mia.get("/addresses/a%2Fb@x.org").text_at("topics.news.status") == "reachable"
+
+    _ = import_rows(mia, rex, "a/b@x.org,opt_out,news,2024-02", "source=shop&zone=America/New_York")
+    expect mia.get("/addresses/a%2Fb@x.org").text_at("topics.news.status") == "opted_out"
+  })
+}

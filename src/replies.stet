@@ -1,6 +1,8 @@
 // What clients are sent. These aren't the stored types, so that a new field isn't sent by accident.
 import json { Json }
 import ./batches { Batch, Stage }
+import ./consent { Action, Statement, Status, Verdict }
+import ./state { State }
 
 pub type PageSize = Int where 1 <= it <= 1_000
 
@@ -30,4 +32,68 @@ pub fn batch(id: Str, stored: Batch) -> BatchReply {
     decided_by: stored.decided?.name,
     decided_at: stored.decided?.at,
   }
+}
+
+// A row as it was uploaded, and where it came from.
+pub data Evidence is Json {
+  action: Action,
+  topic: Text,
+  when: Text,
+  zone: Text,
+  source: Text,
+  batch: Text,
+  line: Int,
+  uploaded_by: Text,
+  accepted_by: Text?,
+  accepted_at: Moment?,
+}
+
+pub fn evidence(state: State, statement: Statement) -> Evidence {
+  origin = state.batches.get(statement.batch) else panic("batches are never removed")
+  Evidence {
+    action: statement.action,
+    topic: statement.topic,
+    when: statement.when.written,
+    zone: origin.zone,
+    source: origin.source,
+    batch: statement.batch,
+    line: statement.line,
+    uploaded_by: origin.uploaded.name,
+    accepted_by: origin.decided?.name,
+    accepted_at: origin.decided?.at,
+  }
+}
+
+pub data Explanation is Json {
+  status: Status,
+  reason: Text,
+  sign_up: Evidence?,
+  opt_out: Evidence?,
+}
+
+pub fn explanation(state: State, verdict: Verdict) -> Explanation {
+  Explanation {
+    status: verdict.status,
+    reason: reason(verdict),
+    sign_up: verdict.sign_up.map(statement => evidence(state, statement)),
+    opt_out: verdict.opt_out.map(statement => evidence(state, statement)),
+  }
+}
+
+fn reason(verdict: Verdict) -> Text {
+  match (verdict.sign_up, verdict.opt_out) {
+    (none, none) => "No sign-up covers this topic."
+    (some(joined), none) =>
+      "They signed up for {in_words(joined)}, and no opt-out covers this topic."
+    (none, some(left)) => "They left {in_words(left)}, and no sign-up covers this topic."
+    (some(joined), some(left)) => {
+      order = if verdict.status is :reachable { "is" } else { "isn't" }
+      "They left {in_words(left)}, and their sign-up for {in_words(joined)} {order} certainly later."
+    }
+  }
+}
+
+fn in_words(statement: Statement) -> Text {
+  when = if statement.when.written == "" { "no date" } else { statement.when.written[..] }
+  "{statement.topic} ({when})"
 }

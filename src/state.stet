@@ -59,6 +59,8 @@ pub fn State.add_topic(edit self, topic: Str, take by: Signature) {
   @revision += 1
 }
 
+pub fn State.is_accepted(self, id: Str) -> Bool { @batches.get(id)?.stage == some(:accepted) }
+
 pub fn State.pending_batch(self, id: Str) -> Batch {
   batch = error.found(@batches.get(id))
   if batch.stage is not :pending {

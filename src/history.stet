@@ -1,0 +1,13 @@
+// The consent history, which is the rows of the accepted batches.
+import ./consent { Statement }
+import ./state { Entry, State }
+
+// Returns what the accepted batches say about an address.
+pub fn about(state: State, address: Str) -> List<Statement> {
+  var statements = List<Statement>()
+  for ((_, id), entry) in state.entries.all().under(address).to_list() {
+    if state.is_accepted(id) { statements.extend(entry.statements) }
+  }
+
+  statements
+}
