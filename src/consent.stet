@@ -37,17 +37,19 @@ pub spec fn may_contact(history: [Statement], topic: Str) -> Bool {
     and not any statement in history { stands(statement, history, topic) }
 }
 
+// This one sign-up is enough to show that they may be contacted.
+pub spec fn is_consent(sign_up: Statement, history: [Statement], topic: Str) -> Bool {
+  history.has(sign_up) and sign_up.is_sign_up_for(topic) and every other in history {
+    if other.is_opt_out_for(topic) { sign_up.when.is_certainly_after(other.when) }
+  }
+}
+
 pub fn weigh(history: [Statement], topic: Str) -> Verdict {
   claim (result.status is :reachable) == may_contact(history, topic)
 
   // The evidence bears the status out. One sign-up overrides every opt-out, or one opt-out stands.
   claim if result.status is :reachable {
-    result.sign_up is some(consent)
-      and history.has(consent)
-      and consent.is_sign_up_for(topic)
-      and every other in history {
-        if other.is_opt_out_for(topic) { consent.when.is_certainly_after(other.when) }
-      }
+    result.sign_up is some(sign_up) and is_consent(sign_up, history, topic)
   }
 
   claim if result.status is :opted_out {
@@ -71,6 +73,16 @@ pub fn weigh(history: [Statement], topic: Str) -> Verdict {
     sign_up: sign_up.map(at => history[at]),
     opt_out: opt_out.map(at => history[at]),
   }
+}
+
+// Returns the topics at or beneath this one that the person left, and hasn't come back to.
+pub fn left_beneath(history: [Statement], topic: Str) -> List<Text> {
+  var left = Set<Text>()
+  for statement in history {
+    if statement.action is :opt_out and covers(topic, statement.topic) { left.add(statement.topic) }
+  }
+
+  left.keys().filter(narrow => weigh(history, narrow).status is not :reachable).sorted()
 }
 
 // Every doubt goes against contact, so a sign-up counts from its earliest possible instant, and an

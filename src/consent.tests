@@ -66,3 +66,15 @@ test "the evidence is the surest sign-up, and the opt-out that may be last" {
   expect weigh([vague_yes, exact_yes, exact_no, vague_no], "news")
     == Verdict { status: :reachable, sign_up: exact_yes, opt_out: vague_no }
 }
+
+test "the narrower topics that someone left are listed until they come back" {
+  history = [
+    said(:sign_up, "news", "2023"),
+    said(:opt_out, "news.sport", "2024"),
+    said(:opt_out, "news.sport", ""),
+    said(:opt_out, "news.arts", "2022"),
+    said(:opt_out, "shop", "2024"),
+  ]
+
+  expect left_beneath(history, "news") == ["news.sport"]
+}

@@ -11,3 +11,10 @@ pub fn about(state: State, address: Str) -> List<Statement> {
 
   statements
 }
+
+// Returns the first address after this one that any batch names, even a pending one.
+pub fn next_address(state: State, after: Str?) -> Text? {
+  rest = if after is some(last) { state.entries.all().after(last) } else { state.entries.all() }
+  [(address, _)] = rest.limit(1).keys() else return none
+  address
+}

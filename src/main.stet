@@ -11,6 +11,7 @@ import server/members
 import server/saved_state
 import ./access
 import ./accounts
+import ./audience_routes
 import ./batch_routes
 import ./history_routes
 import ./review_routes
@@ -23,6 +24,7 @@ fn add_routes(edit router: http.Router<Text>) {
   batch_routes.add_routes(edit router)
   review_routes.add_routes(edit router)
   history_routes.add_routes(edit router)
+  audience_routes.add_routes(edit router)
   router.health("/healthz", () => true)
 }
 

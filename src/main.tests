@@ -215,3 +215,86 @@ test "a batch's days and months are read in its zone" with scenarios {
     expect mia.get("/addresses/a%2Fb@x.org").text_at("topics.news.status") == "opted_out"
   })
 }
+
+// Returns the addresses in a topic's audience, which it reads two at a time.
+fn audience(client: TestClient, topic: Str) -> Text {
+  var addresses = List<Text>(), from = ""
+  loop {
+    page = client.get("/audiences/{topic}?limit=2&from={from}")
+    for i in 0..page.int_at("audience.size") {
+      addresses.push(page.text_at("audience.{i}.address"))
+    }
+
+    if not page.contains(`"next"`) { return addresses.join(" ") }
+    from = page.text_at("next")
+  }
+}
+
+test "each address in an audience comes with its evidence" with scenarios {
+  with_team((mia, rex) => {
+    _ = import_rows(
+      mia,
+      rex,
+      "ann@x.org,opt_out,all,2023\nann@x.org,opt_out,news.sport,",
+      "source=old",
+    )
+    shop = import_rows(mia, rex, "ann@x.org,sign_up,news,2024-03")
+
+    ann = mia.get("/audiences/news")
+    expect ann.json_at("audience.0.except") == `["news.sport"]`
+    expect ann.text_at("audience.0.overridden_opt_out.source") == "old"
+    expect ann.int_at("audience.0.sign_up.line") == 2
+    for (field, value) in [
+      ("when", "2024-03"),
+      ("topic", "news"),
+      ("source", "shop"),
+      ("batch", shop[..]),
+      ("uploaded_by", "mia"),
+      ("accepted_by", "rex"),
+    ] {
+      expect ann.text_at("audience.0.sign_up.{field}") == value
+    }
+
+    expect audience(mia, "news.sport") == ""
+    expect mia.get("/audiences/nwes").status() == 404
+  })
+}
+
+test "only accepted batches count" with scenarios {
+  with_team((mia, rex) => {
+    _ = import_rows(mia, rex, "ann@x.org,sign_up,news,2023")
+    rows = "ann@x.org,opt_out,news,2024\nbo@x.org,sign_up,news,2024"
+    (rejected, pending) = (upload(mia, rows).text_at("id"), upload(mia, rows).text_at("id"))
+    expect rex.post("/batches/{rejected}/reject", "").status() == 200
+    expect audience(mia, "news") == "ann@x.org"
+
+    expect accept(rex, pending).status() == 200
+    expect audience(mia, "news") == "bo@x.org"
+  })
+}
+
+test "three lists give the same audiences in each of their orders" with scenarios {
+  lists = [
+    "ann@x.org,sign_up,all,2022\nbo@x.org,sign_up,news,\ncy@x.org,sign_up,news,2024-03-20",
+    "ANN@x.org,opt_out,news,2023-05\ncy@x.org,opt_out,all,2024-03\ndi@x.org,opt_out,offers,",
+    "ann@x.org,sign_up,news.sport,2023-06\ndi@x.org,sign_up,all,2026-01-01T10:00:00Z",
+  ]
+
+  order = each([0, 1, 2], [0, 2, 1], [1, 0, 2], [1, 2, 0], [2, 0, 1], [2, 1, 0])
+  with_team((mia, rex) => {
+    for at in order { _ = import_rows(mia, rex, lists[at]) }
+    expect audience(mia, "news") == "bo@x.org di@x.org"
+    expect audience(mia, "news.sport") == "ann@x.org bo@x.org di@x.org"
+    expect audience(mia, "offers") == "ann@x.org"
+  })
+}
+
+test "an export can't go on once the history has changed" with scenarios {
+  with_team((mia, rex) => {
+    _ = import_rows(mia, rex, "ann@x.org,sign_up,news,\nbo@x.org,sign_up,news,")
+    next = mia.get("/audiences/news?limit=1").text_at("next")
+    _ = import_rows(mia, rex, "ann@x.org,opt_out,news,")
+    expect mia.get("/audiences/news?from={next}").text_at("error") == "stale"
+    expect mia.get("/audiences/news?from=nonsense").status() == 400
+  })
+}

@@ -59,6 +59,13 @@ pub fn State.add_topic(edit self, topic: Str, take by: Signature) {
   @revision += 1
 }
 
+// Fails if an audience may have changed since the caller saw this revision.
+pub fn State.check_revision(self, seen: Int) {
+  if seen != @revision {
+    fail error.conflict("The history has changed since you read it. Start again.", code: "stale")
+  }
+}
+
 pub fn State.is_accepted(self, id: Str) -> Bool { @batches.get(id)?.stage == some(:accepted) }
 
 pub fn State.pending_batch(self, id: Str) -> Batch {
