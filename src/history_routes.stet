@@ -7,7 +7,7 @@ import ./access { Marketer }
 import ./addresses { Address }
 import ./consent
 import ./history
-import ./replies { Evidence, Explanation, PageSize }
+import ./replies { Evidence, Explanation, Paging }
 import ./state { database }
 
 pub fn add_routes(edit router: http.Router<Text>) {
@@ -33,7 +33,6 @@ fn explain(_: Marketer, request: Request, address: WithSlashes) -> Standing {
   })
 }
 
-data Paging is http.Query { from: Text = "", limit: PageSize = 100 }
 data HistoryPage is Json { address: Text, history: List<Evidence>, next: Text? }
 
 // A page has the rows from up to `limit` batches, in the order that those were uploaded.

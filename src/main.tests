@@ -298,3 +298,36 @@ test "an export can't go on once the history has changed" with scenarios {
     expect mia.get("/audiences/news?from=nonsense").status() == 400
   })
 }
+
+test "a preview says who would become reachable or unreachable, and changes nothing"
+    with scenarios {
+  with_team((mia, rex) => {
+    _ = import_rows(mia, rex, "ann@x.org,sign_up,news,2023\ncy@x.org,sign_up,news,2025")
+    rows = "ann@x.org,opt_out,all,2024\nbo@x.org,sign_up,news.sport,\ncy@x.org,opt_out,news,2024"
+    id = upload(mia, rows).text_at("id")
+
+    totals = mia.get("/batches/{id}/preview")
+    expect totals.int_at("topics.size") == 2
+    expect totals.json_at("topics.0")
+      == `{"topic":"news","become_reachable":0,"become_unreachable":1}`
+    expect totals.json_at("topics.1")
+      == `{"topic":"news.sport","become_reachable":1,"become_unreachable":1}`
+
+    first = mia.get("/batches/{id}/preview/news.sport?limit=1")
+    expect first.text_at("changes.0.address") == "ann@x.org"
+    expect first.text_at("changes.0.effect") == "becomes_unreachable"
+    expect first.text_at("changes.0.before.status") == "reachable"
+    expect first.text_at("changes.0.after.opt_out.batch") == id
+    rest = mia.get("/batches/{id}/preview/news.sport?from={first.text_at("next")}")
+    expect rest.int_at("changes.size") == 1
+      and rest.text_at("changes.0.effect") == "becomes_reachable"
+    expect mia.get("/batches/{id}/preview/nwes").status() == 404
+
+    expect audience(mia, "news.sport") == "ann@x.org cy@x.org"
+    expect accept(rex, id).status() == 200
+    expect audience(mia, "news.sport") == "bo@x.org cy@x.org"
+    for path in ["preview", "preview/news"] {
+      expect mia.get("/batches/{id}/{path}").status() == 409
+    }
+  })
+}

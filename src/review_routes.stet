@@ -1,20 +1,55 @@
-// Deciding what becomes of a batch.
+// Previewing a batch, and deciding what becomes of it.
 import error
+import json { Json }
 import server/http { Request, Response }
 import server/saved_state { Tx }
 import server/verbs { Verbs }
 import ./access { Marketer, Reviewer }
 import ./batches { Stage }
-import ./replies
+import ./previews { Effect, Total }
+import ./replies { Explanation, Paging }
 import ./state { database, signature, State }
 
 pub fn add_routes(edit router: http.Router<Text>) {
+  router.read("GET /batches/:id/preview", preview)
+  router.read("GET /batches/:id/preview/:topic", preview_topic)
   router.write("POST /batches/:id/accept", accept)
 
   // These remove each of the batch's entries.
   router.with(http.Options { cpu: 5s }, group => {
     group.write("POST /batches/:id/reject", reject)
     group.write("POST /batches/:id/withdraw", withdraw)
+  })
+}
+
+data Preview is Json { revision: Int, topics: List<Total> }
+
+fn preview(_: Marketer, request: Request, id: Str) -> Preview {
+  database.read(request, state => {
+    _ = state.pending_batch(id)
+    Preview { revision: state.revision, topics: previews.totals(state, id) }
+  })
+}
+
+data ChangeReply is Json { address: Text, effect: Effect, before: Explanation, after: Explanation }
+data ChangePage is Json { revision: Int, changes: List<ChangeReply>, next: Text? }
+
+fn preview_topic(_: Marketer, request: Request, id: Str, topic: Str, paging: Paging) -> ChangePage {
+  database.read(request, state => {
+    _ = state.pending_batch(id)
+    if not state.has_topic(topic) { fail error.not_found() }
+    entries = state.entries.all_with_key(it => it.batch, id)
+    page = entries.page(paging.from, paging.limit, ((address, _), entry) => {
+      change = try previews.sides(state, address, entry).change(topic)
+      ChangeReply {
+        address,
+        effect: change.effect,
+        before: replies.explanation(state, change.before),
+        after: replies.explanation(state, change.after),
+      }
+    })
+
+    ChangePage { revision: state.revision, changes: page.items, next: page.next }
   })
 }
 
