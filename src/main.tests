@@ -121,7 +121,13 @@ test "a person has at most 100 batches waiting" with scenarios {
   })
 }
 
-fn accept(client: TestClient, id: Str) -> Reply { client.post("/batches/{id}/accept", "") }
+fn revision(client: TestClient) -> Int { client.get("/audiences/all").int_at("revision") }
+
+fn accept_at(client: TestClient, id: Str, seen: Int) -> Reply {
+  client.post("/batches/{id}/accept", "\{\"revision\":{seen}\}")
+}
+
+fn accept(client: TestClient, id: Str) -> Reply { accept_at(client, id, revision(client)) }
 
 test "a batch is accepted by a reviewer who didn't upload it" with scenarios {
   with_team((mia, rex) => {
@@ -151,8 +157,9 @@ test "a reviewer can reject a batch, and only its uploader can withdraw it" with
 test "when three people decide a batch at once, one of them does" with scenarios {
   with_team((mia, rex) => {
     (ada, id) = (admin(), upload(mia, "ann@x.org,sign_up,news,2024").text_at("id"))
+    seen = revision(rex)
     replies = simulate(only: [], () => tasks.map_index(3, i => match i {
-      0 => accept(rex, id)
+      0 => accept_at(rex, id, seen)
       1 => ada.post("/batches/{id}/reject", "")
       else => mia.post("/batches/{id}/withdraw", "")
     }))
@@ -329,5 +336,62 @@ test "a preview says who would become reachable or unreachable, and changes noth
     for path in ["preview", "preview/news"] {
       expect mia.get("/batches/{id}/{path}").status() == 409
     }
+  })
+}
+
+test "a batch can't be accepted on a preview that's out of date" with scenarios {
+  adds_a_topic = each(true, false)
+  with_team((mia, rex) => {
+    id = upload(mia, "ann@x.org,sign_up,news,2024").text_at("id")
+    seen = rex.get("/batches/{id}/preview").int_at("revision")
+    if adds_a_topic {
+      expect add_topic(rex, "news.arts").status() == 201
+    } else {
+      _ = import_rows(mia, rex, "ann@x.org,opt_out,news.sport,")
+    }
+
+    expect accept_at(rex, id, seen).text_at("error") == "stale" and audience(mia, "news") == ""
+
+    // A batch that's only uploaded changes no preview.
+    fresh = rex.get("/batches/{id}/preview").int_at("revision")
+    _ = upload(mia, "bo@x.org,sign_up,news,2024")
+    expect accept_at(rex, id, fresh).status() == 200
+  })
+}
+
+test "of two batches that are accepted at once, the second needs a new preview" with scenarios {
+  with_team((mia, rex) => {
+    names = ["ann@x.org", "bo@x.org"]
+    ids = names.map(name => upload(mia, "{name},sign_up,news,").text_at("id"))
+    (reviewers, seen) = ([rex, admin()], revision(rex))
+    statuses = simulate(
+      only: [],
+      () => tasks.map_index(2, i => accept_at(reviewers[i], ids[i], seen).status()),
+    )
+    expect statuses.sorted() == [200, 409]
+    expect audience(mia, "news") == names[statuses.find(200) else panic("one succeeded")]
+  })
+}
+
+// This runs many times, with a crash, a power loss, a full disk or a failed sync at each step.
+test "whatever fails, a batch is saved once, and counts wholly or not at all" with scenarios {
+  with_team((mia, rex) => {
+    _ = import_rows(mia, rex, "ann@x.org,sign_up,news,2023")
+    (uploader, seen) = (mia.with_header("idempotency-key", "k"), revision(rex))
+    rows = "ann@x.org,opt_out,news,2024\nbo@x.org,sign_up,news,2024"
+    was_acknowledged = simulate(() => {
+      uploaded = upload(uploader, rows)
+      uploaded.end is :status(201)
+        and accept_at(rex, uploaded.text_at("id"), seen).end is :status(200)
+    })
+
+    id = upload(uploader, rows).text_at("id")
+    expect mia.get("/batches").int_at("batches.size") == 2
+    if mia.get("/batches/{id}").text_at("status") == "pending" {
+      expect not was_acknowledged and audience(mia, "news") == "ann@x.org"
+      expect accept_at(rex, id, seen).status() == 200
+    }
+
+    expect audience(mia, "news") == "bo@x.org"
   })
 }

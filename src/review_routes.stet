@@ -53,23 +53,38 @@ fn preview_topic(_: Marketer, request: Request, id: Str, topic: Str, paging: Pag
   })
 }
 
-fn accept(reviewer: Reviewer, request: Request, id: Str) -> Response {
-  database.write(request, reviewer.caller, (state, tx) => decide(edit state, tx, id, :accepted))
+// The revision is the one in the preview that the reviewer read.
+data Approval is Json { revision: Int }
+
+fn accept(reviewer: Reviewer, request: Request, id: Str, approval: Approval) -> Response {
+  database.write(request, reviewer.caller, (state, tx) => {
+    check_may_decide(state, tx, id, :accepted)
+    state.check_revision(approval.revision)
+    decide(edit state, tx, id, :accepted)
+  })
 }
 
 fn reject(reviewer: Reviewer, request: Request, id: Str) -> Response {
-  database.write(request, reviewer.caller, (state, tx) => decide(edit state, tx, id, :rejected))
+  database.write(request, reviewer.caller, (state, tx) => {
+    check_may_decide(state, tx, id, :rejected)
+    decide(edit state, tx, id, :rejected)
+  })
 }
 
 fn withdraw(marketer: Marketer, request: Request, id: Str) -> Response {
-  database.write(request, marketer.caller, (state, tx) => decide(edit state, tx, id, :withdrawn))
+  database.write(request, marketer.caller, (state, tx) => {
+    check_may_decide(state, tx, id, :withdrawn)
+    decide(edit state, tx, id, :withdrawn)
+  })
 }
 
-fn decide(edit state: State, tx: Tx, id: Str, stage: Stage) -> Response {
+fn check_may_decide(state: State, tx: Tx, id: Str, stage: Stage) {
   if not access.may_decide(tx.user_id, tx.role, state.pending_batch(id), stage) {
     fail error.forbidden("Its uploader may withdraw a batch, and someone else has to review it.")
   }
+}
 
+fn decide(edit state: State, tx: Tx, id: Str, stage: Stage) -> Response {
   state.decide(id, stage, signature(tx))
   http.json_of(200, replies.batch(id, error.found(state.batches.get(id))))
 }
