@@ -1,4 +1,5 @@
 // These tests run the real server on a simulated network, disk and clock.
+import csv
 import tasks
 import server/scenarios { Reply, TestClient, anonymous, as_user, kill, start }
 
@@ -393,5 +394,49 @@ test "whatever fails, a batch is saved once, and counts wholly or not at all" wi
     }
 
     expect audience(mia, "news") == "bo@x.org"
+  })
+}
+
+test "an audience downloads as CSV, with its evidence and no live formulas" with scenarios {
+  with_team((mia, rex) => {
+    older = import_rows(
+      mia,
+      rex,
+      "ann@x.org,opt_out,all,2023\nann@x.org,opt_out,news.sport,",
+      "source=%3Dold",
+    )
+    newer = import_rows(mia, rex, "bo@x.org,sign_up,all,\nann@x.org,sign_up,news,2024-03")
+    rows = csv.rows(mia.get("/audiences/news/csv").body, ',')
+    expect rows.map(cells => cells.join(",")) == [
+      "address,except,sign_up_topic,sign_up_when,sign_up_zone,sign_up_source,sign_up_batch,"
+        + "sign_up_line,sign_up_uploaded_by,sign_up_accepted_by,overridden_opt_out_topic,"
+        + "overridden_opt_out_when,overridden_opt_out_zone,overridden_opt_out_source,"
+        + "overridden_opt_out_batch,overridden_opt_out_line,overridden_opt_out_uploaded_by,"
+        + "overridden_opt_out_accepted_by",
+      "ann@x.org,news.sport,news,2024-03,UTC,shop,{newer},3,mia,rex,all,2023,UTC,'=old,{older},2,mia,rex",
+      "bo@x.org,,all,,UTC,shop,{newer},2,mia,rex,,,,,,,,",
+    ]
+
+    expect mia.get("/audiences/nwes/csv").status() == 404
+  })
+}
+
+test "a download that overlaps an acceptance is from before it, from after it, or cut off"
+    with scenarios {
+  set_time_limit(120s)
+  with_team((mia, rex) => {
+    _ = import_rows(
+      mia,
+      rex,
+      List.filled_by(1_001, i => "p{i.zero_pad(4)}@x.org,sign_up,news,").join("\n"),
+    )
+    id = upload(mia, "p0000@x.org,opt_out,news,\np1000@x.org,opt_out,news,").text_at("id")
+    seen = revision(rex)
+    replies = simulate(only: [], () => tasks.map_index(2, i => {
+      if i == 0 { mia.get("/audiences/news/csv") } else { accept_at(rex, id, seen) }
+    }))
+
+    if replies[0].end is :status(200) { expect replies[0].body.lines().size is 1_002 | 1_000 }
+    expect mia.get("/audiences/news/csv").body.lines().size == 1_000
   })
 }
