@@ -1,5 +1,6 @@
 // Who may do what. A server belongs to one organization, whose staff all work on the same history.
 // Each role includes those below it, and someone who has only signed up has none.
+import error
 import json { Json }
 import server/verbs
 import ./batches { Batch, Stage }
@@ -20,6 +21,12 @@ pub table Role | level: Int {
 }
 
 pub Role is Json
+
+// A change tests its caller's role for itself, so that the store's rules don't depend on how its
+// route was declared.
+pub fn check_role(role: Int, needed: Int) {
+  if role < needed { fail error.forbidden() }
+}
 
 // Returns whether this member may move the batch to `stage`.
 pub fn may_decide(member_id: Str, role: Int, batch: Batch, stage: Stage) -> Bool {

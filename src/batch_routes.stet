@@ -34,6 +34,7 @@ fn upload(marketer: Marketer, request: Request, given: Upload, file: http.Body) 
   }
 
   database.write(request, marketer.caller, (state, tx) => {
+    access.check_role(tx.role, access.marketer)
     if state.pending_count(tx.user_id) >= max_pending_per_person {
       fail error.conflict("Too many of your batches are waiting for review.", code: "too_many")
     }

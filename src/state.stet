@@ -126,7 +126,8 @@ pub State is saved_state.Stored {
       earlier is none and tx.role >= access.reviewer
     })
 
-    tx.guard_rule("only a reviewer adds a topic, and it then stays", topics_stay)
+    kept_topics_stay = tx.keeps_rule("only a reviewer adds a topic, and it then stays", topics_stay)
+    proved require kept_topics_stay
 
     starts_pending = after.batches.all_changes(before.batches, (_, earlier, later) => {
       earlier is not none
@@ -136,7 +137,9 @@ pub State is saved_state.Stored {
           and tx.role >= access.marketer)
     })
 
-    tx.guard_rule("a batch starts out pending, in its uploader's name", starts_pending)
+    kept_starts_pending =
+      tx.keeps_rule("a batch starts out pending, in its uploader's name", starts_pending)
+    proved require kept_starts_pending
 
     decided_once = after.batches.all_changes(before.batches, (_, earlier, later) => {
       was = earlier else return true
@@ -146,7 +149,9 @@ pub State is saved_state.Stored {
         and batch == Batch { ..was, stage: batch.stage, decided: batch.decided }
     })
 
-    tx.guard_rule("a batch is decided once, and is otherwise never changed", decided_once)
+    kept_decided_once =
+      tx.keeps_rule("a batch is decided once, and is otherwise never changed", decided_once)
+    proved require kept_decided_once
 
     second_person = after.batches.all_changes(before.batches, (_, _, later) => {
       batch = later else return true
@@ -154,7 +159,9 @@ pub State is saved_state.Stored {
         or (tx.role >= access.reviewer and tx.user_id != batch.uploaded.member_id)
     })
 
-    tx.guard_rule("only a reviewer who didn't upload a batch accepts it", second_person)
+    kept_second_person =
+      tx.keeps_rule("only a reviewer who didn't upload a batch accepts it", second_person)
+    proved require kept_second_person
 
     rows_are_fixed = after.entries.all_changes(before.entries, ((_, id), earlier, later) => {
       match (earlier, later) {
@@ -164,10 +171,11 @@ pub State is saved_state.Stored {
       }
     })
 
-    tx.guard_rule(
+    kept_rows_are_fixed = tx.keeps_rule(
       "rows arrive with their batch, never change, and go only if it's turned down",
       rows_are_fixed,
     )
+    proved require kept_rows_are_fixed
 
     no_audience_changed = after.topics.all_changes(before.topics, (_, _, _) => false)
       and after.batches.all_changes(
@@ -176,6 +184,8 @@ pub State is saved_state.Stored {
       )
     is_counted = after.revision > before.revision
       or (after.revision == before.revision and no_audience_changed)
-    tx.guard_rule("the revision goes up when a topic is added or a batch is accepted", is_counted)
+    kept_is_counted =
+      tx.keeps_rule("the revision goes up when a topic is added or a batch is accepted", is_counted)
+    proved require kept_is_counted
   }
 }

@@ -26,6 +26,7 @@ data NewTopic is Json { topic: Topic }
 // about the new one.
 fn add(reviewer: Reviewer, request: Request, new: NewTopic) -> Response {
   database.write(request, reviewer.caller, (state, tx) => {
+    access.check_role(tx.role, access.reviewer)
     if state.has_topic(new.topic) { fail error.conflict("That topic exists.", code: "exists") }
     if topics.parent(new.topic) is some(parent) and not state.has_topic(parent) {
       fail error.conflict("Add the topic above it first.", code: "no_parent")
