@@ -13,7 +13,13 @@ import ./state { database, State }
 
 pub fn add_routes(edit router: http.Router<Text>) {
   router.read("GET /audiences/:topic", list)
-  router.stream("GET /audiences/:topic/csv", download)
+
+  // A stream's CPU time starts again only when it sends something, and a small audience may take a
+  // walk over the whole history to find. Other requests are served meanwhile.
+  router.with(
+    http.Options { cpu: 60s },
+    group => group.stream("GET /audiences/:topic/csv", download),
+  )
 }
 
 // A place in an audience. It's only good at its revision, so that one export never mixes two

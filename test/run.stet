@@ -1,4 +1,5 @@
-// A check of the built server, for what a simulation can't show: real sockets and files.
+// A check of the built server, for what a simulation can't show: real sockets and files, and the
+// largest batches under the most topics.
 //
 // It runs in an empty folder, with the program's path in PROGRAM, a free port in PORT, and its
 // address in URL.
@@ -11,8 +12,14 @@ import web
 data Login is Json { name: Text, password: Text }
 data Session is Json { token: Text }
 data NewTopic is Json { topic: Text }
-data TopicList is Json { topics: List<Text> }
+data Batch is Json { id: Text }
+data Total is Json { become_reachable: Int }
+data Preview is Json { revision: Int, topics: List<Total> }
+data Approval is Json { revision: Int }
 
+const max_rows = 20_000
+const max_topics = 1_000
+const batch_count = 20
 const password = "a long password"
 
 // Starts the server, and waits until it says that it's ready.
@@ -42,15 +49,55 @@ fn enter(path: Url, name: Str) -> web.Client {
   api
 }
 
+fn add_topic(reviewer: web.Client, topic: Str) {
+  _ = reviewer.post_json<NewTopic>("/topics", json.encode(NewTopic { topic }))
+}
+
+// Uploads a batch of the largest size, and has it previewed and accepted. Returns the preview.
+fn import_batch(marketer: web.Client, reviewer: web.Client, row: fn(Int) -> Text) -> Preview {
+  file = "address,action,topic,when\n" + List.filled_by(max_rows, row).join("\n")
+  id = json.decode<Batch>(marketer.post("/batches?source=shop", :bytes("text/csv", file)).body).id
+  preview = reviewer.get_json<Preview>("/batches/{id}/preview")
+  approval = json.encode(Approval { revision: preview.revision })
+  _ = reviewer.post_json<Batch>("/batches/{id}/accept", approval)
+  preview
+}
+
+fn audience_size(client: web.Client, topic: Str) -> Int {
+  file = client.request("/audiences/{topic}/csv", web.Request { max_body: 1 << 28 }).body
+  file.count(byte => byte == '\n') - 1
+}
+
 fn main() {
   var server = start()
-  ada = enter("/login", "ada")
-  _ = ada.post_json<NewTopic>("/topics", json.encode(NewTopic { topic: "news" }))
+  (ada, mia) = (enter("/login", "ada"), enter("/join", "mia"))
+  _ = ada.request("/people/mia/role", web.Request {
+    method: "PUT",
+    body: :json(`{"role":"marketer"}`),
+  })
 
-  // The topic is really on the disk.
+  add_topic(ada, "news")
+  for i in 1..max_topics { add_topic(ada, "news.{i}") }
+  full = ada.send("/topics", web.Request { method: "POST", body: :json(`{"topic":"shop"}`) })
+  if full.status() != some(409) { panic("there's no limit on topics") }
+
+  for batch in 0..batch_count {
+    preview = import_batch(mia, ada, i => "p{batch}-{i}@example.org,sign_up,news,2024-03")
+    if preview.topics.size != max_topics
+        or preview.topics.any(it => it.become_reachable != max_rows) {
+      panic("the preview is wrong")
+    }
+  }
+
+  _ = import_batch(mia, ada, i => "p0-{i}@example.org,opt_out,news.1,")
+
+  // It's all really on the disk.
   _ = exec.stop(server, :kill, 0s)
   server = start()
-  if ada.get_json<TopicList>("/topics").topics != ["all", "news"] { panic("the topic is lost") }
+  if audience_size(mia, "news.1") != (batch_count - 1) * max_rows { panic("the audience is wrong") }
+
+  // This download looks at every address, and has nothing to send on the way.
+  if audience_size(mia, "all") != 0 { panic("nobody signed up for everything") }
 
   // On Windows, :term is a kill.
   stopped = exec.stop(server, :term, 10s)
