@@ -21,6 +21,10 @@ pub fn page(
   limit: Int,
   look_at: Int = max_looked_at,
 ) -> Page {
+  claim every member in result.members {
+    consent.is_consent(member.sign_up, history.about(state, member.address), topic)
+  }
+
   var members = List<Member>(), last: Text? = after
   for _ in 0..look_at {
     address = history.next_address(state, last) else return Page { members, resume_after: none }

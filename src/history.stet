@@ -2,10 +2,35 @@
 import ./consent { Statement }
 import ./state { Entry, State }
 
+spec fn has_accepted(state: State, id: Text, address: Text, statement: Statement) -> Bool {
+  state.batches.row(id) is some(batch)
+    and batch.stage is :accepted
+    and state.entries.row((address, id)) is some(entry)
+    and entry.statements.has(statement)
+}
+
 // Returns what the accepted batches say about an address.
 pub fn about(state: State, address: Str) -> List<Statement> {
+  // Nothing else gets in, and no accepted row is left out.
+  claim every statement in result {
+    any id: Text { has_accepted(state, id, address, statement) }
+  }
+
+  claim every id: Text {
+    every statement: Statement {
+      if has_accepted(state, id, address, statement) { result.has(statement) }
+    }
+  }
+
   var statements = List<Statement>()
-  for ((_, id), entry) in state.entries.all().under(address).to_list() {
+  entries = state.entries.all().under(address).to_list()
+  for done, ((_, id), entry) in entries {
+    invariant every ((_, earlier_id), earlier) in entries[..done] {
+      if state.batches.row(earlier_id)?.stage == some(:accepted) {
+        every statement in earlier.statements { statements.has(statement) }
+      }
+    }
+
     if state.is_accepted(id) { statements.extend(entry.statements) }
   }
 
