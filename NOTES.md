@@ -25,3 +25,27 @@
    what its preview showed.
 6. Every exported address comes with its evidence, and accepted evidence is never changed or lost.
 7. Only people who were given a role can see or change anything.
+
+## Other rules
+
+- Addresses are compared without case or surrounding spaces. Dots and +tags make a different address.
+  A domain outside ASCII has to be written in its xn-- form.
+- A time is as exact as its last digit, so 10:00:00.5 isn't certainly later than 10:00:00. A time with
+  no offset is refused, and so is a leap second.
+- A row whose date is wholly in the future is refused. The current month is allowed.
+- A topic's name is lower-case words of letters, digits, `-` and `_`, joined by dots, in at most 200
+  bytes. There are at most 1,000 besides `all`, and none is ever renamed or removed.
+- Leaving a narrow topic doesn't take someone out of a broader audience. Their `except` lists the
+  narrower topics that a mailing has to keep clear of.
+- The evidence is the sign-up whose earliest possible time is latest, and the opt-out whose last
+  possible time is. Of rows that tie, the first to be uploaded is shown.
+- Accepting a batch or adding a topic makes earlier previews out of date. It also stops an export
+  that's under way: the next page gets 409 `stale`, and a CSV download breaks off.
+- In a CSV export, a cell that a spreadsheet could run begins with `'`. That includes an address that
+  begins with `+`, `-` or `=`, which the JSON export gives exactly.
+- A rejected or withdrawn batch stays in the list of batches, and its rows are deleted.
+- A person may have 100 batches waiting for review, and those can still be accepted after they lose
+  their role.
+- Anyone who can reach the server may join under any free name, so an admin should check whose a name
+  is before giving it a role. Accounts aren't deleted. An admin is trusted not to give a second
+  account of their own a role, which would let them accept their own batch.
