@@ -129,6 +129,13 @@ pub State is saved_state.Stored {
     kept_topics_stay = tx.keeps_rule("only a reviewer adds a topic, and it then stays", topics_stay)
     proved require kept_topics_stay
 
+    form_a_tree = after.topics.all_changes(before.topics, (topic, _, _) => {
+      topics.parent(topic) is some(above) and after.has_topic(above)
+    })
+
+    kept_form_a_tree = tx.keeps_rule("a topic is added beneath one that exists", form_a_tree)
+    proved require kept_form_a_tree
+
     starts_pending = after.batches.all_changes(before.batches, (_, earlier, later) => {
       earlier is not none
         or (later is some(batch)

@@ -45,6 +45,12 @@ test "only a reviewer adds a topic, and it then stays" {
   })
 }
 
+test "a topic is added beneath one that exists" {
+  (topic, is_fair) = each(("news.sport", true), ("shop.sport", false), ("all", false))
+  expect is_allowed("rex", access.reviewer, state => state.add_topic(topic, signed_by("rex")))
+    == is_fair
+}
+
 test "a batch starts out pending, in its uploader's name" {
   expect is_allowed("mia", access.marketer, state => state.add_batch("new", batch_by_mia, [
     anns_opt_out,

@@ -22,6 +22,20 @@ pub fn covers(broad: Str, narrow: Str) -> Bool {
 
 // Returns the topic directly above this one, or none for the root.
 pub fn parent(topic: Str) -> Str? {
+  claim (result is none) == (topic == root)
+
+  // It's the name without its last word, or the root if there's only one.
+  claim if result is some(above) {
+    if topic.has('.') {
+      topic.starts_with(above)
+        and above.size < topic.size
+        and topic[above.size] == '.'
+        and not topic.bytes[above.size + 1..].has('.')
+    } else {
+      above == root
+    }
+  }
+
   if topic == root { return none }
   (above, last_word) = topic.cut_last('.')
   if last_word is none { root } else { above }
@@ -29,4 +43,21 @@ pub fn parent(topic: Str) -> Str? {
 
 pub proof fn covering_reaches_all_the_way_down(top: Str, middle: Str, bottom: Str) {
   claim if covers(top, middle) and covers(middle, bottom) { covers(top, bottom) }
+}
+
+// `covers` compares names, and this says that it follows the tree. A topic is covered by itself, by
+// whatever covers its parent, and by nothing else.
+pub proof fn covering_follows_the_tree(broad: Str, narrow: Str) {
+  claim covers(broad, narrow)
+    == (broad == narrow or (parent(narrow) is some(above) and covers(broad, above)))
+}
+
+// The tree has no loops.
+pub proof fn no_topic_covers_its_parent(topic: Str) {
+  claim if parent(topic) is some(above) { covers(above, topic) and not covers(topic, above) }
+}
+
+// The topics that cover one topic form a single line up to the root.
+pub proof fn topics_above_are_in_line(one: Str, other: Str, below: Str) {
+  claim if covers(one, below) and covers(other, below) { covers(one, other) or covers(other, one) }
 }
