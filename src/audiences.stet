@@ -7,6 +7,15 @@ import ./state { State }
 // that they've left.
 pub data Member { address: Text, sign_up: Statement, overridden: Statement?, except: List<Text> }
 
+// All that's said of a member is true of their history, and nothing that they've left is missing.
+spec fn Member.is_borne_out(self, statements: [Statement], topic: Str) -> Bool {
+  consent.is_consent(@sign_up, statements, topic)
+    and consent.is_last_opt_out(@overridden, statements, topic)
+    and every narrow: Text {
+      @except.has(narrow) == consent.has_left_beneath(statements, topic, narrow)
+    }
+}
+
 // `resume_after` is the last address that was looked at, or none if there are no more.
 pub data Page { members: List<Member>, resume_after: Text? }
 
@@ -22,7 +31,7 @@ pub fn page(
   look_at: Int = max_looked_at,
 ) -> Page {
   claim every member in result.members {
-    consent.is_consent(member.sign_up, history.about(state, member.address), topic)
+    member.is_borne_out(history.about(state, member.address), topic)
   }
 
   var members = List<Member>(), last: Text? = after
@@ -42,7 +51,7 @@ pub fn page(
 fn as_member(address: Str, statements: [Statement], topic: Str) -> Member? {
   claim (result is not none) == consent.may_contact(statements, topic)
   claim if result is some(member) {
-    member.address == address and consent.is_consent(member.sign_up, statements, topic)
+    member.address == address and member.is_borne_out(statements, topic)
   }
 
   verdict = consent.weigh(statements, topic)

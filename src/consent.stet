@@ -44,6 +44,16 @@ pub spec fn is_consent(sign_up: Statement, history: [Statement], topic: Str) -> 
   }
 }
 
+// Of the opt-outs that cover the topic, this is one that may be the last. It's none if none do.
+pub spec fn is_last_opt_out(shown: Statement?, history: [Statement], topic: Str) -> Bool {
+  (if shown is some(left) { history.has(left) and left.is_opt_out_for(topic) })
+    and every other in history {
+      if other.is_opt_out_for(topic) {
+        shown is some(left) and other.when.latest <= left.when.latest
+      }
+    }
+}
+
 pub fn weigh(history: [Statement], topic: Str) -> Verdict {
   claim (result.status is :reachable) == may_contact(history, topic)
 
@@ -56,6 +66,7 @@ pub fn weigh(history: [Statement], topic: Str) -> Verdict {
     result.opt_out is some(refusal) and history.has(refusal) and stands(refusal, history, topic)
   }
 
+  claim is_last_opt_out(result.opt_out, history, topic)
   claim (result.status is :no_consent) == every other in history { not covers(other.topic, topic) }
 
   sign_up = latest(history, :sign_up, topic)
@@ -75,10 +86,27 @@ pub fn weigh(history: [Statement], topic: Str) -> Verdict {
   }
 }
 
+// They left `narrow`, which is at or beneath the topic, and haven't come back to it.
+pub spec fn has_left_beneath(history: [Statement], topic: Str, narrow: Str) -> Bool {
+  covers(topic, narrow) and has_opt_out_of(history, narrow) and not may_contact(history, narrow)
+}
+
+spec fn has_opt_out_of(history: [Statement], topic: Str) -> Bool {
+  any left in history { left.action is :opt_out and left.topic == topic }
+}
+
 // Returns the topics at or beneath this one that the person left, and hasn't come back to.
 pub fn left_beneath(history: [Statement], topic: Str) -> List<Text> {
+  claim every narrow: Text {
+    result.has(narrow) == has_left_beneath(history, topic, narrow)
+  }
+
   var left = Set<Text>()
-  for statement in history {
+  for done, statement in history {
+    invariant every narrow: Text {
+      left.has(narrow) == (covers(topic, narrow) and has_opt_out_of(history[..done], narrow))
+    }
+
     if statement.action is :opt_out and covers(topic, statement.topic) { left.add(statement.topic) }
   }
 
@@ -144,6 +172,16 @@ pub proof fn leaving_stops_all_beneath(history: [Statement], left: Statement, to
   }
 
   claim weigh(history, topic).status is :opted_out
+}
+
+// A mailing to a topic's audience may touch on any narrower topic. If it keeps clear of what
+// someone has left beneath it, they get nothing that they may not be contacted about.
+pub proof fn exceptions_are_enough(history: [Statement], topic: Str, narrow: Str) {
+  require may_contact(history, topic), covers(topic, narrow), not may_contact(history, narrow)
+
+  claim any left in history {
+    has_left_beneath(history, topic, left.topic) and covers(left.topic, narrow)
+  }
 }
 
 // Learning of one more opt-out never makes anyone reachable, whatever its topic and its date.

@@ -40,6 +40,19 @@ fn model_audience(rows: [Said], subject: Subject) -> List<Text> {
     .map(who => "{who}@x.org")
 }
 
+// Returns the subjects at or beneath this one that the address left, and is still out of.
+fn model_except(rows: [Said], subject: Subject, address: Str) -> List<Text> {
+  Subject.all
+    .filter(narrow => {
+      narrow.path.split(' ').has(subject.topic)
+        and rows.any(
+          row => "{row.who}@x.org" == address and not row.is_sign_up and row.subject == narrow
+        )
+        and not model_audience(rows, narrow).has(address)
+    })
+    .map(narrow => copy narrow.topic)
+}
+
 fn is_later(one: Said, other: Said) -> Bool {
   one.dated.ticks.bytes.all(mine => other.dated.ticks.bytes.all(theirs => mine > theirs))
 }
@@ -76,8 +89,12 @@ fn upload(edit state: State, id: Str, said: [Said]) {
   )
 }
 
-fn real_audience(state: State, subject: Subject) -> List<Text> {
-  audiences.page(state, subject.topic, none, 10).members.map(member => copy member.address)
+fn check_audience(state: State, accepted: [Said], subject: Subject) {
+  members = audiences.page(state, subject.topic, none, 10).members
+  expect members.map(member => copy member.address) == model_audience(accepted, subject)
+  for member in members {
+    expect member.except == model_except(accepted, subject, member.address)
+  }
 }
 
 fn previewed(state: State, id: Str, subject: Subject, effect: Effect) -> List<Text> {
@@ -121,8 +138,6 @@ test "each preview and each audience is the model's, whichever batch is accepted
 
     state.decide(id, :accepted, by_rex)
     accepted.extend(rows)
-    for subject in Subject.all {
-      expect real_audience(state, subject) == model_audience(accepted, subject)
-    }
+    for subject in Subject.all { check_audience(state, accepted, subject) }
   }
 }
