@@ -1,6 +1,6 @@
 // Finds who may be contacted about a topic, a page at a time.
 import ./consent { Statement }
-import ./history
+import ./history { comes_after }
 import ./state { State }
 
 // `overridden` is the latest opt-out that covers the topic, and `except` has the narrower topics
@@ -19,6 +19,17 @@ spec fn Member.is_borne_out(self, statements: [Statement], topic: Str) -> Bool {
 // `resume_after` is the last address that was looked at, or none if there are no more.
 pub data Page { members: List<Member>, resume_after: Text? }
 
+// A stretch of addresses includes its end, but not its start. With no end, it has all the rest.
+spec fn is_between(address: Str, after: Str?, through: Str?) -> Bool {
+  comes_after(address, after) and if through is some(end) { address <= end }
+}
+
+spec fn is_in_order(members: [Member]) -> Bool {
+  every later in 0..members.size {
+    every earlier in 0..later { members[earlier].address < members[later].address }
+  }
+}
+
 // This bounds a page's work when few people are reachable.
 const max_looked_at = 10_000
 
@@ -30,12 +41,46 @@ pub fn page(
   limit: Int,
   look_at: Int = max_looked_at,
 ) -> Page {
+  require limit > 0, look_at > 0
+
   claim every member in result.members {
     member.is_borne_out(history.about(state, member.address), topic)
   }
 
+  // Nobody in the page's stretch of addresses is left out.
+  claim every address: Text {
+    if is_between(address, after, result.resume_after)
+        and consent.may_contact(history.about(state, address), topic) {
+      any member in result.members { member.address == address }
+    }
+  }
+
+  // Nobody comes twice, on this page or the next, which starts where this one's stretch ends.
+  claim is_in_order(result.members)
+  claim every member in result.members { is_between(member.address, after, result.resume_after) }
+
+  // Each page gets further, and none is over its limit.
+  claim if result.resume_after is some(end) { comes_after(end, after) }
+  claim result.members.size <= limit
+
   var members = List<Member>(), last: Text? = after
-  for _ in 0..look_at {
+  for looked_at in 0..look_at {
+    invariant members.size <= limit and is_in_order(members)
+    invariant if looked_at == 0 {
+      last == after and members.is_empty()
+    } else {
+      last is some(end) and comes_after(end, after)
+    }
+
+    invariant every member in members { is_between(member.address, after, last) }
+    invariant every other: Text {
+      if looked_at > 0
+          and is_between(other, after, last)
+          and consent.may_contact(history.about(state, other), topic) {
+        any member in members { member.address == other }
+      }
+    }
+
     address = history.next_address(state, last) else return Page { members, resume_after: none }
     if members.size == limit { break }
     if as_member(address, history.about(state, address), topic) is some(member) {

@@ -37,8 +37,22 @@ pub fn about(state: State, address: Str) -> List<Statement> {
   statements
 }
 
+// Every address comes after none.
+pub spec fn comes_after(address: Str, after: Str?) -> Bool {
+  if after is some(last) { last < address }
+}
+
 // Returns the first address after this one that any batch names, even a pending one.
 pub fn next_address(state: State, after: Str?) -> Text? {
+  claim if result is some(next) { comes_after(next, after) }
+
+  // None is skipped.
+  claim every key: (Text, Text) {
+    if state.entries.row(key) is not none and comes_after(key.0, after) {
+      result is some(next) and next <= key.0
+    }
+  }
+
   rest = if after is some(last) { state.entries.all().after(last) } else { state.entries.all() }
   [(address, _)] = rest.limit(1).keys() else return none
   address
