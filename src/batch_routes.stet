@@ -8,7 +8,7 @@ import ./access { Marketer }
 import ./batches { Batch, Source, Stage }
 import ./lists
 import ./replies { BatchReply, PageSize }
-import ./state { database, signature }
+import ./state { database, signature, State }
 
 const max_pending_per_person = 100
 
@@ -24,6 +24,11 @@ data Upload is http.Query { source: Source, zone: Text = "UTC" }
 data Refusal is Json { error: Text, message: Text, problems: List<lists.Problem> }
 
 fn upload(marketer: Marketer, request: Request, given: Upload, file: http.Body) -> Response {
+  // What's stored is all that was read from the file.
+  claim before State.add_batch(_, _, _, stored) {
+    any lists.parse(read_from, _) returned parsed { read_from == file.bytes and parsed == stored }
+  }
+
   zone = error.check_field("zone", tzdata.load(given.zone), "must be a name such as Europe/Berlin")
 
   // Topics are never removed, so these are all still there when the batch is saved.

@@ -23,6 +23,20 @@ pub data Context { topics: Set<Text>, zone: Zone, now: Moment }
 
 // Returns every row, or fails with the first problems that it finds.
 pub fn parse(file: [u8], context: Context) -> List<Row> {
+  // The file is read to its end. No bad row is passed over, and no good one is dropped.
+  claim if succeeds { last csv.Reader.next returned false }
+  claim if succeeds { parse_row never failed }
+  claim if succeeds {
+    every parse_row(_, _) returned row { result.has(row) }
+  }
+
+  // No row is for a topic that nobody is mailed about, or dated so as to outlast later opt-outs.
+  claim if succeeds {
+    every row in result {
+      context.topics.has(row.topic) and row.when.earliest <= context.now.micros()
+    }
+  }
+
   text = file.utf8() else fail refusal(1, "the file must be UTF-8")
   parse_rows(text, context) catch csv.ParseError(e) { fail refusal(e.line, "{e.kind.message()}") }
 }

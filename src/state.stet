@@ -81,9 +81,75 @@ pub fn State.pending_count(self, member_id: Str) -> Int {
   @batches.count_by(it => it.pending_from, member_id)
 }
 
+// The statement is stored under this address and batch, whatever the batch's stage.
+pub spec fn State.has_stored(self, id: Str, address: Str, statement: Statement) -> Bool {
+  @entries.row((address, id)) is some(entry) and entry.statements.has(statement)
+}
+
+// The statement says what this row of batch `id` said, and where it said it.
+pub spec fn is_record_of(statement: Statement, id: Str, row: lists.Row) -> Bool {
+  statement.action == row.action
+    and statement.topic == row.topic
+    and statement.when == row.when
+    and statement.batch == id
+    and statement.line == row.line
+}
+
+// One of the rows says this about the address.
+pub spec fn is_listed(rows: [lists.Row], id: Str, address: Str, statement: Statement) -> Bool {
+  any row in rows { row.address == address and is_record_of(statement, id, row) }
+}
+
 pub fn State.add_batch(edit self, id: Str, take batch: Batch, rows: [lists.Row]) {
+  // Each row is stored under its own address, with its batch and line. Nothing else is, and nothing
+  // is lost.
+  claim every batch_id: Text {
+    every address: Text {
+      every statement: Statement {
+        @has_stored(batch_id, address, statement)
+          == ((old self).has_stored(batch_id, address, statement)
+            or (batch_id == id and is_listed(rows, id, address, statement)))
+      }
+    }
+  }
+
+  claim (old @batches).row(id) is none and @batches.row(id) == some(old batch)
+  claim @batches.differs_only_at(old @batches, id)
+
+  by_address = group_by_address(id, rows)
+  @batches.insert(id, batch)
+  for address, statements in by_address {
+    invariant every key: (Text, Text) {
+      if key.1 == id and not _rest.has(key.0) and by_address.get(key.0) is some(found) {
+        (old @entries).row(key) is none
+          and @entries.row(key) is some(entry)
+          and entry.statements == found
+      } else {
+        @entries.row(key) == (old @entries).row(key)
+      }
+    }
+
+    @entries.insert((address, id), Entry { statements })
+  }
+}
+
+fn group_by_address(id: Str, rows: [lists.Row]) -> Map<Text, List<Statement>> {
+  claim every address: Text {
+    every statement: Statement {
+      (result.get(address) is some(found) and found.has(statement))
+        == is_listed(rows, id, address, statement)
+    }
+  }
+
   var by_address = Map<Text, List<Statement>>()
-  for row in rows {
+  for done, row in rows {
+    invariant every address: Text {
+      every earlier: Statement {
+        (by_address.get(address) is some(found) and found.has(earlier))
+          == is_listed(rows[..done], id, address, earlier)
+      }
+    }
+
     statement = Statement {
       action: row.action,
       topic: row.topic,
@@ -95,8 +161,7 @@ pub fn State.add_batch(edit self, id: Str, take batch: Batch, rows: [lists.Row])
     by_address.get_or_insert(row.address, []).push(statement)
   }
 
-  @batches.insert(id, batch)
-  for address, statements in by_address { @entries.insert((address, id), Entry { statements }) }
+  by_address
 }
 
 // Accepting a batch edits none of its entries, so they all join the history at once.
@@ -183,6 +248,15 @@ pub State is saved_state.Stored {
       rows_are_fixed,
     )
     proved require kept_rows_are_fixed
+
+    // Evidence finds its source and its reviewer by the batch that a statement names.
+    name_their_batch = after.entries.all_changes(before.entries, ((_, id), _, later) => {
+      entry = later else return true
+      entry.statements.all(statement => statement.batch == id)
+    })
+
+    kept_name_their_batch = tx.keeps_rule("a row names the batch that it came in", name_their_batch)
+    proved require kept_name_their_batch
 
     no_audience_changed = after.topics.all_changes(before.topics, (_, _, _) => false)
       and after.batches.all_changes(

@@ -76,6 +76,22 @@ test "rows arrive with their batch, never change, and go only if it's turned dow
   })
 }
 
+test "a row names the batch that it came in" {
+  named = each("new", "done")
+  statement = Statement {
+    action: :sign_up,
+    topic: "news",
+    when: timing.undated,
+    batch: named,
+    line: 2,
+  }
+
+  expect is_allowed("mia", access.marketer, state => {
+    state.batches.insert("new", batch_by_mia)
+    state.entries.insert(("ann@x.org", "new"), Entry { statements: [statement] })
+  }) == (named == "new")
+}
+
 test "a batch is decided once, and is otherwise never changed" {
   expect not is_allowed(
     "rex",
