@@ -33,7 +33,7 @@ pub fn may_decide(member_id: Str, role: Int, batch: Batch, stage: Stage) -> Bool
   is_uploader = member_id == batch.uploaded.member_id
   match stage {
     :accepted | :rejected => role >= reviewer and not is_uploader
-    :withdrawn => is_uploader
+    :withdrawn => role >= marketer and is_uploader
     :pending => false
   }
 }

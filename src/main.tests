@@ -158,6 +158,29 @@ test "a reviewer can reject a batch, and only its uploader can withdraw it" with
   })
 }
 
+test "an uploader who has lost their role can't withdraw a batch, though it can be accepted"
+    with scenarios {
+  with_team((mia, rex) => {
+    id = upload(mia, "ann@x.org,opt_out,news,2024").text_at("id")
+    expect set_role(admin(), "mia", "no_role").status() == 204
+    expect mia.post("/batches/{id}/withdraw", "").status() == 403
+    expect accept(rex, id).status() == 200
+  })
+}
+
+test "a withdrawal that overlaps the loss of a role is done or refused" with scenarios {
+  with_team((mia, rex) => {
+    (ada, id) = (admin(), upload(mia, "ann@x.org,opt_out,news,2024").text_at("id"))
+    replies = simulate(only: [], () => tasks.map_index(2, i => {
+      if i == 0 { set_role(ada, "mia", "no_role") } else { mia.post("/batches/{id}/withdraw", "") }
+    }))
+
+    expect replies[0].status() == 204
+    outcome = (replies[1].status(), rex.get("/batches/{id}").text_at("status"))
+    expect outcome is (200, "withdrawn") | (403, "pending")
+  })
+}
+
 test "when three people decide a batch at once, one of them does" with scenarios {
   with_team((mia, rex) => {
     (ada, id) = (admin(), upload(mia, "ann@x.org,sign_up,news,2024").text_at("id"))

@@ -235,6 +235,22 @@ pub State is saved_state.Stored {
       tx.keeps_rule("only a reviewer who didn't upload a batch accepts it", second_person)
     proved require kept_second_person
 
+    turned_down_fairly = after.batches.all_changes(before.batches, (_, _, later) => {
+      batch = later else return true
+      is_uploader = tx.user_id == batch.uploaded.member_id
+      match batch.stage {
+        :rejected => tx.role >= access.reviewer and not is_uploader
+        :withdrawn => tx.role >= access.marketer and is_uploader
+        :pending | :accepted => true
+      }
+    })
+
+    kept_turned_down_fairly = tx.keeps_rule(
+      "only another reviewer rejects a batch, and only its uploader withdraws it",
+      turned_down_fairly,
+    )
+    proved require kept_turned_down_fairly
+
     rows_are_fixed = after.entries.all_changes(before.entries, ((_, id), earlier, later) => {
       match (earlier, later) {
         (none, _) => not before.batches.has(id) and after.batches.has(id)

@@ -128,6 +128,22 @@ test "only a reviewer who didn't upload a batch accepts it" {
   )
 }
 
+test "only another reviewer rejects a batch, and only its uploader withdraws it" {
+  (member_id, role, allowed) = each(
+    ("mia", 0, ""),
+    ("mia", access.marketer, "withdrawn"),
+    ("mia", access.admin, "withdrawn"),
+    ("rex", 0, ""),
+    ("rex", access.marketer, ""),
+    ("rex", access.reviewer, "rejected"),
+    ("rex", access.admin, "rejected"),
+  )
+
+  stage = each(Stage.rejected, Stage.withdrawn)
+  expect is_allowed(member_id, role, state => state.decide("first", stage, signed_by(member_id)))
+    == (stage.name == allowed)
+}
+
 test "the revision goes up when a topic is added or a batch is accepted" {
   expect not is_allowed("rex", access.reviewer, state => state.topics.put("shop", signed_by("rex")))
   expect not is_allowed("rex", access.reviewer, state => { state.revision -= 1 })
