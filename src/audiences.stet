@@ -44,13 +44,13 @@ pub fn page(
   require limit > 0, look_at > 0
 
   claim every member in result.members {
-    member.is_borne_out(history.about(state, member.address), topic)
+    member.is_borne_out(history.accepted(state, member.address), topic)
   }
 
   // Nobody in the page's stretch of addresses is left out.
   claim every address: Text {
     if is_between(address, after, result.resume_after)
-        and consent.may_contact(history.about(state, address), topic) {
+        and history.is_reachable(state, address, topic) {
       any member in result.members { member.address == address }
     }
   }
@@ -76,16 +76,14 @@ pub fn page(
     invariant every other: Text {
       if looked_at > 0
           and is_between(other, after, last)
-          and consent.may_contact(history.about(state, other), topic) {
+          and history.is_reachable(state, other, topic) {
         any member in members { member.address == other }
       }
     }
 
     address = history.next_address(state, last) else return Page { members, resume_after: none }
     if members.size == limit { break }
-    if as_member(address, history.about(state, address), topic) is some(member) {
-      members.push(member)
-    }
+    if as_member(state, address, topic) is some(member) { members.push(member) }
 
     last = address
   }
@@ -93,12 +91,14 @@ pub fn page(
   Page { members, resume_after: last }
 }
 
-fn as_member(address: Str, statements: [Statement], topic: Str) -> Member? {
-  claim (result is not none) == consent.may_contact(statements, topic)
+fn as_member(state: State, address: Str, topic: Str) -> Member? {
+  claim (result is not none) == history.is_reachable(state, address, topic)
   claim if result is some(member) {
-    member.address == address and member.is_borne_out(statements, topic)
+    member.address == address and member.is_borne_out(history.accepted(state, address), topic)
   }
 
+  statements = history.about(state, address)
+  proof consent.only_the_rows_matter(statements, history.accepted(state, address))
   verdict = consent.weigh(statements, topic)
   if verdict.status is not :reachable { return none }
   Member {

@@ -155,6 +155,18 @@ pub proof fn order_is_ignored(one: [Statement], other: [Statement], topic: Str) 
   claim weigh(one, topic).status == weigh(other, topic).status
 }
 
+pub spec fn have_same_rows(one: [Statement], other: [Statement]) -> Bool {
+  (every statement in one { other.has(statement) })
+    and every statement in other { one.has(statement) }
+}
+
+pub proof fn only_the_rows_matter(one: [Statement], other: [Statement]) {
+  require have_same_rows(one, other)
+
+  claim every topic: Text { may_contact(one, topic) == may_contact(other, topic) }
+  claim every topic: Text { has_opt_out_of(one, topic) == has_opt_out_of(other, topic) }
+}
+
 pub spec fn says_all_of(whole: [Statement], part: [Statement]) -> Bool {
   every a in part {
     any b in whole {

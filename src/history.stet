@@ -2,11 +2,34 @@
 import ./consent { Statement }
 import ./state { Entry, State }
 
-spec fn has_accepted(state: State, id: Text, address: Text, statement: Statement) -> Bool {
+pub spec fn has_accepted(state: State, id: Str, address: Str, statement: Statement) -> Bool {
   state.batches.row(id) is some(batch)
     and batch.stage is :accepted
-    and state.entries.row((address, id)) is some(entry)
-    and entry.statements.has(statement)
+    and state.has_stored(id, address, statement)
+}
+
+// Every accepted row about an address, found by looking at the whole table.
+pub spec fn accepted(state: State, address: Str) -> [Statement] {
+  opaque
+
+  claim every statement in result {
+    any id: Text { has_accepted(state, id, address, statement) }
+  }
+
+  claim every id: Text {
+    every statement: Statement {
+      if has_accepted(state, id, address, statement) { result.has(statement) }
+    }
+  }
+
+  state.entries.entries()
+    .filter(row => row.0.0 == address and state.batches.row(row.0.1)?.stage == some(:accepted))
+    .flat_map(row => row.1.statements)
+}
+
+// The rule, applied to the stored rows. Audiences and previews are both proved against this.
+pub spec fn is_reachable(state: State, address: Str, topic: Str) -> Bool {
+  consent.may_contact(accepted(state, address), topic)
 }
 
 // Returns what the accepted batches say about an address.
@@ -21,6 +44,8 @@ pub fn about(state: State, address: Str) -> List<Statement> {
       if has_accepted(state, id, address, statement) { result.has(statement) }
     }
   }
+
+  claim consent.have_same_rows(result, accepted(state, address))
 
   var statements = List<Statement>()
   entries = state.entries.all().under(address).to_list()

@@ -168,6 +168,17 @@ fn group_by_address(id: Str, rows: [lists.Row]) -> Map<Text, List<Statement>> {
 pub fn State.decide(edit self, id: Str, stage: Stage, take by: Signature) {
   require stage is not :pending
 
+  claim @batches.row(id)?.stage == some(stage) and @batches.differs_only_at(old @batches, id)
+
+  // A batch that's turned down loses all of its rows, and no other row is touched.
+  claim every key: (Text, Text) {
+    if key.1 == id and stage is not :accepted {
+      @entries.row(key) is none
+    } else {
+      @entries.row(key) == (old @entries).row(key)
+    }
+  }
+
   batch = @batches.get(id) else panic("only a batch that exists is decided")
   @batches.put(id, Batch { ..batch, stage, decided: by })
   if stage is :accepted {
