@@ -1,20 +1,54 @@
 // Works out what accepting a pending batch would do.
 import json { Json }
+import ./batches { Signature }
 import ./consent { Statement, Verdict }
 import ./history
-import ./state { Entry, State }
+import ./state { State }
 import ./topics
 
 // One address's history without the batch, and with it.
 pub data Sides { before: List<Statement>, after: List<Statement> }
 
-pub fn sides(state: State, address: Str, pending: Entry) -> Sides {
+pub fn sides(state: State, id: Str, address: Str) -> Sides {
+  claim every topic: Text {
+    result.effect_on(topic) == effect_of(state, id, address, topic)
+  }
+
   before = history.about(state, address)
-  Sides { before, after: before + pending.statements }
+  pending = state.entries.get((address, id)) else panic("the batch names this address")
+  after = before + pending.statements
+  proof consent.only_the_rows_matter(before, history.accepted(state, address))
+  proof consent.only_the_rows_matter(after, with_batch(state, id, address))
+  Sides { before, after }
 }
 
 pub type Effect = becomes_reachable | becomes_unreachable
 pub Effect is Json
+
+spec fn effect_between(was_reachable: Bool, is_reachable: Bool) -> Effect? {
+  match (was_reachable, is_reachable) {
+    (false, true) => :becomes_reachable
+    (true, false) => :becomes_unreachable
+    else => none
+  }
+}
+
+// What a preview has to say of one address and topic.
+pub spec fn effect_of(state: State, id: Str, address: Str, topic: Str) -> Effect? {
+  effect_between(
+    history.is_reachable(state, address, topic),
+    consent.may_contact(with_batch(state, id, address), topic),
+  )
+}
+
+spec fn with_batch(state: State, id: Str, address: Str) -> [Statement] {
+  pending = state.entries.row((address, id)) else return history.accepted(state, address)
+  history.accepted(state, address) + pending.statements
+}
+
+spec fn Sides.effect_on(self, topic: Str) -> Effect? {
+  effect_between(consent.may_contact(@before, topic), consent.may_contact(@after, topic))
+}
 
 pub data Change { effect: Effect, before: Verdict, after: Verdict }
 
@@ -42,7 +76,7 @@ pub data Total is Json { topic: Text, become_reachable: Int, become_unreachable:
 pub fn totals(state: State, id: Str) -> List<Total> {
   var differences = Map<(Text, Effect), Int>()
   for row in state.entries.all_with_key(it => it.batch, id) {
-    both = sides(state, row.key().0, row.value())
+    both = sides(state, id, row.key().0)
     for topic in Set.of(both.after.map(statement => copy statement.topic)) {
       if both.change(topic) is some(here) {
         differences.get_or_insert((topic, here.effect), 0) += 1
@@ -70,4 +104,25 @@ fn sum_down_to(topic: Str, effect: Effect, differences: Map<(Text, Effect), Int>
   }
 
   sum
+}
+
+// Accepting a batch has just the effect that its preview shows, on every address and topic. That
+// includes the addresses that it doesn't name. Nothing calls this, but it's proved.
+pub fn accepting_does_what_was_shown(
+  edit state: State,
+  id: Str,
+  by: Signature,
+  address: Str,
+  topic: Str,
+) {
+  claim effect_of(old state, id, address, topic) == effect_between(
+    history.is_reachable(old state, address, topic),
+    history.is_reachable(state, address, topic),
+  )
+
+  state.decide(id, :accepted, by)
+  proof consent.only_the_rows_matter(
+    history.accepted(state, address),
+    with_batch(old state, id, address),
+  )
 }

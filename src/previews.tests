@@ -102,8 +102,7 @@ fn previewed(state: State, id: Str, subject: Subject, effect: Effect) -> List<Te
     .all_with_key(it => it.batch, id)
     .to_list()
     .filter(
-      (((address, _), entry)) => sides(state, address, entry).change(subject.topic)?.effect
-        == some(effect)
+      (((address, _), _)) => sides(state, id, address).change(subject.topic)?.effect == some(effect)
     )
     .map((((address, _), _)) => copy address)
 }

@@ -39,8 +39,8 @@ fn preview_topic(_: Marketer, request: Request, id: Str, topic: Str, paging: Pag
     _ = state.pending_batch(id)
     if not state.has_topic(topic) { fail error.not_found() }
     entries = state.entries.all_with_key(it => it.batch, id)
-    page = entries.page(paging.from, paging.limit, ((address, _), entry) => {
-      change = try previews.sides(state, address, entry).change(topic)
+    page = entries.page(paging.from, paging.limit, ((address, _), _) => {
+      change = try previews.sides(state, id, address).change(topic)
       ChangeReply {
         address,
         effect: change.effect,
@@ -57,6 +57,11 @@ fn preview_topic(_: Marketer, request: Request, id: Str, topic: Str, paging: Pag
 data Approval is Json { revision: Int }
 
 fn accept(reviewer: Reviewer, request: Request, id: Str, approval: Approval) -> Response {
+  // It's this batch that's accepted, and only at the revision that the reviewer saw.
+  claim before State.decide(state, decided, stage, _) {
+    decided == id and stage is :accepted and state.revision == approval.revision
+  }
+
   database.write(request, reviewer.caller, (state, tx) => {
     check_may_decide(state, tx, id, :accepted)
     state.check_revision(approval.revision)

@@ -59,6 +59,24 @@ pub fn State.add_topic(edit self, topic: Str, take by: Signature) {
   @revision += 1
 }
 
+// Nothing that an audience or a preview is worked out from has changed. That's the topics, which
+// batches are accepted, and the rows of those and of any batch that's still pending.
+spec fn State.looks_the_same_as(self, before: State) -> Bool {
+  (every topic: Text {
+    (@topics.row(topic) is none) == (before.topics.row(topic) is none)
+  })
+    and (every id: Text {
+      (@stage_of(id) == some(:accepted)) == (before.stage_of(id) == some(:accepted))
+    })
+    and every key: (Text, Text) {
+      if before.stage_of(key.1) is not none and @stage_of(key.1) is some(:pending | :accepted) {
+        @entries.row(key) == before.entries.row(key)
+      }
+    }
+}
+
+spec fn State.stage_of(self, id: Str) -> Stage? { @batches.row(id)?.stage }
+
 // Fails if an audience may have changed since the caller saw this revision.
 pub fn State.check_revision(self, seen: Int) {
   if seen != @revision {
@@ -295,5 +313,10 @@ pub State is saved_state.Stored {
     kept_is_counted =
       tx.keeps_rule("the revision goes up when a topic is added or a batch is accepted", is_counted)
     proved require kept_is_counted
+
+    // So a preview or an export stays true for as long as the revision is the same.
+    if not tx.skips_proof {
+      proved require if after.revision == before.revision { after.looks_the_same_as(before) }
+    }
   }
 }
