@@ -1,6 +1,10 @@
 // The consent history, which is the rows of the accepted batches.
+part import_order
+
+import ./batches { Batch, Signature, Stage }
 import ./consent { Statement }
-import ./state { Entry, State }
+import ./lists
+import ./state { Entry, State, is_listed }
 
 pub spec fn has_accepted(state: State, id: Str, address: Str, statement: Statement) -> Bool {
   state.batches.row(id) is some(batch)

@@ -75,7 +75,7 @@ spec fn State.looks_the_same_as(self, before: State) -> Bool {
     }
 }
 
-spec fn State.stage_of(self, id: Str) -> Stage? { @batches.row(id)?.stage }
+pub spec fn State.stage_of(self, id: Str) -> Stage? { @batches.row(id)?.stage }
 
 // Fails if an audience may have changed since the caller saw this revision.
 pub fn State.check_revision(self, seen: Int) {

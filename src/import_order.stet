@@ -1,0 +1,163 @@
+// Proves that the order of imports doesn't matter, starting from the uploaded rows. The server
+// never runs any of this.
+part of history
+
+// The changes that the routes make to batches and their rows.
+pub type Step = upload(Text, Batch, List<lists.Row>) | decide(Text, Stage, Signature)
+
+// Two new servers may upload, accept and turn down batches in any order. If the batches that they
+// accepted have the same rows between them, however those were split up or repeated, then they have
+// the same audiences.
+pub fn order_of_imports_is_ignored(
+  one: [Step],
+  other: [Step],
+  address: Str,
+  topic: Str,
+) -> ProofOnly<Bool> {
+  claim result
+
+  (first, second) = (replay(one), replay(other))
+  spec have_same_rows =
+    has_all_rows_of(first, one, second, other) and has_all_rows_of(second, other, first, one)
+  prove if have_same_rows {
+    consent.says_all_of(accepted(first, address), accepted(second, address))
+  } by {
+    carries_over(first, one, second, other, address)
+  }
+
+  prove if have_same_rows {
+    consent.says_all_of(accepted(second, address), accepted(first, address))
+  } by {
+    carries_over(second, other, first, one, address)
+  }
+
+  proof_only(
+    if have_same_rows {
+      is_reachable(first, address, topic) == is_reachable(second, address, topic)
+    }
+  )
+}
+
+// Each row of each upload that `part` accepted is also in one that `whole` accepted, on any line.
+spec fn has_all_rows_of(
+  whole: State,
+  whole_steps: [Step],
+  part: State,
+  part_steps: [Step],
+) -> Bool {
+  every row in accepted_rows(part, part_steps) {
+    any same in accepted_rows(whole, whole_steps) {
+      (row.address, row.action, row.topic, row.when)
+        == (same.address, same.action, same.topic, same.when)
+    }
+  }
+}
+
+spec fn accepted_rows(state: State, steps: [Step]) -> [lists.Row] {
+  opaque
+
+  claim every step in steps {
+    if step is :upload(id, _, rows) and state.stage_of(id) == some(:accepted) {
+      every row in rows { result.has(row) }
+    }
+  }
+
+  claim every row in result {
+    any step in steps {
+      step is :upload(id, _, rows) and state.stage_of(id) == some(:accepted) and rows.has(row)
+    }
+  }
+
+  steps.flat_map(step => match step {
+    :upload(id, _, rows) if state.stage_of(id) == some(:accepted) => rows
+    else => []
+  })
+}
+
+fn replay(steps: [Step]) -> State {
+  claim has_just_uploads(result, steps)
+
+  var state = State {}
+  for done, step in steps {
+    invariant has_just_uploads(state, steps[..done])
+    invariant every earlier in steps[..done] {
+      if earlier is :upload(id, _, _) { state.batches.row(id) is not none }
+    }
+
+    match step {
+      :upload(id, batch, rows) => state.add_batch(id, batch, rows)
+      // `State.rules` refuses any other decision.
+      :decide(id, stage, by) => if state.batches.get(id)?.stage == some(:pending)
+          and stage is not :pending {
+        state.decide(id, stage, by)
+      }
+    }
+  }
+
+  state
+}
+
+// Every stored row was uploaded, and a batch that wasn't turned down still has all of its rows.
+spec fn has_just_uploads(state: State, steps: [Step]) -> Bool {
+  every id: Text {
+    every address: Text {
+      every statement: Statement {
+        if state.stage_of(id) is not some(:rejected | :withdrawn) {
+          state.has_stored(id, address, statement) == was_uploaded(steps, id, address, statement)
+        }
+      }
+    }
+  }
+}
+
+spec fn was_uploaded(steps: [Step], id: Str, address: Str, statement: Statement) -> Bool {
+  any step in steps {
+    step is :upload(its_id, _, rows) and its_id == id and is_listed(rows, id, address, statement)
+  }
+}
+
+proof fn carries_over(
+  whole: State,
+  whole_steps: [Step],
+  part: State,
+  part_steps: [Step],
+  address: Str,
+) {
+  require has_just_uploads(whole, whole_steps), has_just_uploads(part, part_steps)
+  require has_all_rows_of(whole, whole_steps, part, part_steps)
+
+  claim consent.says_all_of(accepted(whole, address), accepted(part, address))
+
+  history_is_the_accepted_rows(whole, whole_steps, address)
+  history_is_the_accepted_rows(part, part_steps, address)
+}
+
+proof fn history_is_the_accepted_rows(state: State, steps: [Step], address: Str) {
+  require has_just_uploads(state, steps)
+
+  claim every statement in accepted(state, address) {
+    any row in accepted_rows(state, steps) { row.address == address and says(statement, row) }
+  }
+
+  claim every row in accepted_rows(state, steps) {
+    if row.address == address {
+      any statement in accepted(state, address) { says(statement, row) }
+    }
+  }
+
+  prove every step in steps {
+    if step is :upload(id, _, rows) and state.stage_of(id) == some(:accepted) {
+      every row in rows {
+        if row.address == address { accepted(state, address).has(record_of(id, row)) }
+      }
+    }
+  }
+}
+
+spec fn says(statement: Statement, row: lists.Row) -> Bool {
+  statement.action == row.action and statement.topic == row.topic and statement.when == row.when
+}
+
+spec fn record_of(id: Str, row: lists.Row) -> Statement {
+  Statement { action: row.action, topic: row.topic, when: row.when, batch: id, line: row.line }
+}
