@@ -196,6 +196,21 @@ pub proof fn exceptions_are_enough(history: [Statement], topic: Str, narrow: Str
   }
 }
 
+// If none of someone's rows name a topic, they stand on it as they do on its parent.
+pub proof fn an_unnamed_topic_is_like_its_parent(history: [Statement], topic: Str) {
+  require every statement in history { statement.topic != topic }
+
+  claim may_contact(history, topic)
+    == (topics.parent(topic) is some(above) and may_contact(history, above))
+
+  prove every statement in history {
+    covers(statement.topic, topic)
+      == (topics.parent(topic) is some(above) and covers(statement.topic, above))
+  } by {
+    topics.covering_follows_the_tree(statement.topic, topic)
+  }
+}
+
 // Learning of one more opt-out never makes anyone reachable, whatever its topic and its date.
 pub proof fn an_opt_out_never_opens_a_topic(
   before: [Statement],

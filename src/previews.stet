@@ -1,4 +1,6 @@
 // Works out what accepting a pending batch would do.
+part preview_sums
+
 import json { Json }
 import ./batches { Signature }
 import ./consent { Statement, Verdict }
@@ -7,7 +9,8 @@ import ./state { State }
 import ./topics
 
 // One address's history without the batch, and with it.
-pub data Sides { before: List<Statement>, after: List<Statement> }
+pub type Sides { before: List<Statement>, after: List<Statement> }
+  claim every statement in @before { @after.has(statement) }
 
 pub fn sides(state: State, id: Str, address: Str) -> Sides {
   claim every topic: Text {
@@ -35,6 +38,7 @@ spec fn effect_between(was_reachable: Bool, is_reachable: Bool) -> Effect? {
 
 // What a preview has to say of one address and topic.
 pub spec fn effect_of(state: State, id: Str, address: Str, topic: Str) -> Effect? {
+  opaque
   effect_between(
     history.is_reachable(state, address, topic),
     consent.may_contact(with_batch(state, id, address), topic),
@@ -74,18 +78,38 @@ pub data Total is Json { topic: Text, become_reachable: Int, become_unreachable:
 // rows name has the same verdict as its parent. So for each topic that they do name, this records
 // how it differs from its parent, and a topic's total is the sum of those from the root down to it.
 pub fn totals(state: State, id: Str) -> List<Total> {
-  var differences = Map<(Text, Effect), Int>()
-  for row in state.entries.all_with_key(it => it.batch, id) {
-    both = sides(state, id, row.key().0)
-    for topic in Set.of(both.after.map(statement => copy statement.topic)) {
-      if both.change(topic) is some(here) {
-        differences.get_or_insert((topic, here.effect), 0) += 1
-      }
+  claim every total in result {
+    state.topic_names().has(total.topic)
+      and total.become_reachable
+        == count_of(state, id, addresses_in(state, id), total.topic, :becomes_reachable)
+      and total.become_unreachable
+        == count_of(state, id, addresses_in(state, id), total.topic, :becomes_unreachable)
+  }
 
-      if topics.parent(topic) is some(parent) and both.change(parent) is some(above) {
-        differences.get_or_insert((topic, above.effect), 0) -= 1
+  // A topic is left out only if nothing would change in it.
+  claim every topic in state.topic_names() {
+    every address in addresses_in(state, id) {
+      if effect_of(state, id, address, topic) is not none {
+        any total in result { total.topic == topic }
       }
     }
+  }
+
+  addresses = addresses_in(state, id)
+  var differences = Differences()
+  for done, address in addresses {
+    invariant are_differences(differences, state, id, addresses[..done])
+
+    add_differences(edit differences, sides(state, id, address))
+  }
+
+  prove every topic: Text {
+    every effect: Effect {
+      sum_on_path(topic, effect, differences) == count_of(state, id, addresses, topic, effect)
+    }
+  } by {
+    differences_add_up(differences, state, id, addresses, topic, :becomes_reachable)
+    differences_add_up(differences, state, id, addresses, topic, :becomes_unreachable)
   }
 
   state.topic_names()
@@ -97,13 +121,73 @@ pub fn totals(state: State, id: Str) -> List<Total> {
     .filter(total => total.become_reachable > 0 or total.become_unreachable > 0)
 }
 
-fn sum_down_to(topic: Str, effect: Effect, differences: Map<(Text, Effect), Int>) -> Int {
-  var sum = 0
-  for (named, counted), difference in differences {
-    if counted == effect and topics.covers(named, topic) { sum += difference }
+// Returns each address that the batch names, once and in order.
+fn addresses_in(state: State, id: Str) -> List<Text> {
+  claim every address: Text {
+    result.has(address) == (state.entries.row((address, id)) is not none)
   }
 
-  sum
+  claim every later in 0..result.size {
+    every earlier in 0..later { result[earlier] < result[later] }
+  }
+
+  state.entries.all_with_key(it => it.batch, id).keys().map(((address, _)) => copy address)
+}
+
+// How many of these addresses the batch has this effect on.
+spec fn count_of(state: State, id: Str, addresses: [Text], topic: Str, effect: Effect) -> Int {
+  addresses.count(address => effect_of(state, id, address, topic) == some(effect))
+}
+
+// How many more addresses have an effect in a topic than have it in the topic's parent.
+type Differences = Map<(Text, Effect), Int>
+
+fn add_differences(edit differences: Differences, both: Sides) {
+  claim every topic: Text {
+    every effect: Effect {
+      (differences.get((topic, effect)) else 0)
+        == ((old differences).get((topic, effect)) else 0) + both.difference(topic, effect)
+    }
+  }
+
+  named = Set.of(both.after.map(statement => copy statement.topic))
+  for topic in named {
+    invariant every other: Text {
+      every effect: Effect {
+        (differences.get((other, effect)) else 0)
+          == ((old differences).get((other, effect)) else 0)
+            + if named.has(other) and not _rest.has(other) {
+              both.difference(other, effect)
+            } else {
+              0
+            }
+      }
+    }
+
+    if both.change(topic) is some(here) { differences.get_or_insert((topic, here.effect), 0) += 1 }
+
+    if topics.parent(topic) is some(parent) and both.change(parent) is some(above) {
+      differences.get_or_insert((topic, above.effect), 0) -= 1
+    }
+  }
+
+  prove every topic: Text {
+    if not named.has(topic) { both.is_like_parent(topic) }
+  } by {
+    unnamed_is_like_parent(both, topic)
+  }
+}
+
+fn sum_down_to(topic: Str, effect: Effect, differences: Differences) -> Int {
+  claim result == sum_on_path(topic, effect, differences)
+
+  var sum = 0, at = topic
+  loop {
+    invariant sum + sum_on_path(at, effect, differences) == sum_on_path(topic, effect, differences)
+
+    sum += differences.get((at, effect)) else 0
+    at = topics.parent(at) else return sum
+  }
 }
 
 // Accepting a batch has just the effect that its preview shows, on every address and topic. That

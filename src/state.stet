@@ -49,6 +49,10 @@ pub fn State.has_topic(self, topic: Str) -> Bool { topic == topics.root or @topi
 
 // Returns the root, and then the other topics by name.
 pub fn State.topic_names(self) -> List<Text> {
+  claim every topic: Text {
+    result.has(topic) == (topic == topics.root or @topics.row(topic) is not none)
+  }
+
   var names: List<Text> = [topics.root]
   names.append(@topics.all().keys())
   names
