@@ -40,7 +40,7 @@
 - The evidence is the sign-up whose earliest possible time is latest, and the opt-out whose last
   possible time is. Of rows that tie, the first to be uploaded is shown.
 - Accepting a batch or adding a topic makes earlier previews out of date. It also stops an export
-  that's under way: the next page gets 409 `stale`, and a CSV download breaks off.
+  or a preview's list that's under way: the next page gets 409 `stale`, and a CSV download breaks off.
 - In a CSV export, a cell that a spreadsheet could run begins with `'`. That includes an address that
   begins with `+`, `-` or `=`, which the JSON export gives exactly.
 - A rejected or withdrawn batch stays in the list of batches, and its rows are deleted.

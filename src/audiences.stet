@@ -1,6 +1,6 @@
 // Finds who may be contacted about a topic, a page at a time.
 import ./consent { Statement }
-import ./history { comes_after }
+import ./history { comes_after, is_between }
 import ./state { State }
 
 // `overridden` is the latest opt-out that covers the topic, and `except` has the narrower topics
@@ -18,11 +18,6 @@ spec fn Member.is_borne_out(self, statements: [Statement], topic: Str) -> Bool {
 
 // `resume_after` is the last address that was looked at, or none if there are no more.
 pub data Page { members: List<Member>, resume_after: Text? }
-
-// A stretch of addresses includes its end, but not its start. With no end, it has all the rest.
-spec fn is_between(address: Str, after: Str?, through: Str?) -> Bool {
-  comes_after(address, after) and if through is some(end) { address <= end }
-}
 
 spec fn is_in_order(members: [Member]) -> Bool {
   every later in 0..members.size {

@@ -71,6 +71,11 @@ pub spec fn comes_after(address: Str, after: Str?) -> Bool {
   if after is some(last) { last < address }
 }
 
+// A stretch of addresses includes its end, but not its start. With no end, it has all the rest.
+pub spec fn is_between(address: Str, after: Str?, through: Str?) -> Bool {
+  comes_after(address, after) and if through is some(end) { address <= end }
+}
+
 // Returns the first address after this one that any batch names, even a pending one.
 pub fn next_address(state: State, after: Str?) -> Text? {
   claim if result is some(next) { comes_after(next, after) }

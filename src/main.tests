@@ -386,6 +386,22 @@ test "a batch can't be accepted on a preview that's out of date" with scenarios 
   })
 }
 
+// Otherwise the last page's revision would get the batch accepted, though Ann was never shown.
+test "a preview's list can't go on once the history has changed" with scenarios {
+  with_team((mia, rex) => {
+    rows = "ann@x.org,opt_out,news,\nbo@x.org,sign_up,news,\ncy@x.org,sign_up,news,"
+    path = "/batches/{upload(mia, rows).text_at("id")}/preview/news"
+    first = rex.get("{path}?limit=1")
+    expect first.text_at("changes.0.address") == "bo@x.org"
+
+    _ = import_rows(mia, rex, "ann@x.org,sign_up,news,2024")
+    rest = rex.get("{path}?from={first.text_at("next")}")
+    expect rest.status() == 409 and rest.text_at("error") == "stale"
+    expect rex.get("{path}?from=nonsense").status() == 400
+    expect rex.get(path).text_at("changes.0.address") == "ann@x.org"
+  })
+}
+
 test "of two batches that are accepted at once, the second needs a new preview" with scenarios {
   with_team((mia, rex) => {
     names = ["ann@x.org", "bo@x.org"]

@@ -97,14 +97,17 @@ fn check_audience(state: State, accepted: [Said], subject: Subject) {
   }
 }
 
+// Reads the preview one change at a time.
 fn previewed(state: State, id: Str, subject: Subject, effect: Effect) -> List<Text> {
-  state.entries
-    .all_with_key(it => it.batch, id)
-    .to_list()
-    .filter(
-      (((address, _), _)) => sides(state, id, address).change(subject.topic)?.effect == some(effect)
-    )
-    .map((((address, _), _)) => copy address)
+  var found = List<Text>(), after: Text? = none
+  loop {
+    next = page(state, id, subject.topic, after, 1)
+    for (address, change) in next.changes {
+      if change.effect == effect { found.push(address) }
+    }
+
+    after = next.resume_after else return found
+  }
 }
 
 test "each preview and each audience is the model's, whichever batch is accepted next" (

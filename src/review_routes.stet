@@ -6,8 +6,9 @@ import server/saved_state { Tx }
 import server/verbs { Verbs }
 import ./access { Marketer, Reviewer }
 import ./batches { Stage }
+import ./cursors { Paging }
 import ./previews { Effect, Total }
-import ./replies { Explanation, Paging }
+import ./replies { Explanation }
 import ./state { database, signature, State }
 
 pub fn add_routes(edit router: http.Router<Text>) {
@@ -38,18 +39,16 @@ fn preview_topic(_: Marketer, request: Request, id: Str, topic: Str, paging: Pag
   database.read(request, state => {
     _ = state.pending_batch(id)
     if not state.has_topic(topic) { fail error.not_found() }
-    entries = state.entries.all_with_key(it => it.batch, id)
-    page = entries.page(paging.from, paging.limit, ((address, _), _) => {
-      change = try previews.sides(state, id, address).change(topic)
-      ChangeReply {
-        address,
-        effect: change.effect,
-        before: replies.explanation(state, change.before),
-        after: replies.explanation(state, change.after),
-      }
+    page = previews.page(state, id, topic, cursors.resume(state, paging.from), paging.limit)
+    changes = page.changes.map(((address, change)) => ChangeReply {
+      address,
+      effect: change.effect,
+      before: replies.explanation(state, change.before),
+      after: replies.explanation(state, change.after),
     })
 
-    ChangePage { revision: state.revision, changes: page.items, next: page.next }
+    next = page.resume_after.map(last => cursors.next(state, last))
+    ChangePage { revision: state.revision, changes, next }
   })
 }
 

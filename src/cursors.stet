@@ -1,0 +1,46 @@
+// A place in a list of addresses. It's only good at its revision, so that one export or preview
+// never mixes two histories. An export could otherwise keep someone whose opt-out was accepted
+// halfway through, and a reviewer could accept a change that no page showed.
+import codec
+import error
+import server/http
+import ./replies { PageSize }
+import ./state { State }
+
+pub data Paging is http.Query { from: Text? = none, limit: PageSize = 100 }
+
+data Cursor { revision: Int, after: Text }
+
+// Returns a page's `next`, given the last address that the page covers.
+pub fn next(state: State, after: Str) -> Text {
+  claim if state.revision >= 0 {
+    decode(result) == some(Cursor { revision: state.revision, after })
+  }
+
+  Cursor { revision: state.revision, after }.encode()
+}
+
+// Returns the address that a page starts after, or none for the first page.
+pub fn resume(state: State, from: Str?) -> Text? {
+  // It's refused unless it was made at this revision.
+  claim if succeeds {
+    match from {
+      none => result is none
+      some(encoded) => decode(encoded) is some(cursor)
+        and cursor.revision == state.revision
+        and result == some(cursor.after)
+    }
+  }
+
+  encoded = try from
+  cursor = error.check_field("from", decode(encoded), "must be an earlier page's next")
+  state.check_revision(cursor.revision)
+  cursor.after
+}
+
+fn Cursor.encode(self) -> Text { "{@revision}-{codec.hex(@after)}" }
+
+fn decode(encoded: Str) -> Cursor? {
+  (revision, after) = encoded.cut('-')
+  Cursor { revision: try revision.to_int(), after: try (try codec.from_hex(try after)).utf8() }
+}
