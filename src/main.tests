@@ -1,10 +1,12 @@
 // These tests run the real server on a simulated network, disk and clock.
 import csv
+import json
 import tasks
 import server/access_test { Customer }
 import server/request_search
 import server/scenarios { Reply, TestClient, anonymous, as_user, kill, start }
 import server/two_worlds
+import ./model { Said, Subject }
 
 fn with_server(scene: fn()) {
   scenarios.run(main, settings: ["ADMIN_NAME=ada", "ADMIN_PASSWORD=ada long password"], scene)
@@ -481,6 +483,109 @@ test "a download that overlaps an acceptance is from before it, from after it, o
     if replies[0].end is :status(200) { expect replies[0].body.lines().size is 1_002 | 1_000 }
     expect mia.get("/audiences/news/csv").body.lines().size == 1_000
   })
+}
+
+type Rows = List<Said> where 1 <= it.size <= 6
+type Fate = accepted | rejected | withdrawn | left_pending
+
+// `turn` gives the order in which the lists are decided, once all have been uploaded.
+data Import { rows: Rows, fate: Fate, turn: u8 }
+type Imports = List<Import> where it.size <= 4
+
+// The rows of each accepted batch, by its id.
+type Accepted = Map<Text, List<Said>>
+
+fn all_rows(accepted: Accepted) -> List<Said> { accepted.values().flat_map(rows => copy rows) }
+
+// The proofs stop at the routes, so this compares what's really sent with the plain model.
+test "the server's previews, audiences and evidence are the model's" (imports: Imports)
+    with scenarios {
+  set_time_limit(120s)
+  with_server(() => {
+    (mia, rex) = (hire("mia", "marketer"), hire("rex", "reviewer"))
+    for subject in Subject.all[1..] { expect add_topic(rex, subject.topic).status() == 201 }
+    ids = imports.map(
+      it => upload(mia, it.rows.map(row => row.csv_line()).join("\n")).text_at("id")
+    )
+
+    var accepted = Accepted()
+    for at in List.filled_by(imports.size, i => i).sorted_by(i => imports[i].turn) {
+      (id, rows) = (ids[at], imports[at].rows)
+      seen = check_preview(rex, id, all_rows(accepted), rows)
+      match imports[at].fate {
+        :accepted => {
+          expect accept_at(rex, id, seen).status() == 200
+          accepted[id] = rows
+        }
+        :rejected => expect rex.post("/batches/{id}/reject", "").status() == 200
+        :withdrawn => expect mia.post("/batches/{id}/withdraw", "").status() == 200
+        :left_pending => {}
+      }
+    }
+
+    kill()
+    start([])
+    for subject in Subject.all { check_audience(mia, subject, accepted) }
+  })
+}
+
+// Returns the preview's revision.
+fn check_preview(client: TestClient, id: Str, accepted: [Said], rows: [Said]) -> Int {
+  var totals = List<Text>()
+  for subject in Subject.all {
+    (before, after) = (model.audience(accepted, subject), model.audience(accepted + rows, subject))
+    changed = (before + after).filter(it => before.has(it) != after.has(it)).sorted()
+    listed = client.get("/batches/{id}/preview/{subject.topic}")
+    expect listed.int_at("changes.size") == changed.size
+    for i, address in changed {
+      expect listed.text_at("changes.{i}.address") == address
+      expect (listed.text_at("changes.{i}.effect") == "becomes_reachable") == after.has(address)
+      expect (listed.text_at("changes.{i}.before.status") == "reachable") == before.has(address)
+      expect (listed.text_at("changes.{i}.after.status") == "reachable") == after.has(address)
+    }
+
+    if changed.is_empty() { continue }
+    totals.push(
+      json.object()
+        .put("topic", subject.topic)
+        .put("become_reachable", changed.count(it => after.has(it)))
+        .put("become_unreachable", changed.count(it => before.has(it)))
+        .finish()
+    )
+  }
+
+  preview = client.get("/batches/{id}/preview")
+  expect preview.json_at("topics") == "[{totals.join(",")}]"
+  preview.int_at("revision")
+}
+
+fn check_audience(client: TestClient, subject: Subject, accepted: Accepted) {
+  rows = all_rows(accepted)
+  expected = model.audience(rows, subject)
+  page = client.get("/audiences/{subject.topic}")
+  sheet = csv.rows(client.get("/audiences/{subject.topic}/csv").body, ',')[1..]
+  expect page.int_at("audience.size") == expected.size and sheet.size == expected.size
+
+  for i, address in expected {
+    except = model.exceptions(rows, subject, address)
+    expect page.text_at("audience.{i}.address") == address and sheet[i][0] == address
+    expect page.json_at("audience.{i}.except") == json.encode(except)
+    expect sheet[i][1] == except.join(" ")
+
+    // The evidence points to an uploaded line, which is enough to allow the mailing by itself.
+    evidence = "audience.{i}.sign_up"
+    (batch, line) = (page.text_at("{evidence}.batch"), page.int_at("{evidence}.line"))
+    sign_up = accepted[batch][line - 2]
+    (topic, when) = (page.text_at("{evidence}.topic"), page.text_at("{evidence}.when"))
+    expect sign_up.csv_line() == "{address},sign_up,{topic},{when}"
+    expect model.audience(rows.filter(row => not row.is_sign_up) + [sign_up], subject) == [address]
+    expect sheet[i][2..8].join(",") == "{topic},{when},UTC,shop,{batch},{line}"
+  }
+
+  for who in ["ann@x.org", "bo@x.org"] {
+    standing = json.parse(client.get("/addresses/{who}").body).at("topics").at(subject.topic)
+    expect (standing.at("status").text() == "reachable") == expected.has(who)
+  }
 }
 
 // The next tests find each route by themselves. This adds a person in each role, and a batch in

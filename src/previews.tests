@@ -1,61 +1,9 @@
-// Tests audiences and previews against a plain model. It's written from the spec's words, and calls
-// none of the program's code.
+// Tests audiences and previews against the plain model.
 import zone { Zone }
 import ./audiences
 import ./batches { Batch, Signature }
 import ./lists
-
-// `path` is the topic and those above it.
-table Subject | topic: Str        | path: Str {
-  everything  | "all"             | "all"
-  news        | "news"            | "all news"
-  sport       | "news.sport"      | "all news news.sport"
-  golf        | "news.sport.golf" | "all news news.sport news.sport.golf"
-  newsletter  | "newsletter"      | "all newsletter"
-}
-
-// `ticks` are the points on a toy timeline at which it could have happened.
-table Dated      | written: Str           | ticks: Str {
-  unknown        | ""                     | "012345678"
-  year           | "2024"                 | "1234567"
-  february       | "2024-02"              | "2"
-  march          | "2024-03"              | "345"
-  first_of_march | "2024-03-01"           | "34"
-  midnight       | "2024-03-01T00:00:00Z" | "3"
-  april          | "2024-04"              | "6"
-}
-
-type Person = ann | bo
-data Said { who: Person, is_sign_up: Bool, subject: Subject, dated: Dated }
-
-fn model_audience(rows: [Said], subject: Subject) -> List<Text> {
-  Person.all
-    .filter(who => {
-      theirs = rows.filter(row => row.who == who and subject.path.split(' ').has(row.subject.topic))
-      (sign_ups, opt_outs) =
-        (theirs.filter(row => row.is_sign_up), theirs.filter(row => not row.is_sign_up))
-      not sign_ups.is_empty()
-        and opt_outs.all(left => sign_ups.any(joined => is_later(joined, left)))
-    })
-    .map(who => "{who}@x.org")
-}
-
-// Returns the subjects at or beneath this one that the address left, and is still out of.
-fn model_except(rows: [Said], subject: Subject, address: Str) -> List<Text> {
-  Subject.all
-    .filter(narrow => {
-      narrow.path.split(' ').has(subject.topic)
-        and rows.any(
-          row => "{row.who}@x.org" == address and not row.is_sign_up and row.subject == narrow
-        )
-        and not model_audience(rows, narrow).has(address)
-    })
-    .map(narrow => copy narrow.topic)
-}
-
-fn is_later(one: Said, other: Said) -> Bool {
-  one.dated.ticks.bytes.all(mine => other.dated.ticks.bytes.all(theirs => mine > theirs))
-}
+import ./model { Said, Subject }
 
 const by_rex = Signature { member_id: "rex", name: "rex", at: Moment.epoch() }
 
@@ -69,12 +17,7 @@ fn with_topics() -> State {
 }
 
 fn upload(edit state: State, id: Str, said: [Said]) {
-  var file = "address,action,topic,when\n"
-  for row in said {
-    action = if row.is_sign_up { "sign_up" } else { "opt_out" }
-    file.add("{row.who}@x.org,{action},{row.subject.topic},{row.dated.written}\n")
-  }
-
+  file = "address,action,topic,when\n" + said.map(row => row.csv_line()).join("\n")
   context = lists.Context {
     topics: Set.of(state.topic_names()),
     zone: Zone.new_utc(),
@@ -91,9 +34,9 @@ fn upload(edit state: State, id: Str, said: [Said]) {
 
 fn check_audience(state: State, accepted: [Said], subject: Subject) {
   members = audiences.page(state, subject.topic, none, 10).members
-  expect members.map(member => copy member.address) == model_audience(accepted, subject)
+  expect members.map(member => copy member.address) == model.audience(accepted, subject)
   for member in members {
-    expect member.except == model_except(accepted, subject, member.address)
+    expect member.except == model.exceptions(accepted, subject, member.address)
   }
 }
 
@@ -122,7 +65,7 @@ test "each preview and each audience is the model's, whichever batch is accepted
     var expected = List<Total>()
     for subject in Subject.all {
       (before, after) =
-        (model_audience(accepted, subject), model_audience(accepted + rows, subject))
+        (model.audience(accepted, subject), model.audience(accepted + rows, subject))
       (gained, lost) =
         (after.filter(it => not before.has(it)), before.filter(it => not after.has(it)))
       expect previewed(state, id, subject, :becomes_reachable) == gained

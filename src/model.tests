@@ -1,0 +1,59 @@
+// A plain model of who may be contacted. It's written from the spec's words, and calls none of the
+// program's code.
+
+// `path` is the topic and those above it.
+pub table Subject | topic: Str        | path: Str {
+  everything      | "all"             | "all"
+  news            | "news"            | "all news"
+  sport           | "news.sport"      | "all news news.sport"
+  golf            | "news.sport.golf" | "all news news.sport news.sport.golf"
+  newsletter      | "newsletter"      | "all newsletter"
+}
+
+// `ticks` are the points on a toy timeline at which it could have happened.
+pub table Dated  | written: Str           | ticks: Str {
+  unknown        | ""                     | "012345678"
+  year           | "2024"                 | "1234567"
+  february       | "2024-02"              | "2"
+  march          | "2024-03"              | "345"
+  first_of_march | "2024-03-01"           | "34"
+  midnight       | "2024-03-01T00:00:00Z" | "3"
+  april          | "2024-04"              | "6"
+}
+
+pub type Person = ann | bo
+pub data Said { who: Person, is_sign_up: Bool, subject: Subject, dated: Dated }
+
+pub fn audience(rows: [Said], subject: Subject) -> List<Text> {
+  Person.all
+    .filter(who => {
+      theirs = rows.filter(row => row.who == who and subject.path.split(' ').has(row.subject.topic))
+      (sign_ups, opt_outs) =
+        (theirs.filter(row => row.is_sign_up), theirs.filter(row => not row.is_sign_up))
+      not sign_ups.is_empty()
+        and opt_outs.all(left => sign_ups.any(joined => is_later(joined, left)))
+    })
+    .map(who => "{who}@x.org")
+}
+
+// Returns the subjects at or beneath this one that the address left, and is still out of.
+pub fn exceptions(rows: [Said], subject: Subject, address: Str) -> List<Text> {
+  Subject.all
+    .filter(narrow => {
+      narrow.path.split(' ').has(subject.topic)
+        and rows.any(
+          row => "{row.who}@x.org" == address and not row.is_sign_up and row.subject == narrow
+        )
+        and not audience(rows, narrow).has(address)
+    })
+    .map(narrow => copy narrow.topic)
+}
+
+fn is_later(one: Said, other: Said) -> Bool {
+  one.dated.ticks.bytes.all(mine => other.dated.ticks.bytes.all(theirs => mine > theirs))
+}
+
+pub fn Said.csv_line(self) -> Text {
+  action = if @is_sign_up { "sign_up" } else { "opt_out" }
+  "{@who}@x.org,{action},{@subject.topic},{@dated.written}"
+}
