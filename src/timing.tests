@@ -67,6 +67,42 @@ test "a day and a month include each of their instants" (day: Date, clock: TimeO
   }
 }
 
+// A day that's read as too short would let a sign-up override an opt-out that may be later.
+test "a day has each of its instants where the clocks change around midnight" {
+  (name, changes_on) = each(
+    ("America/St_Johns", "2005-10-30"),   // 00:01 went back to 23:01 on the day before.
+    ("America/Havana", "2020-11-01"),     // Midnight came twice.
+    ("America/Havana", "2020-03-08"),     // Midnight was skipped.
+    ("America/Sao_Paulo", "2018-02-18"),  // Midnight went back to 23:00.
+    ("Pacific/Apia", "2011-12-30"),       // A whole day was skipped.
+    ("Pacific/Kwajalein", "1969-09-30"),  // Nearly a whole day came twice.
+  )
+
+  local = tzdata.load(name) else panic("no such zone")
+  near = Moment.from_seconds(in_zone("UTC", changes_on).earliest / 1_000_000)
+  for step in -96..96 {
+    for instant in [near + 30m * step, near + 30m * step - 1us] {
+      day = parse("{local.to_local(instant).date}", local) else panic("that's a day")
+      expect day.earliest <= instant.micros() <= day.latest
+    }
+  }
+}
+
+test "a time lasts as long as its last digit" {
+  (fraction, micros) = each(
+    ("", 1_000_000),
+    (".0", 100_000),
+    (".00", 10_000),
+    (".000", 1_000),
+    (".00000", 10),
+    (".000000", 1),
+    (".000000000", 1),
+  )
+
+  when = in_zone("UTC", "1970-01-01T01:00:00{fraction}+01:00")
+  expect when.earliest == 0 and when.latest == micros - 1
+}
+
 test "what's malformed or ambiguous isn't guessed at" {
   written = each(
     "2024-13",
@@ -76,6 +112,8 @@ test "what's malformed or ambiguous isn't guessed at" {
     "+024",
     "soon",
     "2024-03-05T10:00:00",
+    "2024-03-05T10:00Z",
+    "2024-03-05T10:00:00,5Z",
     "2016-12-31T23:59:60Z",
   )
 
