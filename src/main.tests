@@ -465,6 +465,16 @@ test "an audience downloads as CSV, with its evidence and no live formulas" with
   })
 }
 
+test "both exports list every narrower topic that a member left" with scenarios {
+  with_team((mia, rex) => {
+    rows =
+      "ann@x.org,sign_up,all,2023\nann@x.org,opt_out,offers,\nann@x.org,opt_out,news.sport,2023"
+    _ = import_rows(mia, rex, rows)
+    expect mia.get("/audiences/all").json_at("audience.0.except") == `["news.sport","offers"]`
+    expect csv.rows(mia.get("/audiences/all/csv").body, ',')[1][1] == "news.sport offers"
+  })
+}
+
 test "a download that overlaps an acceptance is from before it, from after it, or cut off"
     with scenarios {
   set_time_limit(120s)
