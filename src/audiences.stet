@@ -60,7 +60,6 @@ pub fn page(
 
   var members = List<Member>(), last: Text? = after
   for looked_at in 0..look_at {
-    invariant members.size <= limit and is_in_order(members)
     invariant if looked_at == 0 {
       last == after and members.is_empty()
     } else {

@@ -203,6 +203,7 @@ pub proof fn an_unnamed_topic_is_like_its_parent(history: [Statement], topic: St
   claim may_contact(history, topic)
     == (topics.parent(topic) is some(above) and may_contact(history, above))
 
+  // The same rows cover both.
   prove every statement in history {
     covers(statement.topic, topic)
       == (topics.parent(topic) is some(above) and covers(statement.topic, above))

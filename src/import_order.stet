@@ -80,9 +80,6 @@ fn replay(steps: [Step]) -> State {
   var state = State {}
   for done, step in steps {
     invariant has_just_uploads(state, steps[..done])
-    invariant every earlier in steps[..done] {
-      if earlier is :upload(id, _, _) { state.batches.row(id) is not none }
-    }
 
     match step {
       :upload(id, batch, rows) => state.add_batch(id, batch, rows)
@@ -128,8 +125,11 @@ proof fn carries_over(
 
   claim consent.says_all_of(accepted(whole, address), accepted(part, address))
 
-  history_is_the_accepted_rows(whole, whole_steps, address)
+  // A statement in `part` comes from an uploaded row,
   history_is_the_accepted_rows(part, part_steps, address)
+
+  // and the same row gives one in `whole`.
+  history_is_the_accepted_rows(whole, whole_steps, address)
 }
 
 proof fn history_is_the_accepted_rows(state: State, steps: [Step], address: Str) {

@@ -44,7 +44,10 @@ proof fn unnamed_is_like_parent(both: Sides, topic: Str) {
 
   claim both.is_like_parent(topic)
 
+  // No row names it without the batch,
   consent.an_unnamed_topic_is_like_its_parent(both.before, topic)
+
+  // or with it.
   consent.an_unnamed_topic_is_like_its_parent(both.after, topic)
 }
 
