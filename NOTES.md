@@ -25,6 +25,9 @@
    what its preview showed.
 6. Every exported address comes with its evidence, and accepted evidence is never changed or lost.
 7. Only people who were given a role can see or change anything.
+8. An audience has everyone who may be contacted, once each, and its `except` lists hide no opt-out
+   that still stands.
+9. Only a reviewer other than its uploader rejects a batch, and only its uploader withdraws it.
 
 ## Other rules
 
@@ -40,7 +43,8 @@
 - The evidence is the sign-up whose earliest possible time is latest, and the opt-out whose last
   possible time is. Of rows that tie, the first to be uploaded is shown.
 - Accepting a batch or adding a topic makes earlier previews out of date. It also stops an export
-  or a preview's list that's under way: the next page gets 409 `stale`, and a CSV download breaks off.
+  or a preview's list that's under way: the next page gets 409 `stale`, and a CSV download breaks
+  off.
 - In a CSV export, a cell that a spreadsheet could run begins with `'`. That includes an address that
   begins with `+`, `-` or `=`, which the JSON export gives exactly.
 - A rejected or withdrawn batch stays in the list of batches, and its rows are deleted.

@@ -86,28 +86,57 @@ is done once.
 
 ## How sure it is
 
-**Proved,** for any history:
+**Proved of the rule,** for any history:
 - "Certainly later" means later at every instant that each of the two dates could stand for. A row
   with no date is neither certainly later nor certainly earlier than any other.
-- An address is weighed as reachable exactly when the rule at the top says so. The order of its rows,
-  and any repeats, make no difference.
+- A topic's parent is its name without the last word, or `all`. A topic is covered by itself, by
+  whatever covers its parent, and by nothing else.
+- An address is weighed as reachable exactly when the rule at the top says so, on all of its rows
+  from accepted batches and on no others.
 - An opt-out stops its topic and those beneath it until a certainly later sign-up, and learning of
   one never makes anyone reachable.
-- An address is weighed on all of its rows from accepted batches, and on no others.
-- Everyone who's found for an audience has an accepted sign-up that covers the topic, and is certainly
-  later than all of their accepted opt-outs that do.
-- Given an address's rows with and without a batch, a preview reports a change exactly when its
-  reachability differs.
-- No route accepts a batch unless its caller is a reviewer who didn't upload it. None decides a batch
-  twice, or changes or removes an accepted row. These are also checked on every write.
 
-The proofs take the store's word for how it keeps rows. They start from the stored rows.
+**Proved of imports:**
+- A list is taken only if it was read to its end and no row was found bad. None of the rows that were
+  read is dropped. Storing a batch puts each under its own address, with its batch and line, and adds
+  nothing else. Splitting the CSV into rows and reading their cells are only tested.
+- If two new servers accept the same rows, the same people are reachable on both. It doesn't matter
+  how the rows were split up or repeated, in what order they were uploaded and accepted, or what else
+  was turned down or left pending.
 
-**Only tested:** reading CSV, addresses and dates, and storing each row under its address; which
-topic names lie beneath which; that an audience leaves nobody out, and each member's `except`;
-a preview's lists and totals, and that accepting it does what they said;
-the JSON and CSV that are sent; who may read; and what survives races, crashes and a full disk.
-Audiences and previews are compared with a plain model on generated lists.
+**Proved of audiences:**
+- A page has everyone who's reachable in its stretch of addresses, once each, and nobody else. Its
+  cursor resumes where that stretch ends, and is refused at any other revision.
+- Each member has an accepted sign-up that covers the topic, and is certainly later than all of their
+  accepted opt-outs that do. If there are any of those, the one that may be last is given too.
+- A member's `except` has just the topics beneath that they left and haven't come back to. Every
+  narrower topic that they may not be contacted about is at or beneath one of those.
+
+**Proved of previews:**
+- A topic's list is paged in the same way, and has just the addresses that would become reachable or
+  unreachable, and which. The totals count those, and leave out no topic that has any.
+- Accepting a batch has just that effect on every address and topic, including addresses that it
+  doesn't name. The route accepts it only at the revision that the reviewer sends.
+- No route changes the topics, which batches are accepted, or a pending or accepted batch's rows
+  without raising the revision, except by uploading a new batch or turning one down.
+
+**Proved of every route, and also checked on every write:**
+- Only a reviewer adds a topic, beneath one that exists, and it then stays.
+- A batch starts out pending, in the name of the marketer who uploads it, and is decided at most once.
+  Only a reviewer who didn't upload it accepts or rejects it. Only its uploader withdraws it, and
+  only while they have a role.
+- A row arrives with its batch and names it. It never changes, and goes only if that's turned down.
+
+**Where the proofs stop.** They're about calls that return, so they don't rule out a panic or a
+limit. They take the libraries' word for how rows are kept and who is signed in. They start from rows
+whose address and date have been read, and end before a reply is made. A server that refused every
+request would keep the rules about routes.
+
+**Only tested:** reading CSV, addresses and dates, including time zones; that a fair request
+succeeds, and that an upload's 201 means it's saved; that each route asks for the right page; the
+JSON and CSV that are sent, with their evidence and reasons; who may read, and that someone with no
+role can't tell what was imported; and what survives races, crashes and a full disk. On generated
+lists, the server's own previews and exports are compared with a plain model.
 
 On a four-core machine, a million accepted rows took about 430 MB of memory, 4 s to start up and 4 s
 to download as CSV. A full batch took 0.3 s to upload, and up to 1.4 s to preview.
