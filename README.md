@@ -97,8 +97,8 @@ is done once.
   one never makes anyone reachable.
 
 **Proved of imports:**
-- A list is taken only if it was read to its end and no row was found bad. None of the rows that were
-  read is dropped. Storing a batch puts each under its own address, with its batch and line, and adds
+- A list is taken only if it was read to its end and no row was found bad. None that was found good
+  is dropped. Storing a batch puts each under its own address, with its batch and line, and adds
   nothing else. Splitting the CSV into rows and reading their cells are only tested.
 - If two new servers accept the same rows, the same people are reachable on both. It doesn't matter
   how the rows were split up or repeated, in what order they were uploaded and accepted, or what else

@@ -22,7 +22,9 @@ pub fn next(state: State, after: Str) -> Text {
 
 // Returns the address that a page starts after, or none for the first page.
 pub fn resume(state: State, from: Str?) -> Text? {
-  // It's refused unless it was made at this revision.
+  // It's taken just if it was made at this revision.
+  claim succeeds
+    == if from is some(encoded) { decode(encoded)?.revision == some(state.revision) } else { true }
   claim if succeeds {
     match from {
       none => result is none
