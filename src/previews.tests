@@ -1,4 +1,5 @@
 // Tests audiences and previews against the plain model.
+import tasks
 import zone { Zone }
 import ./audiences
 import ./batches { Batch, Signature }
@@ -85,4 +86,27 @@ test "each preview and each audience is the model's, whichever batch is accepted
     accepted.extend(rows)
     for subject in Subject.all { check_audience(state, accepted, subject) }
   }
+}
+
+type FewRows = List<Said> where 1 <= it.size <= 4
+
+// Lists repeat each other, and an accepted batch is never removed. So if reading someone's history
+// took memory for each of their rows, it would one day stop every export that came to them.
+test "however often rows are repeated, reading them takes little memory" (
+  rows: FewRows,
+  is_accepted: Bool,
+) {
+  set_time_limit(120s)
+  var state = with_topics()
+  for id in 0..100 {
+    upload(edit state, "{id}", List.filled_by(50, i => rows[i % rows.size]))
+    if is_accepted { state.decide("{id}", :accepted, by_rex) }
+  }
+
+  upload(edit state, "next", rows)
+  tasks.isolated(limits: tasks.Limits { memory: 128 << 10 }, () => {
+    _ = totals(state, "next")
+    _ = page(state, "next", "news", none, 10)
+    check_audience(state, if is_accepted { rows[..] } else { [] }, :news)
+  })
 }
