@@ -241,6 +241,23 @@ test "an address's standing is explained for each topic, from accepted batches a
   })
 }
 
+test "of rows that tie, the evidence is the first to be uploaded, whatever its topic"
+    with scenarios {
+  (one, other) = each(("all", "news"), ("news", "all"), ("news", "news"))
+  with_team((mia, rex) => {
+    rows = [one, other].map(it => "ann@x.org,sign_up,{it},2024\nann@x.org,opt_out,{it},2023")
+    first = upload(mia, "bo@x.org,sign_up,all,\n" + rows.join("\n")).text_at("id")
+    _ = import_rows(mia, rex, rows[1])
+    expect accept(rex, first).status() == 200
+
+    ann = mia.get("/addresses/ann@x.org")
+    for (action, line) in [("sign_up", 3), ("opt_out", 4)] {
+      expect ann.text_at("topics.news.{action}.batch") == first
+      expect ann.int_at("topics.news.{action}.line") == line
+    }
+  })
+}
+
 test "a batch's days and months are read in its zone" with scenarios {
   with_team((mia, rex) => {
     _ = import_rows(mia, rex, "a/b@x.org,sign_up,news,2024-03-01T02:00:00Z")
