@@ -91,14 +91,14 @@ fn as_member(state: State, address: Str, topic: Str) -> Member? {
     member.address == address and member.is_borne_out(history.accepted(state, address), topic)
   }
 
-  statements = history.about(state, address)
-  proof consent.only_the_rows_matter(statements, history.accepted(state, address))
-  verdict = consent.weigh(statements, topic)
+  summary = history.about(state, address)
+  proof consent.only_the_rows_matter(summary.rows, history.accepted(state, address))
+  verdict = summary.weigh(topic)
   if verdict.status is not :reachable { return none }
   Member {
     address,
     sign_up: verdict.sign_up else panic("whoever is reachable has a sign-up"),
     overridden: verdict.opt_out,
-    except: consent.left_beneath(statements, topic),
+    except: summary.left_beneath(topic),
   }
 }

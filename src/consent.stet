@@ -54,36 +54,73 @@ pub spec fn is_last_opt_out(shown: Statement?, history: [Statement], topic: Str)
     }
 }
 
-pub fn weigh(history: [Statement], topic: Str) -> Verdict {
-  claim (result.status is :reachable) == may_contact(history, topic)
+// All that it takes to weigh one address's history, which is its latest sign-up and opt-out for
+// each topic. So it stays small however many rows there are. Only proofs see `rows`.
+pub type Summary {
+  latest: Map<(Text, Action), Statement>,
+  pub readonly rows: ProofOnly<List<Statement>>,
+}
+  claim every key, kept in @latest { @rows.has(kept) and key == (kept.topic, kept.action) }
+  claim every row in @rows {
+    @latest.get((row.topic, row.action)) is some(kept) and row.counts_from() <= kept.counts_from()
+  }
+
+pub fn Summary.new() -> Summary {
+  claim result.rows.is_empty()
+
+  Summary { latest: Map(), rows: proof_only([]) }
+}
+
+pub fn Summary.add_all(edit self, statements: [Statement]) {
+  claim @rows == old @rows + statements
+
+  for done, statement in statements {
+    invariant @rows == old @rows + statements[..done]
+
+    @add(statement)
+  }
+}
+
+fn Summary.add(edit self, statement: Statement) {
+  claim @rows == old @rows + [statement]
+
+  @rows = proof_only(@rows + [statement])
+  key = (copy statement.topic, statement.action)
+  if @latest.get(key) is some(kept) and not statement.outweighs(kept) { return }
+  @latest[key] = statement
+}
+
+pub fn Summary.weigh(self, topic: Str) -> Verdict {
+  claim (result.status is :reachable) == may_contact(@rows, topic)
 
   // The evidence bears the status out. One sign-up overrides every opt-out, or one opt-out stands.
   claim if result.status is :reachable {
-    result.sign_up is some(sign_up) and is_consent(sign_up, history, topic)
+    result.sign_up is some(sign_up) and is_consent(sign_up, @rows, topic)
   }
 
   claim if result.status is :opted_out {
-    result.opt_out is some(refusal) and history.has(refusal) and stands(refusal, history, topic)
+    result.opt_out is some(refusal) and @rows.has(refusal) and stands(refusal, @rows, topic)
   }
 
-  claim is_last_opt_out(result.opt_out, history, topic)
-  claim (result.status is :no_consent) == every other in history { not covers(other.topic, topic) }
+  claim is_last_opt_out(result.opt_out, @rows, topic)
+  claim (result.status is :no_consent) == every other in @rows { not covers(other.topic, topic) }
 
-  sign_up = latest(history, :sign_up, topic)
-  opt_out = latest(history, :opt_out, topic)
+  sign_up = @latest_covering(:sign_up, topic)
+  opt_out = @latest_covering(:opt_out, topic)
   status: Status = match (sign_up, opt_out) {
     (none, none) => :no_consent
     (some(_), none) => :reachable
-    (some(joined), some(left)) if history[joined].when.is_certainly_after(history[left].when) =>
-      :reachable
+    (some(joined), some(left)) if joined.when.is_certainly_after(left.when) => :reachable
     (_, some(_)) => :opted_out
   }
 
-  Verdict {
-    status,
-    sign_up: sign_up.map(at => history[at]),
-    opt_out: opt_out.map(at => history[at]),
-  }
+  Verdict { status, sign_up, opt_out }
+}
+
+pub fn Summary.named_topics(self) -> Set<Text> {
+  claim every row in @rows { result.has(row.topic) }
+
+  Set.of(@latest.keys().map(((topic, _)) => copy topic))
 }
 
 // They left `narrow`, which is at or beneath the topic, and haven't come back to it.
@@ -96,21 +133,22 @@ spec fn has_opt_out_of(history: [Statement], topic: Str) -> Bool {
 }
 
 // Returns the topics at or beneath this one that the person left, and hasn't come back to.
-pub fn left_beneath(history: [Statement], topic: Str) -> List<Text> {
-  claim every narrow: Text {
-    result.has(narrow) == has_left_beneath(history, topic, narrow)
-  }
+pub fn Summary.left_beneath(self, topic: Str) -> List<Text> {
+  claim every narrow: Text { result.has(narrow) == has_left_beneath(@rows, topic, narrow) }
 
-  var left = Set<Text>()
-  for done, statement in history {
-    invariant every narrow: Text {
-      left.has(narrow) == (covers(topic, narrow) and has_opt_out_of(history[..done], narrow))
+  var left = List<Text>()
+  for (narrow, action), _ in @latest {
+    invariant every other: Text {
+      left.has(other)
+        == (not _rest.has((other, :opt_out)) and has_left_beneath(@rows, topic, other))
     }
 
-    if statement.action is :opt_out and covers(topic, statement.topic) { left.add(statement.topic) }
+    if action is :opt_out and covers(topic, narrow) and @weigh(narrow).status is not :reachable {
+      left.push(narrow)
+    }
   }
 
-  left.keys().filter(narrow => weigh(history, narrow).status is not :reachable).sorted()
+  left.sorted()
 }
 
 // Every doubt goes against contact, so a sign-up counts from its earliest possible instant, and an
@@ -122,37 +160,39 @@ fn Statement.counts_from(self) -> Int {
   }
 }
 
-// Returns the position of the latest statement of this kind that covers the topic.
-fn latest(history: [Statement], action: Action, topic: Str) -> Size? {
-  claim if result is some(at) {
-    at < history.size and history[at].action == action and covers(history[at].topic, topic)
+// Of two that tie, it's the first to be uploaded.
+fn Statement.outweighs(self, other: Statement) -> Bool {
+  if @counts_from() != other.counts_from() { return @counts_from() > other.counts_from() }
+  (@batch[..], @line) < (other.batch[..], other.line)
+}
+
+// Looks only at the topic and those above it, however many others the history names.
+fn Summary.latest_covering(self, action: Action, topic: Str) -> Statement? {
+  decreases if topic == topics.root { 0 } else { topic.size + 1 }
+
+  claim if result is some(found) {
+    @rows.has(found) and found.action == action and covers(found.topic, topic)
   }
 
-  claim every other in history {
+  claim every other in @rows {
     if other.action == action and covers(other.topic, topic) {
-      result is some(at) and other.counts_from() <= history[at].counts_from()
+      result is some(found) and other.counts_from() <= found.counts_from()
     }
   }
 
-  var best: Size? = none
-  for at, statement in history {
-    if statement.action != action or not covers(statement.topic, topic) { continue }
-    if best is some(leader) and statement.counts_from() <= history[leader].counts_from() {
-      continue
-    }
-
-    best = at
-  }
-
-  best
+  // allow(deep-input): a topic's name has at most 100 words.
+  above = if topics.parent(topic) is some(parent) { @latest_covering(action, parent) } else { none }
+  here = @latest.get((topic, action)) else return above
+  if above is some(broader) and broader.outweighs(here) { return above }
+  here
 }
 
 // Neither the order of the statements nor any repeats of them change who may be contacted. Nor does
 // the batch or the line that each came from.
-pub proof fn order_is_ignored(one: [Statement], other: [Statement], topic: Str) {
-  require says_all_of(one, other), says_all_of(other, one)
+pub proof fn order_is_ignored(one: Summary, other: Summary, topic: Str) {
+  require says_all_of(one.rows, other.rows), says_all_of(other.rows, one.rows)
 
-  claim weigh(one, topic).status == weigh(other, topic).status
+  claim one.weigh(topic).status == other.weigh(topic).status
 }
 
 pub spec fn have_same_rows(one: [Statement], other: [Statement]) -> Bool {
@@ -177,13 +217,13 @@ pub spec fn says_all_of(whole: [Statement], part: [Statement]) -> Bool {
 
 // Someone who has left a topic, and hasn't certainly signed up for anything since, is contacted
 // neither about it nor about anything beneath it.
-pub proof fn leaving_stops_all_beneath(history: [Statement], left: Statement, topic: Str) {
-  require history.has(left), left.action is :opt_out, covers(left.topic, topic)
-  require every other in history {
+pub proof fn leaving_stops_all_beneath(history: Summary, left: Statement, topic: Str) {
+  require history.rows.has(left), left.action is :opt_out, covers(left.topic, topic)
+  require every other in history.rows {
     if other.action is :sign_up { other.when.earliest <= left.when.latest }
   }
 
-  claim weigh(history, topic).status is :opted_out
+  claim history.weigh(topic).status is :opted_out
 }
 
 // A mailing to a topic's audience may touch on any narrower topic. If it keeps clear of what
@@ -214,12 +254,12 @@ pub proof fn an_unnamed_topic_is_like_its_parent(history: [Statement], topic: St
 
 // Learning of one more opt-out never makes anyone reachable, whatever its topic and its date.
 pub proof fn an_opt_out_never_opens_a_topic(
-  before: [Statement],
-  after: [Statement],
+  before: Summary,
+  after: Summary,
   left: Statement,
   topic: Str,
 ) {
-  require left.action is :opt_out, after == before + [left]
+  require left.action is :opt_out, after.rows == before.rows + [left]
 
-  claim if weigh(after, topic).status is :reachable { weigh(before, topic).status is :reachable }
+  claim if after.weigh(topic).status is :reachable { before.weigh(topic).status is :reachable }
 }

@@ -5,15 +5,21 @@ fn said(action: Action, topic: Str, written: Str) -> Statement {
   Statement { action, topic, when, batch: "b", line: 2 }
 }
 
+fn summary_of(history: [Statement]) -> Summary {
+  var summary = Summary()
+  summary.add_all(history)
+  summary
+}
+
 // Returns those of a few topics about which this history allows contact.
 fn open_topics(history: [Statement]) -> Text {
   ["all", "news", "news.arts", "news.sport", "news.sport.golf", "shop"]
-    .filter(topic => weigh(history, topic).status is :reachable)
+    .filter(topic => summary_of(history).weigh(topic).status is :reachable)
     .join(" ")
 }
 
 test "silence isn't consent" {
-  expect weigh([], "news") == Verdict { status: :no_consent, sign_up: none, opt_out: none }
+  expect Summary().weigh("news") == Verdict { status: :no_consent, sign_up: none, opt_out: none }
 }
 
 test "a sign-up opens its topic and those beneath, even with no date" {
@@ -63,7 +69,7 @@ test "a later broad sign-up overrides a narrow opt-out" {
 test "the evidence is the surest sign-up, and the opt-out that may be last" {
   (vague_yes, exact_yes) = (said(:sign_up, "news", "2024"), said(:sign_up, "all", "2024-06-01"))
   (vague_no, exact_no) = (said(:opt_out, "news", "2023"), said(:opt_out, "all", "2023-06-01"))
-  expect weigh([vague_yes, exact_yes, exact_no, vague_no], "news")
+  expect summary_of([vague_yes, exact_yes, exact_no, vague_no]).weigh("news")
     == Verdict { status: :reachable, sign_up: exact_yes, opt_out: vague_no }
 }
 
@@ -76,5 +82,5 @@ test "the narrower topics that someone left are listed until they come back" {
     said(:opt_out, "shop", "2024"),
   ]
 
-  expect left_beneath(history, "news") == ["news.sport"]
+  expect summary_of(history).left_beneath("news") == ["news.sport"]
 }

@@ -2,7 +2,7 @@
 part import_order
 
 import ./batches { Batch, Signature, Stage }
-import ./consent { Statement }
+import ./consent { Statement, Summary }
 import ./lists
 import ./state { Entry, State, is_listed }
 
@@ -37,33 +37,36 @@ pub spec fn is_reachable(state: State, address: Str, topic: Str) -> Bool {
 }
 
 // Returns what the accepted batches say about an address.
-pub fn about(state: State, address: Str) -> List<Statement> {
+pub fn about(state: State, address: Str) -> Summary {
   // Nothing else gets in, and no accepted row is left out.
-  claim every statement in result {
+  claim every statement in result.rows {
     any id: Text { has_accepted(state, id, address, statement) }
   }
 
   claim every id: Text {
     every statement: Statement {
-      if has_accepted(state, id, address, statement) { result.has(statement) }
+      if has_accepted(state, id, address, statement) { result.rows.has(statement) }
     }
   }
 
-  claim consent.have_same_rows(result, accepted(state, address))
+  claim consent.have_same_rows(result.rows, accepted(state, address))
 
-  var statements = List<Statement>()
-  entries = state.entries.all().under(address).to_list()
-  for done, ((_, id), entry) in entries {
-    invariant every ((_, earlier_id), earlier) in entries[..done] {
-      if state.batches.row(earlier_id)?.stage == some(:accepted) {
-        every statement in earlier.statements { statements.has(statement) }
+  // This holds one entry at a time, and doesn't read those that are pending.
+  var summary = Summary()
+  keys = state.entries.all().under(address).keys()
+  for done, key in keys {
+    invariant every (_, id) in keys[..done] {
+      every statement: Statement {
+        if has_accepted(state, id, address, statement) { summary.rows.has(statement) }
       }
     }
 
-    if state.is_accepted(id) { statements.extend(entry.statements) }
+    if not state.is_accepted(key.1) { continue }
+    entry = state.entries.get(key) else panic("its key was just listed")
+    summary.add_all(entry.statements)
   }
 
-  statements
+  summary
 }
 
 // Every address comes after none.

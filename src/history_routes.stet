@@ -5,7 +5,6 @@ import server/http { Request, WithSlashes }
 import server/verbs { Verbs }
 import ./access { Marketer }
 import ./addresses { Address }
-import ./consent
 import ./history
 import ./replies { Evidence, Explanation, Paging }
 import ./state { database }
@@ -24,10 +23,10 @@ data Standing is Json { address: Text, revision: Int, topics: Map<Text, Explanat
 fn explain(_: Marketer, request: Request, address: WithSlashes) -> Standing {
   wanted = normalized(address)
   database.read(request, state => {
-    statements = history.about(state, wanted)
+    summary = history.about(state, wanted)
     topics = Map.of(
       state.topic_names(),
-      topic => (copy topic, replies.explanation(state, consent.weigh(statements, topic))),
+      topic => (copy topic, replies.explanation(state, summary.weigh(topic))),
     )
     Standing { address: wanted, revision: state.revision, topics }
   })

@@ -40,15 +40,15 @@ spec fn Sides.is_like_parent(self, topic: Str) -> Bool {
 }
 
 proof fn unnamed_is_like_parent(both: Sides, topic: Str) {
-  require every statement in both.after { statement.topic != topic }
+  require every statement in both.after.rows { statement.topic != topic }
 
   claim both.is_like_parent(topic)
 
   // No row names it without the batch,
-  consent.an_unnamed_topic_is_like_its_parent(both.before, topic)
+  consent.an_unnamed_topic_is_like_its_parent(both.before.rows, topic)
 
   // or with it.
-  consent.an_unnamed_topic_is_like_its_parent(both.after, topic)
+  consent.an_unnamed_topic_is_like_its_parent(both.after.rows, topic)
 }
 
 spec fn sum_on_path(topic: Str, effect: Effect, differences: Differences) -> Int {

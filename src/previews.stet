@@ -3,14 +3,14 @@ part preview_sums
 
 import json { Json }
 import ./batches { Signature }
-import ./consent { Statement, Verdict }
+import ./consent { Statement, Summary, Verdict }
 import ./history { comes_after, is_between }
 import ./state { State }
 import ./topics
 
 // One address's history without the batch, and with it.
-pub type Sides { before: List<Statement>, after: List<Statement> }
-  claim every statement in @before { @after.has(statement) }
+pub type Sides { before: Summary, after: Summary }
+  claim every statement in @before.rows { @after.rows.has(statement) }
 
 pub fn sides(state: State, id: Str, address: Str) -> Sides {
   claim every topic: Text {
@@ -19,9 +19,10 @@ pub fn sides(state: State, id: Str, address: Str) -> Sides {
 
   before = history.about(state, address)
   pending = state.entries.get((address, id)) else panic("the batch names this address")
-  after = before + pending.statements
-  proof consent.only_the_rows_matter(before, history.accepted(state, address))
-  proof consent.only_the_rows_matter(after, with_batch(state, id, address))
+  var after = copy before
+  after.add_all(pending.statements)
+  proof consent.only_the_rows_matter(before.rows, history.accepted(state, address))
+  proof consent.only_the_rows_matter(after.rows, with_batch(state, id, address))
   Sides { before, after }
 }
 
@@ -51,21 +52,21 @@ spec fn with_batch(state: State, id: Str, address: Str) -> [Statement] {
 }
 
 spec fn Sides.effect_on(self, topic: Str) -> Effect? {
-  effect_between(consent.may_contact(@before, topic), consent.may_contact(@after, topic))
+  effect_between(consent.may_contact(@before.rows, topic), consent.may_contact(@after.rows, topic))
 }
 
 pub data Change { effect: Effect, before: Verdict, after: Verdict }
 
 pub fn Sides.change(self, topic: Str) -> Change? {
-  spec was = consent.may_contact(@before, topic)
-  spec will_be = consent.may_contact(@after, topic)
+  spec was = consent.may_contact(@before.rows, topic)
+  spec will_be = consent.may_contact(@after.rows, topic)
   claim (result is none) == (was == will_be)
   claim if result is some(change) { (change.effect is :becomes_reachable) == will_be }
   claim if result is some(change) {
-    change.before == consent.weigh(@before, topic) and change.after == consent.weigh(@after, topic)
+    change.before == @before.weigh(topic) and change.after == @after.weigh(topic)
   }
 
-  (before, after) = (consent.weigh(@before, topic), consent.weigh(@after, topic))
+  (before, after) = (@before.weigh(topic), @after.weigh(topic))
   match (before.status is :reachable, after.status is :reachable) {
     (false, true) => Change { effect: :becomes_reachable, before, after }
     (true, false) => Change { effect: :becomes_unreachable, before, after }
@@ -217,7 +218,7 @@ fn add_differences(edit differences: Differences, both: Sides) {
     }
   }
 
-  named = Set.of(both.after.map(statement => copy statement.topic))
+  named = both.after.named_topics()
   for topic in named {
     invariant every other: Text {
       every effect: Effect {
