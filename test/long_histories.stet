@@ -28,5 +28,15 @@ fn main() {
 
   if audience_size(mia, topic(0)) != max_rows + 1 { panic("the audience is wrong") }
   _ = mia.request("/addresses/cy@example.org", web.Request {})
+
+  // The first 600 members of one audience have left every topic beneath it.
+  for batch in 0..30 {
+    _ = import_batch(mia, ada, i => {
+      person = (batch * max_rows + i) / max_topics
+      "p{person.zero_pad(5)}@example.org,opt_out,{topic(i)},2024"
+    })
+  }
+
+  if audience_size(mia, "all") != max_rows { panic("exceptions changed the audience") }
   _ = exec.stop(server, :kill, 0s)
 }
