@@ -25,6 +25,8 @@ spec fn is_in_order(members: [Member]) -> Bool {
   }
 }
 
+spec fn exception_count(members: [Member]) -> Int { members.sum(member => member.except.size) }
+
 // This bounds a page's work when few people are reachable.
 const max_looked_at = 10_000
 
@@ -57,6 +59,11 @@ pub fn page(
   // Each page gets further, and none is over its limit.
   claim if result.resume_after is some(end) { comes_after(end, after) }
   claim result.members.size <= limit
+
+  // A page that has `look_at` exceptions takes no more members, since each may bring many more.
+  claim if not result.members.is_empty() {
+    exception_count(result.members[..result.members.size - 1]) < look_at
+  }
 
   var members = List<Member>(), last: Text? = after
   for looked_at in 0..look_at {
