@@ -27,7 +27,7 @@ spec fn is_in_order(members: [Member]) -> Bool {
 
 spec fn exception_count(members: [Member]) -> Int { members.sum(member => member.except.size) }
 
-// This bounds a page's work when few people are reachable.
+// This bounds a page's work when few people are reachable, or when they've left many topics.
 const max_looked_at = 10_000
 
 // Returns up to `limit` members whose addresses come after `after`, in order.
@@ -65,7 +65,7 @@ pub fn page(
     exception_count(result.members[..result.members.size - 1]) < look_at
   }
 
-  var members = List<Member>(), last: Text? = after
+  var members = List<Member>(), last: Text? = after, exceptions = 0
   for looked_at in 0..look_at {
     invariant if looked_at == 0 {
       last == after and members.is_empty()
@@ -73,6 +73,7 @@ pub fn page(
       last is some(end) and comes_after(end, after)
     }
 
+    invariant exceptions == exception_count(members)
     invariant every member in members { is_between(member.address, after, last) }
     invariant every other: Text {
       if looked_at > 0
@@ -83,8 +84,11 @@ pub fn page(
     }
 
     address = history.next_address(state, last) else return Page { members, resume_after: none }
-    if members.size == limit { break }
-    if as_member(state, address, topic) is some(member) { members.push(member) }
+    if members.size == limit or exceptions >= look_at { break }
+    if as_member(state, address, topic) is some(member) {
+      exceptions += member.except.size
+      members.push(member)
+    }
 
     last = address
   }

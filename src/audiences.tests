@@ -37,3 +37,22 @@ test "pages of any size give each member once, however few addresses each looks 
 
   expect found == ["a", "ab", "b", "e", "g"]
 }
+
+test "a page that has many exceptions ends early, and the next goes on from there" {
+  by = Signature { member_id: "mia", name: "mia", at: Moment.epoch() }
+  var state = State {}, rows = List<lists.Row>()
+  for address in ["a", "b", "c"] {
+    joined = lists.Row { line: 2, address, action: :sign_up, topic: "all", when: timing.undated }
+    rows.push(joined)
+    for topic in ["news", "shop"] { rows.push(lists.Row { ..joined, action: :opt_out, topic }) }
+  }
+
+  batch = Batch { source: "shop", zone: "UTC", sign_ups: 3, opt_outs: 6, uploaded: by }
+  state.add_batch("1", batch, rows)
+  state.decide("1", :accepted, by)
+
+  first = page(state, "all", none, 10, look_at: 4)
+  rest = page(state, "all", first.resume_after, 10, look_at: 4)
+  expect first.members.map(member => copy member.address) == ["a", "b"]
+  expect rest.members is [last] and last.address == "c" and last.except == ["news", "shop"]
+}
