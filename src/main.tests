@@ -482,6 +482,13 @@ test "an audience downloads as CSV, with its evidence and no live formulas" with
   })
 }
 
+test "a download doesn't turn one person's address into another's" with scenarios {
+  with_team((mia, rex) => {
+    _ = import_rows(mia, rex, "+ann@x.org,sign_up,news,2024\n'+ann@x.org,opt_out,all,")
+    expect csv.rows(mia.get("/audiences/news/csv").body, ',')[1][0] == "<+ann@x.org>"
+  })
+}
+
 test "both exports list every narrower topic that a member left" with scenarios {
   with_team((mia, rex) => {
     rows =
