@@ -37,7 +37,8 @@
   no offset is refused, and so is a leap second.
 - A row whose date is wholly in the future is refused. The current month is allowed.
 - A topic's name is lower-case words of letters, digits, `-` and `_`, joined by dots, in at most 200
-  bytes. There are at most 1,000 besides `all`, and none is ever renamed or removed.
+  bytes. A new one can't begin with `-`. There are at most 1,000 besides `all`, and none is ever
+  renamed or removed.
 - Leaving a narrow topic doesn't take someone out of a broader audience. Their `except` lists the
   narrower topics that a mailing has to keep clear of.
 - The evidence is the sign-up whose earliest possible time is latest, and the opt-out whose last
@@ -45,8 +46,8 @@
 - Accepting a batch or adding a topic makes earlier previews out of date. It also stops an export
   or a preview's list that's under way: the next page gets 409 `stale`, and a CSV download breaks
   off.
-- In a CSV export, a cell that a spreadsheet could run begins with `'`. That includes an address that
-  begins with `+`, `-` or `=`, which the JSON export gives exactly.
+- In a CSV export, an address that a spreadsheet could run is in angle brackets, as `<+ann@x.org>`,
+  and an upload needs it without them. Any other such cell begins with `'`. JSON gives both exactly.
 - A rejected or withdrawn batch stays in the list of batches, and its rows are deleted.
 - A person may have 100 batches waiting for review, and those can still be accepted after they lose
   their role.

@@ -1,16 +1,19 @@
 // The tree of topics. A topic's name is its path, as in "news.sport", and "all" is the root.
 
-pub type Topic = Text where is_topic(it), "must be all, or lower-case words joined by dots"
+pub type Topic = Text
+  where is_topic(it), "must be all, or lower-case words joined by dots, with no - in front"
 
 pub const root: Topic = "all"
 
 const max_name_bytes = 200
 const word_bytes = ascii_set_where(c => c is 'a'..='z' | '0'..='9' | '_' | '-')
 
-// No name begins with "all.", so each topic has just one spelling.
+// No name begins with "all.", so each topic has just one spelling. Nor does one begin with "-",
+// which a CSV export would have to alter.
 fn is_topic(name: Str) -> Bool {
   name.size <= max_name_bytes
     and not name.starts_with("all.")
+    and not name.starts_with("-")
     and name.split('.').all(word => word != "" and word.bytes.all(byte => word_bytes.has(byte)))
 }
 

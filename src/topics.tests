@@ -10,6 +10,7 @@ test "a topic doesn't cover its parent, a sibling or a name that only begins lik
 test "a topic has one spelling" {
   expect Topic.of(each("all", "news", "allotments", "news.all", "a-1.b_2")) is not none
   expect Topic.of(each("", "News", "all.news", "news.", ".news", "a..b", "a b", "a/b")) is none
+  expect Topic.of("-news") is none and Topic.of("news.-a") is not none
   expect Topic.of("a".repeat(200)) is not none and Topic.of("a".repeat(201)) is none
 }
 
