@@ -21,6 +21,10 @@ test "a spreadsheet's columns may come in any order, among others" {
     == ["2 ann@x.org opt_out news 2024-03", "5 bo@x.org sign_up all "]
 }
 
+test "columns that are ignored may share a name" {
+  expect problems_in("address,action,topic,when,Tag,tag\nann@x.org,opt_out,news,,a,b") == []
+}
+
 test "each bad row is reported with its line" {
   rows = """
     ann@x.org,sign_up,news,2024
