@@ -25,6 +25,26 @@ test "columns that are ignored may share a name" {
   expect problems_in("address,action,topic,when,Tag,tag\nann@x.org,opt_out,news,,a,b") == []
 }
 
+data Extra { at: u8, name: Text, cell: Text }
+type Extras = List<Extra> where it.size <= 196
+
+test "no other columns change how a list is read" (extras: Extras) {
+  var names: List<Text> = ["address", "action", "topic", "when"]
+  var cells: List<Text> = ["ann@x.org", "opt_out", "news", "2024"]
+  for extra in extras {
+    if extra.name.trim().lower_ascii() is "address" | "action" | "topic" | "when" { continue }
+    at = Int(extra.at) % (names.size + 1)
+    names.insert(at, extra.name)
+    cells.insert(at, extra.cell)
+  }
+
+  var file = csv.Writer.for_programs(',')
+  file.write_row(names)
+  file.write_row(cells)
+  expect read_list(file.take_text()) is [row]
+    and "{row.address} {row.action} {row.topic} {row.when.written}" == "ann@x.org opt_out news 2024"
+}
+
 test "each bad row is reported with its line" {
   rows = """
     ann@x.org,sign_up,news,2024
