@@ -42,8 +42,8 @@ curl -s $api/addresses/bo@example.com -H "$mia"    # why not Bo
 
 ## Lists
 
-A list is a UTF-8 CSV file of up to 20,000 rows and 16 MiB. Split a longer one, since order doesn't
-matter. It needs these columns, and any others are ignored.
+A list is a UTF-8 CSV file of up to 20,000 rows, 200 columns and 16 MiB. Split a longer one, since
+order doesn't matter. It needs these columns, and any others are ignored.
 
 | Column | Holds |
 |-|-|

@@ -11,7 +11,6 @@ pub const max_rows = 20_000
 const max_columns = 200
 const max_problems = 100
 const max_when_bytes = 64
-const columns = ["address", "action", "topic", "when"]
 
 pub data Row { line: Int, address: Address, action: Action, topic: Text, when: When }
 
@@ -27,7 +26,7 @@ pub fn parse(file: [u8], context: Context) -> List<Row> {
   claim if succeeds { last csv.Reader.next returned false }
   claim if succeeds { parse_row never failed }
   claim if succeeds {
-    every parse_row(_, _) returned row { result.has(row) }
+    every parse_row(_, _, _) returned row { result.has(row) }
   }
 
   // No row is for a topic that nobody is mailed about, or dated so as to outlast later opt-outs.
@@ -43,12 +42,31 @@ pub fn parse(file: [u8], context: Context) -> List<Row> {
 
 fn refusal(line: Int, message: Str) -> BadList { BadList { problems: [Problem { line, message }] } }
 
-fn parse_rows(text: Str, context: Context) -> List<Row> {
-  var reader = csv.named_reader(text, ',', max_columns)
-  reader.rename_columns(name => name.trim().lower_ascii())
-  for column in columns {
-    if not reader.names.has(column) { fail refusal(1, "there's no column called {column}") }
+// Where each cell that's needed is in a row, and how many cells a row has.
+data Columns { address: Int, action: Int, topic: Int, when: Int, count: Int }
+
+fn parse_header(reader: csv.Reader) -> Columns {
+  Columns {
+    address: find_column(reader, "address"),
+    action: find_column(reader, "action"),
+    topic: find_column(reader, "topic"),
+    when: find_column(reader, "when"),
+    count: reader.row.size,
   }
+}
+
+fn find_column(header: csv.Reader, name: Str) -> Int {
+  names = header.row.map(written => written.trim().lower_ascii())
+  at = names.find(name) else fail refusal(header.line, "there's no column called {name}")
+  if names[at + 1..].has(name) { fail refusal(header.line, "two columns are called {name}") }
+  at
+}
+
+fn parse_rows(text: Str, context: Context) -> List<Row> {
+  var reader = csv.reader(text, ',')
+  reader.max_cells = max_columns
+  if not reader.next() { fail refusal(1, "the file is empty") }
+  columns = parse_header(reader)
 
   var rows = List<Row>(), problems = List<Problem>()
   while problems.size < max_problems and reader.next() {
@@ -56,7 +74,7 @@ fn parse_rows(text: Str, context: Context) -> List<Row> {
       fail refusal(reader.line, "a batch has at most {max_rows} rows")
     }
 
-    row = parse_row(reader, context) catch problem {
+    row = parse_row(reader, columns, context) catch problem {
       problems.push(problem)
       continue
     }
@@ -69,19 +87,24 @@ fn parse_rows(text: Str, context: Context) -> List<Row> {
   rows
 }
 
-fn parse_row(reader: csv.Reader, context: Context) -> Row {
+fn parse_row(reader: csv.Reader, columns: Columns, context: Context) -> Row {
   line = reader.line
-  address = addresses.normalize(cell(reader, "address"))
+  cells = reader.row
+  if cells.size != columns.count {
+    fail Problem { line, message: "a row must have one cell for each column" }
+  }
+
+  address = addresses.normalize(cells[columns.address].trim())
     else fail Problem { line, message: "address must be one email address, with an ASCII domain" }
-  action = Action.from_name(cell(reader, "action").lower_ascii())
+  action = Action.from_name(cells[columns.action].trim().lower_ascii())
     else fail Problem { line, message: "action must be sign_up or opt_out" }
 
-  topic = cell(reader, "topic").lower_ascii()
+  topic = cells[columns.topic].trim().lower_ascii()
   if not context.topics.has(topic) {
     fail Problem { line, message: "topic must be one that exists" }
   }
 
-  written = cell(reader, "when")
+  written = cells[columns.when].trim()
   when = (if written.size <= max_when_bytes { timing.parse(written, context.zone) } else { none })
     else fail Problem {
       line,
@@ -91,8 +114,4 @@ fn parse_row(reader: csv.Reader, context: Context) -> Row {
   // A sign-up that's dated next year would override every opt-out until then.
   if when.is_in_the_future(context.now) { fail Problem { line, message: "when is in the future" } }
   Row { line, address, action, topic, when }
-}
-
-fn cell(reader: csv.Reader, column: Str) -> Str {
-  (reader.get(column) else panic("the header has every column")).trim()
 }

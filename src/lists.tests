@@ -71,10 +71,19 @@ test "a date may include the present, but can't be all in the future" {
 
 test "a file that isn't a list is refused" {
   expect problems_in([0xff]) == ["1: the file must be UTF-8"]
+  expect problems_in("") == ["1: the file is empty"]
   expect problems_in(header) == ["1: the list has no rows"]
   expect problems_in("address,action,topic,date\n") == ["1: there's no column called when"]
   expect problems_in("address,action,topic,when,Action\nann@x.org,sign_up,news,,opt_out").size == 1
   expect problems_in("{header}ann@x.org,opt_out,news") is [problem] and problem.starts_with("2: ")
+  expect problems_in("{header}ann@x.org,sign_up,news,,bo@x.org,opt_out,news,")
+    == ["2: a row must have one cell for each column"]
+}
+
+test "a list has at most 200 columns" {
+  extra = ",".repeat(each(196, 197))
+  problems = problems_in("address,action,topic,when{extra}\nann@x.org,opt_out,news,{extra}")
+  expect problems.is_empty() == (extra.size == 196)
 }
 
 test "rows and problems are limited" {
