@@ -1,3 +1,4 @@
+import tasks
 import time
 
 const header = "address,action,topic,when\n"
@@ -95,4 +96,14 @@ test "rows and problems are limited" {
 
 test "no cell makes the reader panic" (address: Text, when: Text) {
   expect problems_in("{header}{address},opt_out,news,\nann@x.org,opt_out,news,{when}").size <= 100
+}
+
+// The server gives an upload 16 times the size of the largest file.
+fn problems_in_bounded_memory(file: Str) -> List<Text> {
+  tasks.isolated(limits: tasks.Limits { memory: 8 * file.size }, () => problems_in(file))
+}
+
+test "an address with a great many accents is just a bad row" {
+  address = "a" + "\u{301}\u{316}".repeat(50_000) + "@x.org"
+  expect problems_in_bounded_memory("{header}{address},opt_out,news,").size == 1
 }
