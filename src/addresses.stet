@@ -13,7 +13,9 @@ pub fn normalize(written: Str) -> Address? {
   // Normalizing takes many times a text's size, so it's only done to what could be an address.
   claim before unicode.nfc(_) { unicode.trim(written).size <= max_written_bytes }
 
-  address = unicode.nfc(unicode.fold_simple(unicode.nfc(unicode.trim(written))))
+  trimmed = unicode.trim(written)
+  if trimmed.size > max_written_bytes { return none }
+  address = unicode.nfc(unicode.fold_simple(unicode.nfc(trimmed)))
   domain = try address.cut('@').1
   if not account.is_email(address) or not domain.is_ascii() { return none }
   Address.of(address)
