@@ -29,6 +29,9 @@ pub fn parse(file: [u8], context: Context) -> List<Row> {
     every parse_row(_, _, _) returned row { result.has(row) }
   }
 
+  // There's a row for each one that was read. The other two reads find the header and the end.
+  claim if succeeds { result.size == csv.Reader.next.calls.size - 2 }
+
   // No row is for a topic that nobody is mailed about, or dated so as to outlast later opt-outs.
   claim if succeeds {
     every row in result {
@@ -70,6 +73,8 @@ fn parse_rows(text: Str, context: Context) -> List<Row> {
 
   var rows = List<Row>(), problems = List<Problem>()
   while problems.size < max_problems and reader.next() {
+    invariant rows.size + problems.size == csv.Reader.next.calls.size - 1
+
     if rows.size == max_rows {
       fail refusal(reader.line, "a batch has at most {max_rows} rows")
     }
