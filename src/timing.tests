@@ -88,6 +88,21 @@ test "a day has each of its instants where the clocks change around midnight" {
   }
 }
 
+test "in every zone, a day has the instants on both sides of each change of its clocks" {
+  set_time_limit(120s)
+  for name in tzdata.names() {
+    local = tzdata.load(name) else panic("no such zone")
+    var change = time.parse("1800-01-01T00:00:00Z") else panic("that's a time")
+    while local.to_local(change).date.year < 2030 {
+      change = local.next_change(change) else break
+      for instant in [change - 1us, change] {
+        day = parse("{local.to_local(instant).date}", local) else panic("that's a day")
+        expect day.earliest <= instant.micros() <= day.latest
+      }
+    }
+  }
+}
+
 test "a time lasts as long as its last digit" {
   (fraction, micros) = each(
     ("", 1_000_000),
