@@ -14,6 +14,15 @@
    batches promptly, and don't reject one without uploading its opt-outs again.
 5. **Can an accepted batch be undone, or a person be erased?** The spec asks for neither, so the
    history only grows.
+6. **Is a date with no zone in UTC?** We say yes. So a sign-up at `2024-03-31T20:00:00-05:00`
+   overrides an opt-out dated `2024-03`, which may really have come later that evening. The same
+   happens if `zone` is misspelled, as in `&timezone=`. The safer rule would require a zone.
+7. **Is a placeholder such as `1970-01-01` or `0000` a real date?** We say yes, so any dated sign-up
+   overrides such an opt-out. If old tools write those for "unknown", they should be refused.
+8. **How does an admin lose access?** They can't. A new `ADMIN_NAME` adds a second admin, neither can
+   demote the other, and nobody can change a password. Admins could be allowed to demote each other.
+9. **Should pending batches share a quota?** They don't. One marketer's 100 can take about 2 GB, which
+   would fill a small server until they're turned down.
 
 ## Rules that must always hold
 
@@ -32,6 +41,7 @@
 ## Other rules
 
 - Addresses are compared without case or surrounding spaces. Dots and +tags make a different address.
+  They're exported with their case folded, which also turns a final ς into σ.
   A domain outside ASCII has to be written in its xn-- form.
 - A time is as exact as its last digit, so 10:00:00.5 isn't certainly later than 10:00:00. A time with
   no offset is refused, and so is a leap second.
@@ -54,3 +64,4 @@
 - Anyone who can reach the server may join under any free name, so an admin should check whose a name
   is before giving it a role. Accounts aren't deleted. An admin is trusted not to give a second
   account of their own a role, which would let them accept their own batch.
+- A name that's an email address can't be given a role, since nothing confirms whose it is.

@@ -97,8 +97,8 @@ is done once.
   one never makes anyone reachable.
 
 **Proved of imports:**
-- A list is taken only if it was read to its end and no row was found bad. None that was found good
-  is dropped. Storing a batch puts each under its own address, with its batch and line, and adds
+- A list is taken only if it was read to its end, and each row was checked and found good. None is
+  dropped. Storing a batch puts each under its own address, with its batch and line, and adds
   nothing else. Splitting the CSV into rows and reading their cells are only tested.
 - If two new servers accept the same rows, the same people are reachable on both. It doesn't matter
   how the rows were split up or repeated, in what order they were uploaded and accepted, or what else
@@ -138,5 +138,9 @@ JSON and CSV that are sent, with their evidence and reasons; who may read, and t
 role can't tell what was imported; and what survives races, crashes and a full disk. On generated
 lists, the server's own previews and exports are compared with a plain model.
 
-On a four-core machine, a million accepted rows took about 430 MB of memory, 4 s to start up and 4 s
-to download as CSV. A full batch took 0.3 s to upload, and up to 1.4 s to preview.
+On a four-core machine, a million accepted rows took about 430 MB of memory, 4 s to start up and 5 s
+to download as CSV. A full batch took 0.3 s to upload. A preview took about 1 s for each million rows
+that its addresses had.
+
+All rows stay in memory, pending ones too. Near three quarters of `STET_MEMORY` (or the machine's),
+writes get 507, and even turning down a large batch may. Turn down the newest first, or raise it.
