@@ -74,11 +74,7 @@ pub fn Summary.new() -> Summary {
 pub fn Summary.add_all(edit self, statements: [Statement]) {
   claim @rows == old @rows + statements
 
-  for done, statement in statements {
-    invariant @rows == old @rows + statements[..done]
-
-    @add(statement)
-  }
+  for statement in statements { @add(statement) }
 }
 
 fn Summary.add(edit self, statement: Statement) {
