@@ -283,6 +283,65 @@ fn audience(client: TestClient, topic: Str) -> Text {
   }
 }
 
+const around_the_end_of_march = """
+  a@x.org,opt_out,news,2024-03
+  b@x.org,opt_out,news,2024-03
+  c@x.org,opt_out,news,2024-03
+  a@x.org,sign_up,news,2024-03-31T20:00:00-05:00
+  b@x.org,sign_up,news,2024-04-01T11:59:59Z
+  c@x.org,sign_up,news,2024-04-01T12:00:00Z
+  """
+
+test "with no zone, a month lasts until it has ended everywhere" with scenarios {
+  (query, zone, reachable) = each(
+    ("", "unknown", "c@x.org"),
+    ("&timezone=America/New_York", "unknown", "c@x.org"),
+    ("&zone=America/New_York", "America/New_York", "b@x.org c@x.org"),
+    ("&zone=UTC", "UTC", "a@x.org b@x.org c@x.org"),
+  )
+
+  with_team((mia, rex) => {
+    id = import_rows(mia, rex, around_the_end_of_march, "source=shop{query}")
+    expect audience(mia, "news") == reachable
+    expect mia.get("/batches/{id}").text_at("zone") == zone
+
+    page = mia.get("/audiences/news")
+    cells = csv.rows(mia.get("/audiences/news/csv").body, ',')[1]
+    expect page.text_at("audience.0.sign_up.zone") == zone and cells[4] == zone
+    expect page.text_at("audience.0.overridden_opt_out.zone") == zone and cells[12] == zone
+  })
+}
+
+test "with no zone, a day starts as soon as it has begun anywhere" with scenarios {
+  rows = """
+    a@x.org,sign_up,news,2024-03-05
+    b@x.org,sign_up,news,2024-03-05
+    c@x.org,sign_up,news,2024-03-05
+    a@x.org,opt_out,news,2024-03-04T09:59:59Z
+    b@x.org,opt_out,news,2024-03-04T10:00:00Z
+    c@x.org,opt_out,news,2024-03-05T10:30:00+11:00
+    """
+
+  with_team((mia, rex) => {
+    _ = import_rows(mia, rex, rows)
+    expect audience(mia, "news") == "a@x.org"
+  })
+}
+
+test "with no zone, two days in one list may be from different zones" with scenarios {
+  rows = """
+    a@x.org,opt_out,news,2024-03-05
+    b@x.org,opt_out,news,2024-03-05
+    a@x.org,sign_up,news,2024-03-07
+    b@x.org,sign_up,news,2024-03-08
+    """
+
+  with_team((mia, rex) => {
+    _ = import_rows(mia, rex, rows)
+    expect audience(mia, "news") == "b@x.org"
+  })
+}
+
 test "each address in an audience comes with its evidence" with scenarios {
   with_team((mia, rex) => {
     _ = import_rows(
