@@ -1,7 +1,10 @@
 // These tests run the real server on a simulated network, disk and clock.
 import csv
 import json
+import random
 import tasks
+import time
+import tzdata
 import server/access_test { Customer }
 import server/request_search
 import server/scenarios { Reply, TestClient, anonymous, as_user, kill, start }
@@ -339,6 +342,45 @@ test "with no zone, two days in one list may be from different zones" with scena
   with_team((mia, rex) => {
     _ = import_rows(mia, rex, rows)
     expect audience(mia, "news") == "b@x.org"
+  })
+}
+
+const zone_names = tzdata.names()
+
+fn draw_zone(edit rng: random.Rng) -> Text { zone_names[rng.below(zone_names.size)] }
+
+// When something really happened, and what a list says of that.
+data Event { at: Moment, written: Text }
+
+// Draws an instant within two days of a new year, and writes it more or less exactly in any zone.
+fn draw_event(edit rng: random.Rng) -> Event {
+  at = (time.parse("2023-12-30T00:00:00Z") else panic("that's a time")) + 15m * rng.below(384)
+  local = tzdata.load(draw_zone(edit rng)) else panic("no such zone")
+  Event { at, written: local.format(["%Y", "%Y-%m", "%F", "%FT%T%:z"][rng.below(4)], at) }
+}
+
+test "an upload with no zone reaches nobody who left last, or whom a zone would keep out" (
+  seed: u64,
+) with scenarios {
+  set_time_limit(120s)
+  var rng = random.new(seed), rows = ""
+  people = List.filled_by(500, _ => (draw_event(edit rng), draw_event(edit rng)))
+  for i, (joined, left) in people {
+    rows.add("{i}@x.org,sign_up,news,{joined.written}\n{i}@x.org,opt_out,news,{left.written}\n")
+  }
+
+  zoned = "source=shop&zone={draw_zone(edit rng).percent_encode()}"
+  with_team((mia, rex) => {
+    _ = import_rows(mia, rex, rows)
+    _ = import_rows(mia, rex, rows.replace("news", "offers"), zoned)
+
+    (with_none, with_zone) = (audience(mia, "news"), audience(mia, "offers"))
+    expect with_none != ""
+    for i, (joined, left) in people {
+      if not with_none.split(' ').has("{i}@x.org") { continue }
+      expect joined.at > left.at
+      expect with_zone.split(' ').has("{i}@x.org")
+    }
   })
 }
 
