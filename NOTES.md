@@ -14,9 +14,6 @@
    batches promptly, and don't reject one without uploading its opt-outs again.
 5. **Can an accepted batch be undone, or a person be erased?** The spec asks for neither, so the
    history only grows.
-6. **Is a date with no zone in UTC?** We say yes. So a sign-up at `2024-03-31T20:00:00-05:00`
-   overrides an opt-out dated `2024-03`, which may really have come later that evening. The same
-   happens if `zone` is misspelled, as in `&timezone=`. The safer rule would require a zone.
 7. **Is a placeholder such as `1970-01-01` or `0000` a real date?** We say yes, so any dated sign-up
    overrides such an opt-out. If old tools write those for "unknown", they should be refused.
 8. **How does an admin lose access?** They can't. A new `ADMIN_NAME` adds a second admin, neither can
@@ -37,6 +34,8 @@
 8. An audience has everyone who may be contacted, once each, and its `except` lists hide no opt-out
    that still stands.
 9. Only a reviewer other than its uploader rejects a batch, and only its uploader withdraws it.
+10. Whoever is reachable when a new upload names no zone would be reachable whichever zone it had
+    named.
 
 ## Other rules
 
@@ -45,7 +44,12 @@
   A domain outside ASCII has to be written in its xn-- form.
 - A time is as exact as its last digit, so 10:00:00.5 isn't certainly later than 10:00:00. A time with
   no offset is refused, and so is a leap second.
-- A row whose date is wholly in the future is refused. The current month is allowed.
+- A row whose date is wholly in the future is refused. The current month is allowed. With no zone, a
+  date is in the future only if it hasn't begun at UTC+14:00.
+- A `zone` that isn't a zone's name gets 400, even if it's empty or `unknown`. A misspelled parameter,
+  such as `&timezone=`, is ignored, so that upload names no zone.
+- A list is checked and its dates are read once, as it's uploaded. A saved batch keeps its rows, its
+  zone and its answers, even if that list would now be refused or read another way.
 - A topic's name is lower-case words of letters, digits, `-` and `_`, joined by dots, in at most 200
   bytes. A new one can't begin with `-`. There are at most 1,000 besides `all`, and none is ever
   renamed or removed.

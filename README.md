@@ -52,7 +52,11 @@ order doesn't matter. It needs these columns, and any others are ignored.
 | `topic` | A topic that has been added, such as `news.sport`, or `all`, which is above every other |
 | `when` | `2024-03-05T10:00:00+01:00`, `2024-03-05`, `2024-03`, `2024`, or nothing |
 
-Days, months and years are in UTC, unless the upload names a zone, as in `&zone=America/New_York`.
+Days, months and years are in the zone that the upload names, as in `&zone=America/New_York` or
+`&zone=UTC`. If it names none, each may be anywhere's, and runs from its start at UTC+14:00 to its end
+at UTC-12:00. So even within one list, 5 March is certainly before 8 March, but not before 7 March.
+The batch and its evidence then give the zone as `unknown`.
+
 A list with a bad row gets 422 with up to 100 `problems` and their lines, and none of it is saved.
 
 ## Routes

@@ -20,7 +20,9 @@ pub fn add_routes(edit router: http.Router<Text>) {
   })
 }
 
-data Upload is http.Query { source: Source, zone: Text = "UTC" }
+data Upload { source: Source, zone: Text? = none }
+Upload is http.Query { null_is_none = false }  // So an empty `zone=` is refused.
+
 data Refusal is Json { error: Text, message: Text, problems: List<lists.Problem> }
 
 fn upload(marketer: Marketer, request: Request, given: Upload, file: http.Body) -> Response {
@@ -29,7 +31,9 @@ fn upload(marketer: Marketer, request: Request, given: Upload, file: http.Body) 
     any lists.parse(read_from, _) returned parsed { read_from == file.bytes and parsed == stored }
   }
 
-  zone = error.check_field("zone", tzdata.load(given.zone), "must be a name such as Europe/Berlin")
+  zone = given.zone.map(name => {
+    error.check_field("zone", tzdata.load(name), "must be a name such as Europe/Berlin")
+  })
 
   // Topics are never removed, so these are all still there when the batch is saved.
   context = lists.Context { topics: Set.of(database.state().topic_names()), zone, now: Clock.now() }
@@ -47,7 +51,7 @@ fn upload(marketer: Marketer, request: Request, given: Upload, file: http.Body) 
     id = tx.new_id()
     batch = Batch {
       source: given.source,
-      zone: given.zone,
+      zone: given.zone else "unknown",
       sign_ups: rows.count(row => row.action is :sign_up),
       opt_outs: rows.count(row => row.action is :opt_out),
       uploaded: signature(tx),

@@ -11,7 +11,7 @@ pub Stage is Json
 
 pub data Batch {
   source: Source,
-  zone: Text,
+  zone: Text,  // This is only shown. Each row keeps the instants that it was read as.
   sign_ups: Int,
   opt_outs: Int,
   uploaded: Signature,

@@ -18,7 +18,7 @@ pub data Problem is Json { line: Int, message: Text }
 pub data BadList { problems: List<Problem> }
 
 // What a list's rows are checked against.
-pub data Context { topics: Set<Text>, zone: Zone, now: Moment }
+pub data Context { topics: Set<Text>, zone: Zone?, now: Moment }
 
 // Returns every row, or fails with the first problems that it finds.
 pub fn parse(file: [u8], context: Context) -> List<Row> {

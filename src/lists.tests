@@ -70,6 +70,16 @@ test "a date may include the present, but can't be all in the future" {
   }
 }
 
+test "with no zone, a date is in the future until it begins at +14:00" {
+  file = "{header}ann@x.org,sign_up,news,{each("2027", "2027-01", "2027-01-01")}"
+  now = time.parse("2027-01-01T00:00:00+14:00") else panic("that's a time")
+  context = Context { topics: Set.of(["news"]), zone: none, now }
+  expect parse(file, context).size == 1
+  expect parse(file, Context { ..context, now: now - 1us }) fails BadList {
+    problems: [Problem { line: 2, message: "when is in the future" }],
+  }
+}
+
 test "a file that isn't a list is refused" {
   expect problems_in([0xff]) == ["1: the file must be UTF-8"]
   expect problems_in("") == ["1: the file is empty"]

@@ -87,6 +87,8 @@ fn with_team(scene: fn(TestClient, TestClient)) {
   })
 }
 
+const in_utc = "source=shop&zone=UTC"
+
 fn upload(client: TestClient, rows: Str, query: Str = "source=shop") -> Reply {
   client.post("/batches?{query}", "address,action,topic,when\n{rows}", :text)
 }
@@ -114,7 +116,9 @@ test "a bad upload saves nothing, and says what's wrong" with scenarios {
     refusal = upload(mia, "ann@x.org,sign_up,news,2024\nann@x.org,opt_out,nwes,2025")
     expect refusal.status() == 422 and refusal.int_at("problems.0.line") == 3
     expect upload(mia, "ann@x.org,sign_up,news,2099").status() == 422
-    for query in ["", "source=+", "source=shop&zone=Mars"] {
+    for query in [
+      "", "source=+", "source=shop&zone=Mars", "source=shop&zone=", "source=shop&zone=unknown",
+    ] {
       expect upload(mia, "ann@x.org,sign_up,news,2024", query).status() == 400
     }
 
@@ -212,12 +216,17 @@ fn import_rows(mia: TestClient, rex: TestClient, rows: Str, query: Str = "source
 test "an address's standing is explained for each topic, from accepted batches alone"
     with scenarios {
   with_team((mia, rex) => {
-    _ = import_rows(mia, rex, "Ann@X.org,sign_up,news,2024-03-20\nann@x.org,sign_up,offers,2024-04")
+    _ = import_rows(
+      mia,
+      rex,
+      "Ann@X.org,sign_up,news,2024-03-20\nann@x.org,sign_up,offers,2024-04",
+      in_utc,
+    )
     old_tool = import_rows(
       mia,
       rex,
       "bo@x.org,opt_out,all,\nANN@x.org,opt_out,all,2024-03",
-      "source=old+tool",
+      "source=old+tool&zone=UTC",
     )
     _ = upload(mia, "ann@x.org,sign_up,all,2025")
 
@@ -264,7 +273,7 @@ test "of rows that tie, the evidence is the first to be uploaded, whatever its t
 test "a batch's days and months are read in its zone" with scenarios {
   with_team((mia, rex) => {
     _ = import_rows(mia, rex, "a/b@x.org,sign_up,news,2024-03-01T02:00:00Z")
-    _ = import_rows(mia, rex, "a/b@x.org,opt_out,news,2024-02")
+    _ = import_rows(mia, rex, "a/b@x.org,opt_out,news,2024-02", in_utc)
     expect mia.get("/addresses/a%2Fb@x.org").text_at("topics.news.status") == "reachable"
 
     _ = import_rows(mia, rex, "a/b@x.org,opt_out,news,2024-02", "source=shop&zone=America/New_York")
@@ -436,7 +445,7 @@ test "three lists give the same audiences in each of their orders" with scenario
 
   order = each([0, 1, 2], [0, 2, 1], [1, 0, 2], [1, 2, 0], [2, 0, 1], [2, 1, 0])
   with_team((mia, rex) => {
-    for at in order { _ = import_rows(mia, rex, lists[at]) }
+    for at in order { _ = import_rows(mia, rex, lists[at], in_utc) }
     expect audience(mia, "news") == "bo@x.org di@x.org"
     expect audience(mia, "news.sport") == "ann@x.org bo@x.org di@x.org"
     expect audience(mia, "offers") == "ann@x.org"
@@ -456,9 +465,9 @@ test "an export can't go on once the history has changed" with scenarios {
 test "a preview says who would become reachable or unreachable, and changes nothing"
     with scenarios {
   with_team((mia, rex) => {
-    _ = import_rows(mia, rex, "ann@x.org,sign_up,news,2023\ncy@x.org,sign_up,news,2025")
+    _ = import_rows(mia, rex, "ann@x.org,sign_up,news,2023\ncy@x.org,sign_up,news,2025", in_utc)
     rows = "ann@x.org,opt_out,all,2024\nbo@x.org,sign_up,news.sport,\ncy@x.org,opt_out,news,2024"
-    id = upload(mia, rows).text_at("id")
+    id = upload(mia, rows, in_utc).text_at("id")
 
     totals = mia.get("/batches/{id}/preview")
     expect totals.int_at("topics.size") == 2
@@ -565,7 +574,7 @@ test "an audience downloads as CSV, with its evidence and no live formulas" with
       mia,
       rex,
       "ann@x.org,opt_out,all,2023\nann@x.org,opt_out,news.sport,",
-      "source=%3Dold",
+      "source=%3Dold&zone=UTC",
     )
     newer = import_rows(mia, rex, "bo@x.org,sign_up,all,\nann@x.org,sign_up,news,2024-03")
     rows = csv.rows(mia.get("/audiences/news/csv").body, ',')
@@ -575,8 +584,8 @@ test "an audience downloads as CSV, with its evidence and no live formulas" with
         + "overridden_opt_out_when,overridden_opt_out_zone,overridden_opt_out_source,"
         + "overridden_opt_out_batch,overridden_opt_out_line,overridden_opt_out_uploaded_by,"
         + "overridden_opt_out_accepted_by",
-      "ann@x.org,news.sport,news,2024-03,UTC,shop,{newer},3,mia,rex,all,2023,UTC,'=old,{older},2,mia,rex",
-      "bo@x.org,,all,,UTC,shop,{newer},2,mia,rex,,,,,,,,",
+      "ann@x.org,news.sport,news,2024-03,unknown,shop,{newer},3,mia,rex,all,2023,UTC,'=old,{older},2,mia,rex",
+      "bo@x.org,,all,,unknown,shop,{newer},2,mia,rex,,,,,,,,",
     ]
 
     expect mia.get("/audiences/nwes/csv").status() == 404
@@ -627,6 +636,15 @@ type Fate = accepted | rejected | withdrawn | left_pending
 data Import { rows: Rows, fate: Fate, turn: u8 }
 type Imports = List<Import> where it.size <= 4
 
+// A list has one zone or none, so its first row decides for the rest.
+fn Import.listed(self) -> List<Said> {
+  @rows.map(row => Said { ..row, is_in_utc: @rows[0].is_in_utc })
+}
+
+fn Import.query(self) -> Str {
+  if @rows[0].is_in_utc { in_utc } else { "source=shop" }
+}
+
 // The rows of each accepted batch, by its id.
 type Accepted = Map<Text, List<Said>>
 
@@ -640,12 +658,12 @@ test "the server's previews, audiences and evidence are the model's" (imports: I
     (mia, rex) = (hire("mia", "marketer"), hire("rex", "reviewer"))
     for subject in Subject.all[1..] { expect add_topic(rex, subject.topic).status() == 201 }
     ids = imports.map(
-      it => upload(mia, it.rows.map(row => row.csv_line()).join("\n")).text_at("id")
+      it => upload(mia, it.rows.map(row => row.csv_line()).join("\n"), it.query()).text_at("id")
     )
 
     var accepted = Accepted()
     for at in List.filled_by(imports.size, i => i).sorted_by(i => imports[i].turn) {
-      (id, rows) = (ids[at], imports[at].rows)
+      (id, rows) = (ids[at], imports[at].listed())
       seen = check_preview(rex, id, all_rows(accepted), rows)
       match imports[at].fate {
         :accepted => {
@@ -714,7 +732,8 @@ fn check_audience(client: TestClient, subject: Subject, accepted: Accepted) {
     (topic, when) = (page.text_at("{evidence}.topic"), page.text_at("{evidence}.when"))
     expect sign_up.csv_line() == "{address},sign_up,{topic},{when}"
     expect model.audience(rows.filter(row => not row.is_sign_up) + [sign_up], subject) == [address]
-    expect sheet[i][2..8].join(",") == "{topic},{when},UTC,shop,{batch},{line}"
+    zone = if sign_up.is_in_utc { "UTC" } else { "unknown" }
+    expect sheet[i][2..8].join(",") == "{topic},{when},{zone},shop,{batch},{line}"
   }
 
   for who in ["ann@x.org", "bo@x.org"] {

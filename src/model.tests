@@ -10,19 +10,21 @@ pub table Subject | topic: Str        | path: Str {
   newsletter      | "newsletter"      | "all newsletter"
 }
 
-// `ticks` are the points on a toy timeline at which it could have happened.
-pub table Dated  | written: Str           | ticks: Str {
-  unknown        | ""                     | "012345678"
-  year           | "2024"                 | "1234567"
-  february       | "2024-02"              | "2"
-  march          | "2024-03"              | "345"
-  first_of_march | "2024-03-01"           | "34"
-  midnight       | "2024-03-01T00:00:00Z" | "3"
-  april          | "2024-04"              | "6"
+// The digits are the points on a toy timeline at which it could have happened, if its list names
+// UTC and if it names no zone. 3 is the first second of March in UTC, 4 is the rest of that day,
+// and 5 and 6 are the halves of the rest of March.
+pub table Dated  | written: Str           | in_utc: Str  | anywhere: Str {
+  unknown        | ""                     | "0123456789" | "0123456789"
+  year           | "2024"                 | "12345678"   | "0123456789"
+  february       | "2024-02"              | "2"          | "1234"
+  march          | "2024-03"              | "3456"       | "234567"
+  first_of_march | "2024-03-01"           | "34"         | "2345"
+  midnight       | "2024-03-01T00:00:00Z" | "3"          | "3"
+  april          | "2024-04"              | "7"          | "678"
 }
 
 pub type Person = ann | bo
-pub data Said { who: Person, is_sign_up: Bool, subject: Subject, dated: Dated }
+pub data Said { who: Person, is_sign_up: Bool, subject: Subject, dated: Dated, is_in_utc: Bool }
 
 pub fn audience(rows: [Said], subject: Subject) -> List<Text> {
   Person.all
@@ -49,8 +51,12 @@ pub fn exceptions(rows: [Said], subject: Subject, address: Str) -> List<Text> {
     .map(narrow => copy narrow.topic)
 }
 
+fn Said.ticks(self) -> Str {
+  if @is_in_utc { @dated.in_utc } else { @dated.anywhere }
+}
+
 fn is_later(one: Said, other: Said) -> Bool {
-  one.dated.ticks.bytes.all(mine => other.dated.ticks.bytes.all(theirs => mine > theirs))
+  one.ticks().bytes.all(mine => other.ticks().bytes.all(theirs => mine > theirs))
 }
 
 pub fn Said.csv_line(self) -> Text {

@@ -17,15 +17,20 @@ fn with_topics() -> State {
   state
 }
 
-fn upload(edit state: State, id: Str, said: [Said]) {
+fn read_rows(state: State, said: [Said], zone: Zone?) -> List<lists.Row> {
   file = "address,action,topic,when\n" + said.map(row => row.csv_line()).join("\n")
   context = lists.Context {
     topics: Set.of(state.topic_names()),
-    zone: Zone.new_utc(),
+    zone,
     now: Moment.from_seconds(1_800_000_000),
   }
 
-  rows = if said.is_empty() { List<lists.Row>() } else { lists.parse(file, context) }
+  if said.is_empty() { [] } else { lists.parse(file, context) }
+}
+
+fn upload(edit state: State, id: Str, said: [Said]) {
+  rows = read_rows(state, said.filter(row => row.is_in_utc), Zone.new_utc())
+    + read_rows(state, said.filter(row => not row.is_in_utc), none)
   state.add_batch(
     id,
     Batch { source: "shop", zone: "UTC", sign_ups: 0, opt_outs: 0, uploaded: by_rex },

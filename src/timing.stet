@@ -29,8 +29,8 @@ pub proof fn undated_is_in_no_order(other: When) {
 pub fn When.is_in_the_future(self, now: Moment) -> Bool { @earliest > now.micros() }
 
 // Reads an RFC 3339 time, a day, a month, a year or "". A time has its own offset, and the others
-// are on the calendar of `local`.
-pub fn parse(written: Str, local: Zone) -> When? {
+// are on the calendar of `local`. If that's none, they may be anywhere's.
+pub fn parse(written: Str, local: Zone?) -> When? {
   if written == "" { return undated }
   if Date.parse(written) is some(day) { return from_days(written, day, day, local) }
   if YearMonth.parse(written) is some(month) {
@@ -46,12 +46,19 @@ pub fn parse(written: Str, local: Zone) -> When? {
 
 const last_millisecond = TimeOfDay { hour: 23, minute: 59, second: 59, ms: 999 }
 
-fn from_days(written: Str, first: Date, last: Date, local: Zone) -> When {
-  end = match local.to_moment(zone.LocalTime { date: last, time: last_millisecond }) {
+fn from_days(written: Str, first: Date, last: Date, local: Zone?) -> When {
+  named = local else return from_days_anywhere(written, first, last)
+  end = match named.to_moment(zone.LocalTime { date: last, time: last_millisecond }) {
     :unique(moment) | :ambiguous(_, moment) | :skipped(_, moment) => moment
   }
 
-  When { written, earliest: local.start_of_day(first).micros(), latest: end.micros() + 999 }
+  When { written, earliest: named.start_of_day(first).micros(), latest: end.micros() + 999 }
+}
+
+// A day begins first at UTC+14:00, and ends last at UTC-12:00.
+fn from_days_anywhere(written: Str, first: Date, last: Date) -> When {
+  (start, end) = (first.start_of_day() - 14h, last.at(last_millisecond) + 12h)
+  When { written, earliest: start.micros(), latest: end.micros() + 999 }
 }
 
 // A time is only as exact as its last digit, so 10:00:00 may be anywhere in that second.

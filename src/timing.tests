@@ -4,6 +4,8 @@ fn in_zone(name: Str, written: Str) -> When {
   parse(written, tzdata.load(name) else panic("no such zone")) else panic("not a time")
 }
 
+fn anywhere(written: Str) -> When { parse(written, none) else panic("not a time") }
+
 fn is_after(later: Str, earlier: Str) -> Bool {
   in_zone("UTC", later).is_certainly_after(in_zone("UTC", earlier))
 }
@@ -101,6 +103,17 @@ test "in every zone, a day has the instants on both sides of each change of its 
       }
     }
   }
+}
+
+test "with no zone, a date runs from its start at +14:00 to its end at -12:00" {
+  (written, first, last) = each(
+    ("2024-03-05", "2024-03-05", "2024-03-05"),
+    ("2024-02", "2024-02-01", "2024-02-29"),
+    ("2024", "2024-01-01", "2024-12-31"),
+  )
+
+  expect anywhere(written).earliest == anywhere("{first}T00:00:00+14:00").earliest
+  expect anywhere(written).latest == anywhere("{last}T23:59:59-12:00").latest
 }
 
 test "a time lasts as long as its last digit" {
