@@ -126,6 +126,28 @@ test "a bad upload saves nothing, and says what's wrong" with scenarios {
   })
 }
 
+fn problem_lines(refusal: Reply) -> List<Int> {
+  expect refusal.status() == 422
+  List.filled_by(refusal.int_at("problems.size"), i => refusal.int_at("problems.{i}.line"))
+}
+
+test "a list with placeholder dates is refused" with scenarios {
+  rows = """
+    a@x.org,opt_out,news,1970-01-01
+    b@x.org,opt_out,news,0000
+    c@x.org,opt_out,news,1899-12-30
+    d@x.org,opt_out,news,1970-12-31T23:00:00-05:00
+    e@x.org,opt_out,news,1971
+    f@x.org,opt_out,news,
+    g@x.org,sign_up,news,1970-06
+    """
+
+  with_team((mia, _) => {
+    expect problem_lines(upload(mia, rows)) == [2, 3, 4, 5, 8]
+    expect mia.get("/batches").int_at("batches.size") == 0
+  })
+}
+
 test "a person has at most 100 batches waiting" with scenarios {
   with_team((mia, rex) => {
     statuses = tasks.map_index(101, _ => upload(mia, "ann@x.org,sign_up,news,").status())
