@@ -80,6 +80,30 @@ test "with no zone, a date is in the future until it begins at +14:00" {
   }
 }
 
+const placeholder = "2: when must be after 1970, so leave the cell empty if the date isn't known"
+
+test "a date is a placeholder just when its year, as written, is 1970 or earlier" {
+  action = each(Action.all)
+
+  // In UTC, the last two are in the year before and the year after.
+  rest = each("", "-06", "-01-01", "-12-30", "-01-01T00:00:00+14:00", "-12-31 23:00:00.5-05:00")
+  for year in 0..2027 {
+    problems = problems_in("{header}ann@x.org,{action},news, {year.zero_pad(4)}{rest}")
+    expect problems.join("") == if year <= 1970 { placeholder } else { "" }
+  }
+}
+
+test "a placeholder that's also malformed is told to be empty, and not to be rewritten" {
+  when = each("0000-00-00", "1970-01-01 00:00:00", "1899/12/30")
+  expect problems_in("{header}ann@x.org,opt_out,news,{when}") == [placeholder]
+}
+
+test "other digits aren't taken for a year" {
+  when = each("1709596800", "05032024", "5-3-2024", "24", "197é")
+  expect problems_in("{header}ann@x.org,opt_out,news,{when}") is [problem]
+    and problem.starts_with("2: when must be empty, or like")
+}
+
 test "a file that isn't a list is refused" {
   expect problems_in([0xff]) == ["1: the file must be UTF-8"]
   expect problems_in("") == ["1: the file is empty"]
