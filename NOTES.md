@@ -14,8 +14,6 @@
    batches promptly, and don't reject one without uploading its opt-outs again.
 5. **Can an accepted batch be undone, or a person be erased?** The spec asks for neither, so the
    history only grows.
-7. **Is a placeholder such as `1970-01-01` or `0000` a real date?** We say yes, so any dated sign-up
-   overrides such an opt-out. If old tools write those for "unknown", they should be refused.
 8. **How does an admin lose access?** They can't. A new `ADMIN_NAME` adds a second admin, neither can
    demote the other, and nobody can change a password. Admins could be allowed to demote each other.
 9. **Should pending batches share a quota?** They don't. One marketer's 100 can take about 2 GB, which

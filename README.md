@@ -57,6 +57,10 @@ Days, months and years are in the zone that the upload names, as in `&zone=Ameri
 at UTC-12:00. So even within one list, 5 March is certainly before 8 March, but not before 7 March.
 The batch and its evidence then give the zone as `unknown`.
 
+A `when` whose year, as written, is 1970 or earlier makes a bad row, since old tools write
+`1970-01-01`, `1899-12-30` or `0000` for "unknown". Leave the cell empty instead. No other placeholder
+is recognized, so one such as `1980-01-01` or `2000-01-01` counts as a real date.
+
 A list with a bad row gets 422 with up to 100 `problems` and their lines, and none of it is saved.
 
 ## Routes

@@ -110,6 +110,13 @@ fn parse_row(reader: csv.Reader, columns: Columns, context: Context) -> Row {
   }
 
   written = cells[columns.when].trim()
+  if timing.is_placeholder(written) {
+    fail Problem {
+      line,
+      message: "when must be after 1970, so leave the cell empty if the date isn't known",
+    }
+  }
+
   when = (if written.size <= max_when_bytes { timing.parse(written, context.zone) } else { none })
     else fail Problem {
       line,

@@ -28,6 +28,15 @@ pub proof fn undated_is_in_no_order(other: When) {
 
 pub fn When.is_in_the_future(self, now: Moment) -> Bool { @earliest > now.micros() }
 
+const digit = ascii_set("0123456789")
+
+// Old tools write dates such as 1970-01-01 and 0000-00-00 for "unknown". This goes by the year as
+// it's written, whatever follows.
+pub fn is_placeholder(written: Str) -> Bool {
+  year = written[..written.skip(0, digit)]
+  year.size == 4 and year <= "1970"
+}
+
 // Reads an RFC 3339 time, a day, a month, a year or "". A time has its own offset, and the others
 // are on the calendar of `local`. If that's none, they may be anywhere's.
 pub fn parse(written: Str, local: Zone?) -> When? {
@@ -67,6 +76,6 @@ fn parse_time(written: Str) -> When? {
   if written.contains(":60") { return none }  // A leap second would be read as the next day.
 
   (_, fraction) = written.cut('.')
-  places = if fraction is some(digits) { digits.skip(0, ascii_set("0123456789")) } else { 0 }
+  places = if fraction is some(digits) { digits.skip(0, digit) } else { 0 }
   When { written, earliest, latest: earliest + 10.pow(6 - min(places, 6)) - 1 }
 }
