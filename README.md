@@ -103,6 +103,8 @@ is done once.
   from accepted batches and on no others.
 - An opt-out stops its topic and those beneath it until a certainly later sign-up, and learning of
   one never makes anyone reachable.
+- Making dates vaguer never makes anyone reachable. That a date with no zone is read as a vaguer form
+  of the same date in each named zone is only tested, around every change of every zone's clocks.
 
 **Proved of imports:**
 - A list is taken only if it was read to its end, and each row was checked and found good. None is

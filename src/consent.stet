@@ -259,3 +259,22 @@ pub proof fn an_opt_out_never_opens_a_topic(
 
   claim if after.weigh(topic).status is :reachable { before.weigh(topic).status is :reachable }
 }
+
+// Knowing less about when things happened, as when an upload leaves out its zone, never makes
+// anyone reachable.
+pub proof fn a_vaguer_date_never_opens_a_topic(vague: [Statement], exact: [Statement], topic: Str) {
+  require every a in vague {
+    any b in exact { a.is_vaguer_form_of(b) }
+  }
+
+  require every b in exact {
+    any a in vague { a.is_vaguer_form_of(b) }
+  }
+
+  claim if may_contact(vague, topic) { may_contact(exact, topic) }
+}
+
+// The two dates may also be the same.
+pub spec fn Statement.is_vaguer_form_of(self, other: Statement) -> Bool {
+  @action == other.action and @topic == other.topic and @when.includes(other.when)
+}

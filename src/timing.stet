@@ -10,6 +10,10 @@ pub const undated = When { written: "", earliest: Int.min_value(), latest: Int.m
 
 pub spec fn When.could_be(self, instant: Int) -> Bool { @earliest <= instant <= @latest }
 
+pub spec fn When.includes(self, other: When) -> Bool {
+  @could_be(other.earliest) and @could_be(other.latest)
+}
+
 pub fn When.is_certainly_after(self, other: When) -> Bool {
   // It's later whenever each of the two really happened.
   claim result == every mine: Int {

@@ -116,6 +116,27 @@ test "with no zone, a date runs from its start at +14:00 to its end at -12:00" {
   expect anywhere(written).latest == anywhere("{last}T23:59:59-12:00").latest
 }
 
+// No offset goes untried, since each is a zone's first or begins at a change. Some from before 1971
+// were further from UTC, but a list can't have those years.
+test "a date with no zone includes the same date in every zone" {
+  set_time_limit(120s)
+  for name in tzdata.names() {
+    local = tzdata.load(name) else panic("no such zone")
+    var change = time.parse("1971-01-01T00:00:00Z") else panic("that's a time")
+    while local.to_local(change).date.year < 2040 {
+      for days in -1..=1 {
+        day = local.to_local(change + 24h * days).date
+        for written in ["{day}", "{day.year_month()}", "{day.year}"] {
+          (vague, exact) = (anywhere(written), parse(written, local) else panic("that's a date"))
+          expect vague.earliest <= exact.earliest and exact.latest <= vague.latest
+        }
+      }
+
+      change = local.next_change(change) else break
+    }
+  }
+}
+
 test "a time lasts as long as its last digit" {
   (fraction, micros) = each(
     ("", 1_000_000),
