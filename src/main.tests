@@ -148,6 +148,13 @@ test "a list with placeholder dates is refused" with scenarios {
   })
 }
 
+test "a list with a garbled address is refused" with scenarios {
+  with_team((mia, _) => {
+    rows = "josé@x.org,opt_out,news,\njos\u{fffd}@x.org,opt_out,news,"
+    expect problem_lines(upload(mia, rows)) == [3]
+  })
+}
+
 test "a person has at most 100 batches waiting" with scenarios {
   with_team((mia, rex) => {
     statuses = tasks.map_index(101, _ => upload(mia, "ann@x.org,sign_up,news,").status())
