@@ -39,6 +39,11 @@ pub fn parse(file: [u8], context: Context) -> List<Row> {
     }
   }
 
+  // No row is for an address that has lost a character, and so can't meet its owner's other rows.
+  claim if succeeds {
+    every row in result { not row.address.contains("\u{fffd}") }
+  }
+
   text = file.utf8() else fail refusal(1, "the file must be UTF-8")
   parse_rows(text, context) catch csv.ParseError(e) { fail refusal(e.line, "{e.kind.message()}") }
 }

@@ -104,6 +104,11 @@ test "other digits aren't taken for a year" {
     and problem.starts_with("2: when must be empty, or like")
 }
 
+test "no other garbling is guessed at, and ignored columns may be garbled" {
+  address = each("josé@x.org", "josÃ©@x.org", "jos?@x.org")
+  expect problems_in("name,{header}Jos\u{fffd},{address},opt_out,news,") == []
+}
+
 test "a file that isn't a list is refused" {
   expect problems_in([0xff]) == ["1: the file must be UTF-8"]
   expect problems_in("") == ["1: the file is empty"]
