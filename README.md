@@ -61,6 +61,9 @@ A `when` whose year, as written, is 1970 or earlier makes a bad row, since old t
 `1970-01-01`, `1899-12-30` or `0000` for "unknown". Leave the cell empty instead. No other placeholder
 is recognized, so one such as `1980-01-01` or `2000-01-01` counts as a real date.
 
+An address with the replacement character U+FFFD makes a bad row too. No other garbling is recognized,
+so `josÃ©@x.org` and `jos?@x.org` count as other people than `josé@x.org`.
+
 A list with a bad row gets 422 with up to 100 `problems` and their lines, and none of it is saved.
 
 ## Routes
@@ -110,6 +113,7 @@ is done once.
 - A list is taken only if it was read to its end, and each row was checked and found good. None is
   dropped. Storing a batch puts each under its own address, with its batch and line, and adds
   nothing else. Splitting the CSV into rows and reading their cells are only tested.
+- No row of a list that's taken has U+FFFD in its address.
 - If two new servers accept the same rows, the same people are reachable on both. It doesn't matter
   how the rows were split up or repeated, in what order they were uploaded and accepted, or what else
   was turned down or left pending.

@@ -106,6 +106,15 @@ fn parse_row(reader: csv.Reader, columns: Columns, context: Context) -> Row {
 
   address = addresses.normalize(cells[columns.address].trim())
     else fail Problem { line, message: "address must be one email address, with an ASCII domain" }
+
+  // `normalize` allows this, since an address that's already saved can still be looked up.
+  if address.contains("\u{fffd}") {
+    fail Problem {
+      line,
+      message: "address must not be garbled, but has the replacement character U+FFFD",
+    }
+  }
+
   action = Action.from_name(cells[columns.action].trim().lower_ascii())
     else fail Problem { line, message: "action must be sign_up or opt_out" }
 
