@@ -658,6 +658,44 @@ test "a download that overlaps an acceptance is from before it, from after it, o
   })
 }
 
+// The program saved this when a date with no zone was in UTC, and it took placeholders and garbled
+// addresses. It has two accepted batches and a pending one, none of which named a zone.
+const old_store = embed "old_store/"
+
+test "batches from before the stricter reading keep their rows, zone and answers" with scenarios {
+  paths = old_store.map(file => "data/{file.0}")
+  files = List.filled_by(paths.size, i => (paths[i][..], old_store[i].1))
+  scenarios.run(
+    main,
+    settings: ["ADMIN_NAME=eve", "ADMIN_PASSWORD=eve long password"],
+    files: files,
+    () => {
+      eve = enter("/login", "eve")
+      (first, second) = ("066467b6b341501b7d5ad52550ea181c", "066467b6b358c0a34d7204b6afb8cc65")
+
+      // This is what that program exported.
+      expect csv.rows(eve.get("/audiences/news/csv").body, ',')[1..].map(cells => cells.join(","))
+        == [
+          "a@x.org,,news,2024-03-31T20:00:00-05:00,UTC,shop,{first},5,mia,ada,news,2024-03,UTC,shop,{first},2,mia,ada",
+          "b@x.org,,news,2024-04-01T11:59:59Z,UTC,shop,{first},6,mia,ada,news,2024-03,UTC,shop,{first},3,mia,ada",
+          "c@x.org,,news,2024-04-01T12:00:00Z,UTC,shop,{first},7,mia,ada,news,2024-03,UTC,shop,{first},4,mia,ada",
+          "d@x.org,,news,2019-05-01,UTC,shop,{second},3,mia,ada,news,1970-01-01,UTC,shop,{second},2,mia,ada",
+          "jos\u{fffd}@x.org,,news,2024,UTC,shop,{second},4,mia,ada,,,,,,,,",
+        ]
+
+      garbled = "/addresses/jos%EF%BF%BD@x.org"
+      expect eve.get(garbled).text_at("topics.news.status") == "reachable"
+      expect eve.get("{garbled}/history").text_at("history.0.zone") == "UTC"
+
+      // In this one, e left on 2024-03-05 and signed up on 2024-03-06, and Zoë signed up in 0000.
+      pending = eve.get("/batches?status=pending").text_at("batches.0.id")
+      expect accept(eve, pending).text_at("zone") == "UTC"
+      expect audience(eve, "news")
+        == "a@x.org b@x.org c@x.org d@x.org e@x.org jos\u{fffd}@x.org zo\u{fffd}@x.org"
+    },
+  )
+}
+
 type Rows = List<Said> where 1 <= it.size <= 6
 type Fate = accepted | rejected | withdrawn | left_pending
 

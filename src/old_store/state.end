@@ -1,0 +1,2 @@
+
+4253639072 8364 16 2 3960
