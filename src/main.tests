@@ -78,6 +78,26 @@ test "only an admin gives roles, and can't lose their own" with scenarios {
   })
 }
 
+fn restart_as(name: Str) -> TestClient {
+  start(["ADMIN_NAME={name}", "ADMIN_PASSWORD={name} long password"])
+  enter("/login", name)
+}
+
+test "a second admin takes away the first one's role, for good" with scenarios {
+  with_server(() => {
+    (ada, eve) = (admin(), restart_as("eve"))
+    expect set_role(eve, "ada", "no_role").status() == 204
+    expect ada.get("/audiences/all").status() == 403
+
+    for former in [ada, admin(), restart_as("ada")] {
+      expect former.get("/audiences/all").status() == 403
+      expect set_role(former, "eve", "no_role").status() == 403
+    }
+
+    expect set_role(eve, "eve", "no_role").status() == 403
+  })
+}
+
 // Runs a scene with a marketer, a reviewer and a few topics.
 fn with_team(scene: fn(TestClient, TestClient)) {
   with_server(() => {
