@@ -98,6 +98,58 @@ test "a second admin takes away the first one's role, for good" with scenarios {
   })
 }
 
+// Finds someone's role by what they can do, and changes nothing.
+fn role_of(client: TestClient) -> Text {
+  if set_role(client, "nobody", "no_role").status() == 404 { return "admin" }
+  if add_topic(client, "all").text_at("error") == "exists" { return "reviewer" }
+  if client.get("/topics").status() == 200 { "marketer" } else { "no_role" }
+}
+
+test "an admin gives any role to anyone else, and nobody else gives one" with scenarios {
+  (had, given) = (each("no_role", "marketer", "reviewer", "admin"), each(access.Role.all).name)
+  with_server(() => {
+    (ada, eve) = (admin(), if had == "admin" { restart_as("eve") } else { hire("eve", had) })
+    for own in ["eve", "EVE"] { expect set_role(eve, own, given).status() == 403 }
+    expect role_of(eve) == had
+
+    expect set_role(ada, "eve", given).status() == 204 and role_of(eve) == given
+    expect set_role(eve, "ada", given).status() == 403 and role_of(ada) == "admin"
+  })
+}
+
+test "an admin who is named by an email address can be replaced too" with scenarios {
+  with_server(() => {
+    eve = restart_as("eve@x.org")
+    expect set_role(admin(), "eve@x.org", "no_role").status() == 204 and role_of(eve) == "no_role"
+  })
+}
+
+test "when two admins demote each other at once, one of them does" with scenarios {
+  with_server(() => {
+    (admins, others) = ([admin(), restart_as("eve")], ["eve", "ada"])
+    statuses = simulate(
+      only: [],
+      () => tasks.map_index(2, i => set_role(admins[i], others[i], "reviewer").status()),
+    )
+    expect statuses.sorted() == [204, 403]
+    for i, status in statuses {
+      expect role_of(admins[i]) == if status == 204 { "admin" } else { "reviewer" }
+    }
+  })
+}
+
+test "whatever fails as two admins demote each other, an admin is left" with scenarios {
+  with_server(() => {
+    (admins, others) = ([admin(), restart_as("eve")], ["eve", "ada"])
+    replies = simulate(() => tasks.map_index(2, i => set_role(admins[i], others[i], "no_role")))
+    roles = admins.map(it => role_of(it))
+    expect roles.has("admin")
+    for i, reply in replies {
+      if reply.end is :status(204) { expect roles[1 - i] == "no_role" }
+    }
+  })
+}
+
 // Runs a scene with a marketer, a reviewer and a few topics.
 fn with_team(scene: fn(TestClient, TestClient)) {
   with_server(() => {
