@@ -14,8 +14,6 @@
    batches promptly, and don't reject one without uploading its opt-outs again.
 5. **Can an accepted batch be undone, or a person be erased?** The spec asks for neither, so the
    history only grows.
-8. **How does an admin lose access?** They can't. A new `ADMIN_NAME` adds a second admin, neither can
-   demote the other, and nobody can change a password. Admins could be allowed to demote each other.
 9. **Should pending batches share a quota?** They don't. One marketer's 100 can take about 2 GB, which
    would fill a small server until they're turned down.
 
@@ -34,6 +32,7 @@
 9. Only a reviewer other than its uploader rejects a batch, and only its uploader withdraws it.
 10. Whoever is reachable when a new upload names no zone would be reachable whichever zone it had
     named.
+11. There's always an admin left, even if two demote each other at once.
 
 ## Other rules
 
@@ -66,4 +65,5 @@
 - Anyone who can reach the server may join under any free name, so an admin should check whose a name
   is before giving it a role. Accounts aren't deleted. An admin is trusted not to give a second
   account of their own a role, which would let them accept their own batch.
-- A name that's an email address can't be given a role, since nothing confirms whose it is.
+- Someone who joins under an email address can't be given a role, since nothing confirms whose it is.
+  An admin whose `ADMIN_NAME` is one can.

@@ -40,6 +40,16 @@ curl -s $api/audiences/news.sport/csv -H "$mia"    # Ann and Cy
 curl -s $api/addresses/bo@example.com -H "$mia"    # why not Bo
 ```
 
+### Replacing an admin
+
+1. Restart the server with a new `ADMIN_NAME` and `ADMIN_PASSWORD`, which adds a second admin. It has
+   to be a name that nobody has used, since an existing account isn't made an admin.
+2. Log in as the new admin, and send `{"role":"no_role"}` to `PUT /people/ada/role`, with the old
+   admin's name for `ada`. `marketer` and `reviewer` work too.
+
+That applies from the old admin's next request, and a restart with their `ADMIN_NAME` doesn't undo it.
+Those whom they gave a role keep it. Nobody can change their own role, so an admin is always left.
+
 ## Lists
 
 A list is a UTF-8 CSV file of up to 20,000 rows, 200 columns and 16 MiB. Split a longer one, since
@@ -75,7 +85,7 @@ Each role includes those before it: marketer, reviewer, admin. Someone who has j
 | `POST /join`, `POST /login` | anyone | Takes `name` and `password`, and returns a bearer `token` |
 | `POST /logout` | signed in | Ends the session |
 | `GET /healthz` | anyone | Says whether the server is ready |
-| `PUT /people/:name/role` | admin | Sets `role` to `marketer`, `reviewer` or `no_role` |
+| `PUT /people/:name/role` | admin | Sets someone else's `role` to `marketer`, `reviewer` or `no_role` |
 | `GET /topics` | marketer | Lists the topics |
 | `POST /topics` | reviewer | Adds a `topic` beneath one that exists |
 | `POST /batches?source=…` | marketer | Uploads a list as a pending batch |
@@ -141,12 +151,16 @@ is done once.
   only while they have a role.
 - A row arrives with its batch and names it. It never changes, and goes only if that's turned down.
 
+**Checked on every write, but not proved:** only an admin sets a role, and never their own. That one is
+left when two demote each other at once is tested, with races and crashes.
+
 **Where the proofs stop.** They're about calls that return, so they don't rule out a panic or a
 limit. They take the libraries' word for how rows are kept and who is signed in. They start from rows
 whose address and date have been read, and end before a reply is made. A server that refused every
 request would keep the rules about routes.
 
-**Only tested:** reading CSV, addresses and dates, including time zones; that a fair request
+**Only tested:** reading CSV, addresses and dates, including time zones and placeholders; that batches
+saved by an earlier version keep their answers; that a fair request
 succeeds, and that an upload's 201 means it's saved; that each route asks for the right page; the
 JSON and CSV that are sent, with their evidence and reasons; who may read, and that someone with no
 role can't tell what was imported; and what survives races, crashes and a full disk. On generated

@@ -8,5 +8,7 @@ limits src/main.stet
   may edit ($DATA or data) including $MORE_DATA
   // Every other route takes a caller who has a role.
   only src/accounts may use http.SignedIn.admit, http.Anyone.admit
+  // This lets one admin set another's role.
+  only src/accounts may use members.allowed_by_app
   // So every change is proved to keep the rules in src/state.stet.
   nobody may use saved_state.Tx.skip_proof

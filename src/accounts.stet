@@ -35,8 +35,13 @@ data NewRole is Json { role: Role }
 
 fn set_role(admin: Staff<Text>, request: Request, name: Str, new: NewRole) -> Response {
   database.write(request, admin, (_, tx) => {
+    access.check_role(tx.role, access.admin)
     member = error.found(tx.members.by_name(name))
-    members.set_role(edit tx, member.id, new.role.level, members.as_staff(admin), database)
+
+    // The caller stays an admin, so one is always left. If two demote each other at once, the store
+    // refuses the second write, since its caller's role has been lowered.
+    if member.id == tx.user_id { fail error.new(403, code: "outranked") }
+    members.set_role(edit tx, member.id, new.role.level, members.allowed_by_app(), database)
     http.empty(204)
   })
 }

@@ -94,7 +94,8 @@ test "a second admin takes away the first one's role, for good" with scenarios {
       expect set_role(former, "eve", "no_role").status() == 403
     }
 
-    expect set_role(eve, "eve", "no_role").status() == 403
+    refusal = set_role(eve, "eve", "no_role")
+    expect refusal.status() == 403 and refusal.text_at("error") == "outranked"
   })
 }
 

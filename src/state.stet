@@ -220,6 +220,11 @@ pub State is saved_state.Stored {
     // A new table won't compile until it's listed here.
     State { topics: _, batches: _, entries: _, revision: _ } = after
 
+    // So an admin is always left. Unlike the rules below, this one is checked but not proved.
+    by_another_admin =
+      tx.members.new_roles().all(it => tx.role >= access.admin and it.id != tx.user_id)
+    tx.guard_rule("only an admin sets a role, and never their own", by_another_admin)
+
     topics_stay = after.topics.all_changes(before.topics, (_, earlier, _) => {
       earlier is none and tx.role >= access.reviewer
     })

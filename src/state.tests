@@ -1,5 +1,6 @@
 // These tests break each rule in `State.rules` on purpose. The routes never do, so nothing else
 // would notice if a rule were weakened or removed.
+import server/members
 import ./timing
 
 fn signed_by(member_id: Str) -> Signature {
@@ -34,6 +35,18 @@ fn is_allowed(member_id: Str, role: Int, make_edit: fn(edit State)) -> Bool {
   make_edit(edit after)
   saved_state.run_rules(before, after, edit tx)
   tx.broken_rule is none
+}
+
+test "only an admin sets a role, and never their own" {
+  (role, is_own) = (each(access.reviewer, access.admin), each(true, false))
+  var joining = saved_state.fake_tx("", Moment.epoch(), 0)
+  sam = members.add_account(edit joining, "sam", members.no_password(), database)
+
+  var tx = saved_state.fake_tx(if is_own { sam.id[..] } else { "ada" }, Moment.epoch(), role)
+  swap(edit tx.members, edit joining.members)
+  members.set_role(edit tx, sam.id, access.marketer, members.allowed_by_app(), database)
+  saved_state.run_rules(State {}, State {}, edit tx)
+  expect (tx.broken_rule is none) == (role == access.admin and not is_own)
 }
 
 test "only a reviewer adds a topic, and it then stays" {
