@@ -2,20 +2,7 @@
 
 ## Open questions about the spec
 
-1. **Can a narrow sign-up follow a broad opt-out?** Someone leaves `news`, and certainly later signs
-   up for `news.sport`. We take "that topic" to be the topic of the mailing, so they may be contacted
-   about `news.sport` and what's beneath it, and about nothing else in `news`. The stricter reading
-   would keep them out until they signed up for all of `news` again.
-2. **Can an opt-out with no date ever be overridden?** We say no, since no sign-up is certainly later.
-   The time of its upload would bound it, but then the order of imports would change the audience.
-3. **Does a broad sign-up cover a topic that's added later?** We say yes, so only a reviewer may add
-   a topic.
-4. **Does an opt-out count before its batch is accepted?** We say no, as for any other row. So review
-   batches promptly, and don't reject one without uploading its opt-outs again.
-5. **Can an accepted batch be undone, or a person be erased?** The spec asks for neither, so the
-   history only grows.
-9. **Should pending batches share a quota?** They don't. One marketer's 100 can take about 2 GB, which
-   would fill a small server until they're turned down.
+None.
 
 ## Rules that must always hold
 
@@ -36,6 +23,13 @@
 
 ## Other rules
 
+- A narrow sign-up can follow a broad opt-out. Someone who leaves `news`, and certainly later signs up
+  for `news.sport`, may be contacted about that and what's beneath it, and nothing else in `news`.
+- An opt-out with no date is never overridden.
+- A broad sign-up covers topics that are added later, so only a reviewer may add one.
+- An opt-out counts only once its batch is accepted, like any other row. So review batches promptly,
+  and don't reject one without uploading its opt-outs again.
+- The history only grows. An accepted batch can't be undone, and a person can't be erased.
 - Addresses are compared without case or surrounding spaces. Dots and +tags make a different address.
   They're exported with their case folded, which also turns a final ς into σ.
   A domain outside ASCII has to be written in its xn-- form.
@@ -61,7 +55,8 @@
   and an upload needs it without them. Any other such cell begins with `'`. JSON gives both exactly.
 - A rejected or withdrawn batch stays in the list of batches, and its rows are deleted.
 - A person may have 100 batches waiting for review, and those can still be accepted after they lose
-  their role.
+  their role. Pending batches share no quota, so one marketer's can take about 2 GB until they're
+  turned down.
 - Anyone who can reach the server may join under any free name, so an admin should check whose a name
   is before giving it a role. Accounts aren't deleted. An admin is trusted not to give a second
   account of their own a role, which would let them accept their own batch.

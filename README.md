@@ -159,12 +159,12 @@ limit. They take the libraries' word for how rows are kept and who is signed in.
 whose address and date have been read, and end before a reply is made. A server that refused every
 request would keep the rules about routes.
 
-**Only tested:** reading CSV, addresses and dates, including time zones and placeholders; that batches
-saved by an earlier version keep their answers; that a fair request
-succeeds, and that an upload's 201 means it's saved; that each route asks for the right page; the
-JSON and CSV that are sent, with their evidence and reasons; who may read, and that someone with no
-role can't tell what was imported; and what survives races, crashes and a full disk. On generated
-lists, the server's own previews and exports are compared with a plain model.
+**Only tested:** reading CSV, addresses and dates, including time zones and placeholders; that
+batches saved by an earlier version keep their answers; that a fair request succeeds, and that an
+upload's 201 means it's saved; that each route asks for the right page; the JSON and CSV that are
+sent, with their evidence and reasons; who may read, and that someone with no role can't tell what
+was imported; and what survives races, crashes and a full disk. On generated lists, the server's own
+previews and exports are compared with a plain model.
 
 On a four-core machine, a million accepted rows took about 430 MB of memory, 4 s to start up and 5 s
 to download as CSV. A full batch took 0.3 s to upload. A preview took about 1 s for each million rows
