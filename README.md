@@ -6,7 +6,7 @@ accepts it, and each audience is then exported with the evidence for every addre
 
 Someone may be contacted about a topic if a sign-up covers it, and every opt-out that covers it is
 certainly earlier than such a sign-up. A row covers its own topic and all those beneath it.
-NOTES.md has the open questions and the finer rules.
+NOTES.md has the finer rules.
 
 ## Running it
 
@@ -117,7 +117,8 @@ is done once.
 - An opt-out stops its topic and those beneath it until a certainly later sign-up, and learning of
   one never makes anyone reachable.
 - Making dates vaguer never makes anyone reachable. That a date with no zone is read as a vaguer form
-  of the same date in each named zone is only tested, around every change of every zone's clocks.
+  of the same date in each named zone is only tested, around every change of every zone's clocks
+  from 1971 to 2039.
 
 **Proved of imports:**
 - A list is taken only if it was read to its end, and each row was checked and found good. None is
@@ -151,8 +152,8 @@ is done once.
   only while they have a role.
 - A row arrives with its batch and names it. It never changes, and goes only if that's turned down.
 
-**Checked on every write, but not proved:** only an admin sets a role, and never their own. That one is
-left when two demote each other at once is tested, with races and crashes.
+**Checked on every write, but not proved:** only an admin sets a role, and never their own. That an
+admin is left when two demote each other at once is tested, with races and crashes.
 
 **Where the proofs stop.** They're about calls that return, so they don't rule out a panic or a
 limit. They take the libraries' word for how rows are kept and who is signed in. They start from rows
