@@ -20,6 +20,12 @@ None.
 10. Whoever is reachable when a new upload names no zone would be reachable whichever zone it had
     named.
 11. There's always an admin left, even if two demote each other at once.
+12. After any corrections, each audience has just the people that it would have if the replaced
+    batches had never held their sign-ups.
+13. No correction takes back an opt-out, and one with no sign-ups makes nobody reachable.
+14. Every row that was ever accepted stays in its address's history, with who accepted it and when.
+15. A batch is replaced just when a correction of it is accepted. That happens at most once, and is
+    never undone.
 
 ## Other rules
 
@@ -29,7 +35,12 @@ None.
 - A broad sign-up covers topics that are added later, so only a reviewer may add one.
 - An opt-out counts only once its batch is accepted, like any other row. So review batches promptly,
   and don't reject one without uploading its opt-outs again.
-- The history only grows. An accepted batch can't be undone, and a person can't be erased.
+- The history only grows. A correction stops a batch's sign-ups from counting, but a person can't be
+  erased.
+- A correction's parameters are checked first (400), then its list (422), and then the batch that it
+  names (404 or 409).
+- A correction that another has beaten stays `pending` until it's rejected or withdrawn, and counts
+  toward its uploader's 100. Its opt-outs never count, so upload them again.
 - Addresses are compared without case or surrounding spaces. Dots and +tags make a different address.
   They're exported with their case folded, which also turns a final ς into σ.
   A domain outside ASCII has to be written in its xn-- form.
@@ -49,10 +60,11 @@ None.
 - The evidence is the sign-up whose earliest possible time is latest, and the opt-out whose last
   possible time is. Of rows that tie, the first to be uploaded is shown.
 - Accepting a batch or adding a topic makes earlier previews out of date. It also stops an export
-  or a preview's list that's under way: the next page gets 409 `stale`, and a CSV download breaks
-  off.
-- In a CSV export, an address that a spreadsheet could run is in angle brackets, as `<+ann@x.org>`,
-  and an upload needs it without them. Any other such cell begins with `'`. JSON gives both exactly.
+  or a preview's list that's under way: the next page gets 409 `stale`, and an audience's CSV breaks
+  off. A batch's CSV is read at one moment, so nothing that's decided meanwhile affects it.
+- In an audience's or a batch's CSV, an address that a spreadsheet could run is in angle brackets, as
+  `<+ann@x.org>`, and an upload needs it without them. Any other such cell begins with `'`. JSON gives
+  both exactly.
 - A rejected or withdrawn batch stays in the list of batches, and its rows are deleted.
 - A person may have 100 batches waiting for review, and those can still be accepted after they lose
   their role. Pending batches share no quota, so one marketer's can take about 2 GB until they're
