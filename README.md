@@ -91,6 +91,7 @@ Each role includes those before it: marketer, reviewer, admin. Someone who has j
 | `POST /batches?source=…` | marketer | Uploads a list as a pending batch |
 | `GET /batches` † | marketer | Lists batches, newest first, or those with `?status=pending` |
 | `GET /batches/:id` | marketer | Shows one |
+| `GET /batches/:id/csv` | marketer | Gives its rows with their lines, or 409 `rows_deleted` if it was rejected or withdrawn |
 | `GET /batches/:id/preview` | marketer | Counts who would become reachable or unreachable, by topic |
 | `GET /batches/:id/preview/:topic` † | marketer | Lists those people, with the evidence before and after |
 | `POST /batches/:id/accept` | another reviewer | Takes the preview's `revision`, and gets 409 `stale` if that's out of date |

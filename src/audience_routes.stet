@@ -84,7 +84,7 @@ fn write_header(edit sheet: csv.Writer) {
 }
 
 fn write_member(edit sheet: csv.Writer, member: MemberReply) {
-  sheet.write_cell(address_cell(member.address))
+  sheet.write_cell(replies.address_cell(member.address))
   sheet.write_cell(member.except.join(" "))
   write_evidence(edit sheet, member.sign_up)
   match member.overridden_opt_out {
@@ -93,15 +93,6 @@ fn write_member(edit sheet: csv.Writer, member: MemberReply) {
   }
 
   sheet.end_row()
-}
-
-// The writer puts a ' before a cell that a spreadsheet could run, and '+ann@x.org is someone else's
-// address. In angle brackets it's the same mailbox, and needs no mark.
-fn address_cell(address: Str) -> Text {
-  // The writer's rules are many, so this asks it.
-  var trial = csv.Writer.for_people(',')
-  trial.write_cell(address)
-  if trial.take_text().contains("'{address}") { "<{address}>" } else { address }
 }
 
 fn write_evidence(edit sheet: csv.Writer, evidence: Evidence) {

@@ -1,8 +1,10 @@
 // Uploading batches, and looking them up.
+import csv
 import error
 import json { Json }
 import tzdata
 import server/http { Created, Reply, Request, Response }
+import server/sheets
 import server/verbs { Verbs }
 import ./access { Marketer }
 import ./batches { Batch, Source, Stage }
@@ -15,6 +17,7 @@ const max_pending_per_person = 100
 pub fn add_routes(edit router: http.Router<Text>) {
   router.read("GET /batches", list)
   router.read("GET /batches/:id", show)
+  router.with(http.Options { cpu: 5s }, group => group.read("GET /batches/:id/csv", download))
   router.with(http.Options { max_body: 16 << 20, cpu: 5s }, group => {
     group.write("POST /batches", upload)
   })
@@ -78,4 +81,28 @@ fn list(_: Marketer, request: Request, wanted: Wanted) -> BatchList {
 
 fn show(_: Marketer, request: Request, id: Str) -> BatchReply {
   database.read(request, state => replies.batch(id, error.found(state.batches.get(id))))
+}
+
+// A batch is small enough to read at once, so a download can't lose rows to a rejection.
+fn download(_: Marketer, request: Request, id: Str) -> Response {
+  database.read(request, state => {
+    stage = error.found(state.batches.get(id)).stage
+    if stage is :rejected | :withdrawn {
+      fail error.conflict("That batch was {stage}, so its rows are gone.", code: "rows_deleted")
+    }
+
+    var sheet = csv.Writer.for_people(',')
+    sheet.write_row(["address", "action", "topic", "when", "line"])
+    for (address, row) in state.rows_of(id) {
+      sheet.write_row([
+        replies.address_cell(address),
+        row.action.name,
+        row.topic,
+        row.when.written,
+        "{row.line}",
+      ])
+    }
+
+    http.bytes(200, sheets.content_type, sheet.take_text().into_bytes()).as_attachment("{id}.csv")
+  })
 }

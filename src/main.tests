@@ -731,6 +731,57 @@ test "a download that overlaps an acceptance is from before it, from after it, o
   })
 }
 
+// Returns the rows of a batch's CSV, after its header.
+fn batch_rows(client: TestClient, id: Str) -> List<Text> {
+  rows = csv.rows(client.get("/batches/{id}/csv").body, ',').map(cells => cells.join(","))
+  expect rows[0] == "address,action,topic,when,line"
+  rows[1..]
+}
+
+test "a batch downloads in the order of its lines, and can be uploaded again" with scenarios {
+  with_team((mia, rex) => {
+    expect add_topic(rex, "events").status() == 201
+    rows = "Zoe@X.org,sign_up,news,2024-03\n+al@x.org,opt_out,all,\nzoe@x.org,opt_out,events,2023"
+    id = upload(mia, rows, in_utc).text_at("id")
+    expect batch_rows(mia, id) == [
+      "zoe@x.org,sign_up,news,2024-03,2",
+      "<+al@x.org>,opt_out,all,,3",
+      "zoe@x.org,opt_out,events,2023,4",
+    ]
+
+    expect enter("/join", "sam").get("/batches/{id}/csv").status() == 403
+
+    file = mia.get("/batches/{id}/csv").body.replace("<", "").replace(">", "")
+    again = mia.post("/batches?{in_utc}", file, :text)
+    expect again.int_at("sign_ups") == 1 and again.int_at("opt_outs") == 2
+    expect accept(rex, again.text_at("id")).status() == 200
+    expect batch_rows(rex, again.text_at("id")) == batch_rows(rex, id)
+  })
+}
+
+test "a batch that was turned down has no rows to download" with scenarios {
+  with_team((mia, rex) => {
+    expect mia.get("/batches/nothing/csv").status() == 404
+    for (client, verb) in [(rex, "reject"), (mia, "withdraw")] {
+      id = upload(mia, "ann@x.org,sign_up,news,").text_at("id")
+      expect client.post("/batches/{id}/{verb}", "").status() == 200
+      refusal = mia.get("/batches/{id}/csv")
+      expect refusal.status() == 409 and refusal.text_at("error") == "rows_deleted"
+    }
+  })
+}
+
+test "a batch's download that overlaps its rejection is whole or refused" with scenarios {
+  with_team((mia, rex) => {
+    id = upload(mia, "bo@x.org,sign_up,news,\nann@x.org,opt_out,news,").text_at("id")
+    replies = simulate(only: [], () => tasks.map_index(2, i => {
+      if i == 0 { mia.get("/batches/{id}/csv") } else { rex.post("/batches/{id}/reject", "") }
+    }))
+
+    expect (replies[0].status(), replies[0].body.lines().size) is (200, 3) | (409, 1)
+  })
+}
+
 // The program saved this when a date with no zone was in UTC, and it took placeholders and garbled
 // addresses. It has two accepted batches and a pending one, none of which named a zone.
 const old_store = embed "old_store/"
@@ -897,6 +948,7 @@ fn set_up_team(name: Str) -> Customer {
   _ = mia.post("/batches/{upload(mia, rows, query).text_at("id")}/withdraw", "")
   pending = upload(mia, "{name}@x.org,opt_out,all,2025", query).text_at("id")
   for path in [
+    "batches/{pending}/csv",
     "batches/{pending}/preview/{topic}",
     "audiences/{topic}?from={next}",
     "audiences/{topic}/csv",

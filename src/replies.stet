@@ -1,4 +1,5 @@
 // What clients are sent. These aren't the stored types, so that a new field isn't sent by accident.
+import csv
 import json { Json }
 import server/http
 import ./batches { Batch, Stage }
@@ -98,4 +99,13 @@ fn reason(verdict: Verdict) -> Text {
 fn in_words(statement: Statement) -> Text {
   when = if statement.when.written == "" { "no date" } else { statement.when.written[..] }
   "{statement.topic} ({when})"
+}
+
+// The writer puts a ' before a cell that a spreadsheet could run, and '+ann@x.org is someone else's
+// address. In angle brackets it's the same mailbox, and needs no mark.
+pub fn address_cell(address: Str) -> Text {
+  // The writer's rules are many, so this asks it.
+  var trial = csv.Writer.for_people(',')
+  trial.write_cell(address)
+  if trial.take_text().contains("'{address}") { "<{address}>" } else { address }
 }

@@ -186,6 +186,16 @@ fn group_by_address(id: Str, rows: [lists.Row]) -> Map<Text, List<Statement>> {
   by_address
 }
 
+// Returns a batch's statements with their addresses, in the order of their lines.
+pub fn State.rows_of(self, id: Str) -> List<(Text, Statement)> {
+  var rows = List<(Text, Statement)>()
+  for ((address, _), entry) in @entries.all_with_key(it => it.batch, id).to_list() {
+    for statement in entry.statements { rows.push((address, statement)) }
+  }
+
+  rows.sorted_by(((_, statement)) => statement.line)
+}
+
 // Accepting a batch edits none of its entries, so they all join the history at once.
 pub fn State.decide(edit self, id: Str, stage: Stage, take by: Signature) {
   require stage is not :pending
