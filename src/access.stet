@@ -34,6 +34,6 @@ pub fn may_decide(member_id: Str, role: Int, batch: Batch, stage: Stage) -> Bool
   match stage {
     :accepted | :rejected => role >= reviewer and not is_uploader
     :withdrawn => role >= marketer and is_uploader
-    :pending => false
+    :pending | :replaced => false
   }
 }

@@ -41,7 +41,7 @@ pub fn page(
   require limit > 0, look_at > 0
 
   claim every member in result.members {
-    member.is_borne_out(history.accepted(state, member.address), topic)
+    member.is_borne_out(history.counted(state, member.address), topic)
   }
 
   // Nobody in the page's stretch of addresses is left out.
@@ -99,11 +99,11 @@ pub fn page(
 fn as_member(state: State, address: Str, topic: Str) -> Member? {
   claim (result is not none) == history.is_reachable(state, address, topic)
   claim if result is some(member) {
-    member.address == address and member.is_borne_out(history.accepted(state, address), topic)
+    member.address == address and member.is_borne_out(history.counted(state, address), topic)
   }
 
   summary = history.about(state, address)
-  proof consent.only_the_rows_matter(summary.rows, history.accepted(state, address))
+  proof consent.only_the_rows_matter(summary.rows, history.counted(state, address))
   verdict = summary.weigh(topic)
   if verdict.status is not :reachable { return none }
   Member {

@@ -56,3 +56,21 @@ test "a page that has many exceptions ends early, and the next goes on from ther
   expect first.members.map(member => copy member.address) == ["a", "b"]
   expect rest.members is [last] and last.address == "c" and last.except == ["news", "shop"]
 }
+
+test "a replaced batch's sign-ups stop counting, and its opt-outs don't" {
+  by = Signature { member_id: "mia", name: "mia", at: Moment.epoch() }
+  batch = Batch { source: "shop", zone: "UTC", sign_ups: 0, opt_outs: 0, uploaded: by }
+  a = lists.Row { line: 2, address: "a", action: :sign_up, topic: "all", when: timing.undated }
+  (b, c) = (lists.Row { ..a, address: "b" }, lists.Row { ..a, address: "c" })
+  correction = batches.Correction { replaces: "1", reason: "slip" }
+
+  var state = State {}
+  state.add_batch("1", batch, [a, b, lists.Row { ..c, action: :opt_out }])
+  state.add_batch("2", batch, [b, c])
+  state.add_batch("3", Batch { ..batch, correction }, [])
+  for id in ["1", "2", "3"] { state.decide(id, :accepted, by) }
+
+  expect page(state, "all", none, 10).members is [member]
+    and member.address == "b"
+    and member.sign_up.batch == "2"
+}

@@ -5,8 +5,12 @@ import json { Json }
 pub data Signature { member_id: Text, name: Text, at: Moment }
 
 pub type Source = Text where it.size <= 200 and not it.is_blank(), "must have 1 to 200 bytes"
+pub type Reason = Text where it.size <= 200 and not it.is_blank(), "must have 1 to 200 bytes"
 
-pub type Stage = pending | accepted | rejected | withdrawn
+// Accepting a correction takes back the sign-ups of the batch that it replaces.
+pub data Correction { replaces: Text, reason: Reason }
+
+pub type Stage = pending | accepted | rejected | withdrawn | replaced
 pub Stage is Json
 
 pub data Batch {
@@ -16,5 +20,9 @@ pub data Batch {
   opt_outs: Int,
   uploaded: Signature,
   stage: Stage = :pending,
-  decided: Signature? = none,
-} where (stage is :pending) == (decided is none)
+  decided: Signature? = none,  // For a replaced batch, this is still who accepted it.
+  correction: Correction? = none,
+  replaced_by: Text? = none,
+}
+  where (stage is :pending) == (decided is none)
+    and (stage is :replaced) == (replaced_by is not none)

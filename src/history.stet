@@ -1,4 +1,5 @@
-// The consent history, which is the rows of the accepted batches.
+// What counts in the consent history, which is the rows of the accepted batches and the opt-outs of
+// the replaced ones.
 part import_order
 
 import ./batches { Batch, Signature, Stage }
@@ -6,50 +7,63 @@ import ./consent { Statement, Summary }
 import ./lists
 import ./state { Entry, State, is_listed }
 
-pub spec fn has_accepted(state: State, id: Str, address: Str, statement: Statement) -> Bool {
-  state.batches.row(id) is some(batch)
-    and batch.stage is :accepted
-    and state.has_stored(id, address, statement)
+// The statement is in this batch, and is weighed. A preview passes `replacing`, to ask what would
+// count if that batch were replaced too.
+pub spec fn counts(
+  state: State,
+  id: Str,
+  address: Str,
+  statement: Statement,
+  replacing: Str?,
+) -> Bool {
+  state.has_stored(id, address, statement) and match statement.action {
+    :opt_out => state.stage_of(id) is some(:accepted | :replaced)
+    :sign_up => state.stage_of(id) is some(:accepted) and replacing != some(id)
+  }
 }
 
-// Every accepted row about an address, found by looking at the whole table.
-pub spec fn accepted(state: State, address: Str) -> [Statement] {
+// Every row that counts for an address, found by looking at the whole table.
+pub spec fn counted(state: State, address: Str) -> [Statement] {
+  counted_after(state, address, none)
+}
+
+pub spec fn counted_after(state: State, address: Str, replacing: Str?) -> [Statement] {
   opaque
 
   claim every statement in result {
-    any id: Text { has_accepted(state, id, address, statement) }
+    any id: Text { counts(state, id, address, statement, replacing) }
   }
 
   claim every id: Text {
     every statement: Statement {
-      if has_accepted(state, id, address, statement) { result.has(statement) }
+      if counts(state, id, address, statement, replacing) { result.has(statement) }
     }
   }
 
   state.entries.entries()
-    .filter(row => row.0.0 == address and state.batches.row(row.0.1)?.stage == some(:accepted))
-    .flat_map(row => row.1.statements)
+    .filter(row => row.0.0 == address)
+    .flat_map(row => row.1.statements.filter(it => counts(state, row.0.1, address, it, replacing)))
 }
 
 // The rule, applied to the stored rows. Audiences and previews are both proved against this.
 pub spec fn is_reachable(state: State, address: Str, topic: Str) -> Bool {
-  consent.may_contact(accepted(state, address), topic)
+  consent.may_contact(counted(state, address), topic)
 }
 
-// Returns what the accepted batches say about an address.
-pub fn about(state: State, address: Str) -> Summary {
-  // Nothing else gets in, and no accepted row is left out.
+// Returns what counts for an address, or what would if the batch `replacing` were replaced.
+pub fn about(state: State, address: Str, replacing: Str? = none) -> Summary {
+  // Nothing else gets in, and no row that counts is left out.
   claim every statement in result.rows {
-    any id: Text { has_accepted(state, id, address, statement) }
+    any id: Text { counts(state, id, address, statement, replacing) }
   }
 
   claim every id: Text {
     every statement: Statement {
-      if has_accepted(state, id, address, statement) { result.rows.has(statement) }
+      if counts(state, id, address, statement, replacing) { result.rows.has(statement) }
     }
   }
 
-  claim consent.have_same_rows(result.rows, accepted(state, address))
+  claim consent.have_same_rows(result.rows, counted_after(state, address, replacing))
 
   // This holds one entry at a time, and doesn't read those that are pending.
   var summary = Summary()
@@ -57,13 +71,18 @@ pub fn about(state: State, address: Str) -> Summary {
   for done, key in keys {
     invariant every (_, id) in keys[..done] {
       every statement: Statement {
-        if has_accepted(state, id, address, statement) { summary.rows.has(statement) }
+        if counts(state, id, address, statement, replacing) { summary.rows.has(statement) }
       }
     }
 
-    if not state.is_accepted(key.1) { continue }
+    stage = state.batches.get(key.1)?.stage
+    if stage is not some(:accepted | :replaced) { continue }
     entry = state.entries.get(key) else panic("its key was just listed")
-    summary.add_all(entry.statements)
+    if stage is some(:replaced) or replacing == some(key.1) {
+      summary.add_all(entry.statements.filter(statement => statement.action is :opt_out))
+    } else {
+      summary.add_all(entry.statements)
+    }
   }
 
   summary

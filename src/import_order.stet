@@ -20,13 +20,13 @@ pub fn order_of_imports_is_ignored(
   spec have_same_rows =
     has_all_rows_of(first, one, second, other) and has_all_rows_of(second, other, first, one)
   prove if have_same_rows {
-    consent.says_all_of(accepted(first, address), accepted(second, address))
+    consent.says_all_of(counted(first, address), counted(second, address))
   } by {
     carries_over(first, one, second, other, address)
   }
 
   prove if have_same_rows {
-    consent.says_all_of(accepted(second, address), accepted(first, address))
+    consent.says_all_of(counted(second, address), counted(first, address))
   } by {
     carries_over(second, other, first, one, address)
   }
@@ -85,7 +85,7 @@ fn replay(steps: [Step]) -> State {
       :upload(id, batch, rows) => state.add_batch(id, batch, rows)
       // `State.rules` refuses any other decision.
       :decide(id, stage, by) => if state.batches.get(id)?.stage == some(:pending)
-          and stage is not :pending {
+          and stage is :accepted | :rejected | :withdrawn {
         state.decide(id, stage, by)
       }
     }
@@ -123,7 +123,7 @@ proof fn carries_over(
   require has_just_uploads(whole, whole_steps), has_just_uploads(part, part_steps)
   require has_all_rows_of(whole, whole_steps, part, part_steps)
 
-  claim consent.says_all_of(accepted(whole, address), accepted(part, address))
+  claim consent.says_all_of(counted(whole, address), counted(part, address))
 
   // A statement in `part` comes from an uploaded row,
   history_is_the_accepted_rows(part, part_steps, address)
@@ -135,20 +135,20 @@ proof fn carries_over(
 proof fn history_is_the_accepted_rows(state: State, steps: [Step], address: Str) {
   require has_just_uploads(state, steps)
 
-  claim every statement in accepted(state, address) {
+  claim every statement in counted(state, address) {
     any row in accepted_rows(state, steps) { row.address == address and says(statement, row) }
   }
 
   claim every row in accepted_rows(state, steps) {
     if row.address == address {
-      any statement in accepted(state, address) { says(statement, row) }
+      any statement in counted(state, address) { says(statement, row) }
     }
   }
 
   prove every step in steps {
     if step is :upload(id, _, rows) and state.stage_of(id) == some(:accepted) {
       every row in rows {
-        if row.address == address { accepted(state, address).has(record_of(id, row)) }
+        if row.address == address { counted(state, address).has(record_of(id, row)) }
       }
     }
   }

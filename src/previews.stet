@@ -21,7 +21,7 @@ pub fn sides(state: State, id: Str, address: Str) -> Sides {
   pending = state.entries.get((address, id)) else panic("the batch names this address")
   var after = copy before
   after.add_all(pending.statements)
-  proof consent.only_the_rows_matter(before.rows, history.accepted(state, address))
+  proof consent.only_the_rows_matter(before.rows, history.counted(state, address))
   proof consent.only_the_rows_matter(after.rows, with_batch(state, id, address))
   Sides { before, after }
 }
@@ -47,8 +47,8 @@ pub spec fn effect_of(state: State, id: Str, address: Str, topic: Str) -> Effect
 }
 
 spec fn with_batch(state: State, id: Str, address: Str) -> [Statement] {
-  pending = state.entries.row((address, id)) else return history.accepted(state, address)
-  history.accepted(state, address) + pending.statements
+  pending = state.entries.row((address, id)) else return history.counted(state, address)
+  history.counted(state, address) + pending.statements
 }
 
 spec fn Sides.effect_on(self, topic: Str) -> Effect? {
@@ -274,7 +274,7 @@ pub fn accepting_does_what_was_shown(
 
   state.decide(id, :accepted, by)
   proof consent.only_the_rows_matter(
-    history.accepted(state, address),
+    history.counted(state, address),
     with_batch(old state, id, address),
   )
 }

@@ -64,22 +64,30 @@ pub fn State.add_topic(edit self, topic: Str, take by: Signature) {
 }
 
 // Nothing that an audience or a preview is worked out from has changed. That's the topics, which
-// batches are accepted, and the rows of those and of any batch that's still pending.
+// batches are accepted or replaced, the rows of those and of any batch that's still pending, and
+// which batch each corrects.
 spec fn State.looks_the_same_as(self, before: State) -> Bool {
   (every topic: Text {
     (@topics.row(topic) is none) == (before.topics.row(topic) is none)
   })
     and (every id: Text {
       (@stage_of(id) == some(:accepted)) == (before.stage_of(id) == some(:accepted))
+        and @was_accepted(id) == before.was_accepted(id)
+        and if before.batches.row(id) is some(was) {
+          @batches.row(id) is some(batch) and batch.correction == was.correction
+        }
     })
     and every key: (Text, Text) {
-      if before.stage_of(key.1) is not none and @stage_of(key.1) is some(:pending | :accepted) {
+      if before.stage_of(key.1) is not none
+          and @stage_of(key.1) is some(:pending | :accepted | :replaced) {
         @entries.row(key) == before.entries.row(key)
       }
     }
 }
 
 pub spec fn State.stage_of(self, id: Str) -> Stage? { @batches.row(id)?.stage }
+
+spec fn State.was_accepted(self, id: Str) -> Bool { @stage_of(id) is some(:accepted | :replaced) }
 
 // Fails if an audience may have changed since the caller saw this revision.
 pub fn State.check_revision(self, seen: Int) {
@@ -97,6 +105,12 @@ pub fn State.pending_batch(self, id: Str) -> Batch {
   }
 
   batch
+}
+
+// Returns the batch that accepting this one would replace.
+pub fn State.would_replace(self, id: Str) -> Text? {
+  correction = try (try @batches.get(id)).correction
+  if @is_accepted(correction.replaces) { correction.replaces } else { none }
 }
 
 pub fn State.pending_count(self, member_id: Str) -> Int {
@@ -196,11 +210,24 @@ pub fn State.rows_of(self, id: Str) -> List<(Text, Statement)> {
   rows.sorted_by(((_, statement)) => statement.line)
 }
 
-// Accepting a batch edits none of its entries, so they all join the history at once.
+// Accepting a batch edits no entries, so they all join the history at once. The sign-ups of the
+// batch that it replaces stop counting in the same way.
 pub fn State.decide(edit self, id: Str, stage: Stage, take by: Signature) {
-  require stage is not :pending
+  require stage is :accepted | :rejected | :withdrawn
 
-  claim @batches.row(id)?.stage == some(stage) and @batches.differs_only_at(old @batches, id)
+  claim @batches.row(id)?.stage == some(stage)
+
+  // The only other batch that changes is the one that it replaces.
+  claim every other: Text {
+    if other != id {
+      if stage is :accepted and (old self).would_replace(id) == some(other) {
+        (old @batches).row(other) is some(was)
+          and @batches.row(other) == some(Batch { ..was, stage: :replaced, replaced_by: id })
+      } else {
+        @batches.row(other) == (old @batches).row(other)
+      }
+    }
+  }
 
   // A batch that's turned down loses all of its rows, and no other row is touched.
   claim every key: (Text, Text) {
@@ -212,6 +239,10 @@ pub fn State.decide(edit self, id: Str, stage: Stage, take by: Signature) {
   }
 
   batch = @batches.get(id) else panic("only a batch that exists is decided")
+  if stage is :accepted and batch.correction is some(correction) {
+    @mark_replaced(correction.replaces, id)
+  }
+
   @batches.put(id, Batch { ..batch, stage, decided: by })
   if stage is :accepted {
     @revision += 1
@@ -220,6 +251,13 @@ pub fn State.decide(edit self, id: Str, stage: Stage, take by: Signature) {
       @entries.remove((address, id))
     }
   }
+}
+
+fn State.mark_replaced(edit self, id: Str, correction_id: Str) {
+  require @is_accepted(id)
+
+  batch = @batches.get(id) else panic("an accepted batch exists")
+  @batches.put(id, Batch { ..batch, stage: :replaced, replaced_by: correction_id })
 }
 
 pub State is saved_state.Stored {
@@ -263,15 +301,43 @@ pub State is saved_state.Stored {
 
     decided_once = after.batches.all_changes(before.batches, (_, earlier, later) => {
       was = earlier else return true
-      was.stage is :pending
-        and later is some(batch)
-        and batch.decided?.member_id == tx.user_id
-        and batch == Batch { ..was, stage: batch.stage, decided: batch.decided }
+      batch = later else return false
+      if batch.stage is :replaced {
+        was.stage is :accepted
+          and batch == Batch { ..was, stage: :replaced, replaced_by: batch.replaced_by }
+      } else {
+        was.stage is :pending
+          and batch.decided?.member_id == tx.user_id
+          and batch == Batch { ..was, stage: batch.stage, decided: batch.decided }
+      }
     })
 
-    kept_decided_once =
-      tx.keeps_rule("a batch is decided once, and is otherwise never changed", decided_once)
+    kept_decided_once = tx.keeps_rule(
+      "a batch is decided once, may be replaced once if it's accepted, and is otherwise never changed",
+      decided_once,
+    )
     proved require kept_decided_once
+
+    replaced_by_correction = after.batches.all_changes(before.batches, (id, _, later) => {
+      batch = later else return true
+      if batch.replaced_by is some(correction_id) {
+        after.is_accepted(correction_id)
+          and not before.is_accepted(correction_id)
+          and before.would_replace(correction_id) == some(id)
+      } else if batch.stage is :accepted and batch.correction is some(correction) {
+        before.is_accepted(correction.replaces)
+          and after.batches.get(correction.replaces) is some(replaced)
+          and replaced.replaced_by == some(id)
+      } else {
+        true
+      }
+    })
+
+    kept_replaced_by_correction = tx.keeps_rule(
+      "a batch is replaced just when a correction of it is accepted",
+      replaced_by_correction,
+    )
+    proved require kept_replaced_by_correction
 
     second_person = after.batches.all_changes(before.batches, (_, _, later) => {
       batch = later else return true
@@ -289,7 +355,7 @@ pub State is saved_state.Stored {
       match batch.stage {
         :rejected => tx.role >= access.reviewer and not is_uploader
         :withdrawn => tx.role >= access.marketer and is_uploader
-        :pending | :accepted => true
+        :pending | :accepted | :replaced => true
       }
     })
 
@@ -325,7 +391,7 @@ pub State is saved_state.Stored {
     no_audience_changed = after.topics.all_changes(before.topics, (_, _, _) => false)
       and after.batches.all_changes(
         before.batches,
-        (_, _, later) => later?.stage != some(:accepted),
+        (_, _, later) => later?.stage is not some(:accepted | :replaced),
       )
     is_counted = after.revision > before.revision
       or (after.revision == before.revision and no_audience_changed)

@@ -15,6 +15,10 @@ const batch_by_mia = Batch {
   uploaded: signed_by("mia"),
 }
 
+fn correction_of(id: Str) -> Batch {
+  Batch { ..batch_by_mia, correction: batches.Correction { replaces: id, reason: "slip" } }
+}
+
 const anns_opt_out = lists.Row {
   line: 2,
   address: "ann@x.org",
@@ -24,13 +28,21 @@ const anns_opt_out = lists.Row {
 }
 
 // Returns whether the rules let this member make this edit, when Mia's batch "first" is pending and
-// her batch "done" is accepted.
+// her batch "done" is accepted. "fix" is a pending correction of "done". "wrong" has been replaced
+// by "right", while "late" was waiting to replace it too.
 fn is_allowed(member_id: Str, role: Int, make_edit: fn(edit State)) -> Bool {
   var before = State {}
   before.topics.put("news", signed_by("rex"))
   before.add_batch("first", batch_by_mia, [anns_opt_out])
   before.add_batch("done", batch_by_mia, [anns_opt_out])
   before.decide("done", :accepted, signed_by("rex"))
+  before.add_batch("fix", correction_of("done"), [])
+
+  before.add_batch("wrong", batch_by_mia, [anns_opt_out])
+  before.decide("wrong", :accepted, signed_by("rex"))
+  for id in ["right", "late"] { before.add_batch(id, correction_of("wrong"), []) }
+  before.decide("right", :accepted, signed_by("rex"))
+
   var after = copy before, tx = saved_state.fake_tx(member_id, Moment.epoch(), role)
   make_edit(edit after)
   saved_state.run_rules(before, after, edit tx)
@@ -83,9 +95,10 @@ test "rows arrive with their batch, never change, and go only if it's turned dow
 
   expect not is_allowed("ada", access.admin, state => state.entries.remove(("ann@x.org", "first")))
   expect not is_allowed("ada", access.admin, state => state.entries.remove(("ann@x.org", "done")))
+  expect not is_allowed("ada", access.admin, state => state.entries.remove(("ann@x.org", "wrong")))
   expect is_allowed("rex", access.reviewer, state => {
     state.decide("first", :rejected, signed_by("rex"))
-    expect state.entries.all().keys() == [("ann@x.org", "done")]
+    expect state.entries.all().keys() == [("ann@x.org", "done"), ("ann@x.org", "wrong")]
   })
 }
 
@@ -120,6 +133,47 @@ test "a batch is decided once, and is otherwise never changed" {
   expect not is_allowed("rex", access.reviewer, state => {
     state.decide("first", :accepted, signed_by("rex"))
     _ = state.batches.update("first", batch => { batch.source = "fair" })
+  })
+}
+
+// This raises the revision, so that it isn't the rule about that which refuses the edit.
+fn State.rewrite(edit self, id: Str, rewritten: fn(Batch) -> Batch) {
+  @batches.put(id, rewritten(@batches.get(id) else panic("no such batch")))
+  @revision += 1
+}
+
+fn may_rex(make_edit: fn(edit State)) -> Bool { is_allowed("rex", access.reviewer, make_edit) }
+
+test "a batch is replaced just when a correction of it is accepted" {
+  expect may_rex(state => state.decide("fix", :accepted, signed_by("rex")))
+
+  for id in ["fix", "late"] {
+    expect not may_rex(state => {
+      state.rewrite(id, it => Batch { ..it, stage: :accepted, decided: signed_by("rex") })
+    })
+  }
+
+  for id in ["fix", "first", "right", "no such batch"] {
+    expect not may_rex(state => {
+      state.decide("first", :accepted, signed_by("rex"))
+      state.mark_replaced("done", id)
+    })
+  }
+}
+
+test "a replaced batch keeps its other fields, and stays replaced by the same correction" {
+  expect not may_rex(state => {
+    state.decide("fix", :accepted, signed_by("rex"))
+    state.rewrite("done", it => Batch { ..it, decided: signed_by("ada") })
+  })
+
+  expect not may_rex(state => {
+    state.rewrite("wrong", it => Batch { ..it, stage: :accepted, replaced_by: none })
+  })
+
+  expect not may_rex(state => {
+    state.rewrite("late", it => Batch { ..it, stage: :accepted, decided: signed_by("rex") })
+    state.rewrite("wrong", it => Batch { ..it, replaced_by: "late" })
   })
 }
 
