@@ -26,6 +26,28 @@ pub table Dated  | written: Str           | in_utc: Str  | anywhere: Str {
 pub type Person = ann | bo
 pub data Said { who: Person, is_sign_up: Bool, subject: Subject, dated: Dated, is_in_utc: Bool }
 
+// What each accepted batch holds, by its id, and which have been replaced by which.
+pub data Ledger { batches: Map<Text, List<Said>> = Map(), replaced_by: Map<Text, Text> = Map() }
+
+pub fn Ledger.accepting(take self, id: Str, rows: [Said], replaces: Str?) -> Ledger {
+  @batches[id] = rows
+  if replaces is some(mistaken) { @replaced_by[mistaken] = id }
+  self
+}
+
+// It's as if the replaced batches had never held their sign-ups.
+pub fn Ledger.rows(self) -> List<Said> {
+  @batches.keys().flat_map(id => {
+    @batches[id].filter(row => not (row.is_sign_up and @replaced_by.has(id)))
+  })
+}
+
+// Turns a generated number into a batch that can be corrected, if there is one.
+pub fn Ledger.replaceable(self, choice: u8?) -> Text? {
+  ids = @batches.keys().filter(id => not @replaced_by.has(id))
+  if ids.is_empty() { none } else { ids[Int(try choice) % ids.size] }
+}
+
 pub fn audience(rows: [Said], subject: Subject) -> List<Text> {
   Person.all
     .filter(who => {

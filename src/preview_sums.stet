@@ -40,6 +40,7 @@ spec fn Sides.is_like_parent(self, topic: Str) -> Bool {
 }
 
 proof fn unnamed_is_like_parent(both: Sides, topic: Str) {
+  require every statement in both.before.rows { statement.topic != topic }
   require every statement in both.after.rows { statement.topic != topic }
 
   claim both.is_like_parent(topic)

@@ -8,19 +8,23 @@ import ./history { comes_after, is_between }
 import ./state { State }
 import ./topics
 
-// One address's history without the batch, and with it.
+// What counts for one address before the batch is accepted, and after.
 pub type Sides { before: Summary, after: Summary }
-  claim every statement in @before.rows { @after.rows.has(statement) }
 
 pub fn sides(state: State, id: Str, address: Str) -> Sides {
   claim every topic: Text {
     result.effect_on(topic) == effect_of(state, id, address, topic)
   }
 
-  before = history.about(state, address)
-  pending = state.entries.get((address, id)) else panic("the batch names this address")
+  // Both sides start from the rows that count either way, so a long history is read just once.
+  replacing = state.would_replace(id)
+  var before = history.about(state, address, replacing)
   var after = copy before
-  after.add_all(pending.statements)
+  if replacing is some(replaced) and state.entries.get((address, replaced)) is some(mistaken) {
+    before.add_all(mistaken.statements)
+  }
+
+  if state.entries.get((address, id)) is some(pending) { after.add_all(pending.statements) }
   proof consent.only_the_rows_matter(before.rows, history.counted(state, address))
   proof consent.only_the_rows_matter(after.rows, with_batch(state, id, address))
   Sides { before, after }
@@ -47,8 +51,9 @@ pub spec fn effect_of(state: State, id: Str, address: Str, topic: Str) -> Effect
 }
 
 spec fn with_batch(state: State, id: Str, address: Str) -> [Statement] {
-  pending = state.entries.row((address, id)) else return history.counted(state, address)
-  history.counted(state, address) + pending.statements
+  kept = history.counted_after(state, address, state.would_replace(id))
+  pending = state.entries.row((address, id)) else return kept
+  kept + pending.statements
 }
 
 spec fn Sides.effect_on(self, topic: Str) -> Effect? {
@@ -182,10 +187,13 @@ pub fn totals(state: State, id: Str) -> List<Total> {
     .filter(total => total.become_reachable > 0 or total.become_unreachable > 0)
 }
 
-// Returns each address that the batch names, once and in order.
+// Returns each address that's named by the batch or by the one that it replaces, once and in order.
 fn addresses_in(state: State, id: Str) -> List<Text> {
   claim every address: Text {
-    result.has(address) == (state.entries.row((address, id)) is not none)
+    result.has(address)
+      == (state.entries.row((address, id)) is not none
+        or (state.would_replace(id) is some(replaced)
+          and state.entries.row((address, replaced)) is not none))
   }
 
   claim every later in 0..result.size {
@@ -199,6 +207,17 @@ fn addresses_in(state: State, id: Str) -> List<Text> {
     }
   }
 
+  var addresses = named_by(state, id)
+  if state.would_replace(id) is some(replaced) {
+    addresses.append(named_by(state, replaced))
+    addresses.sort()
+    addresses.dedup()
+  }
+
+  addresses
+}
+
+fn named_by(state: State, id: Str) -> List<Text> {
   state.entries.all_with_key(it => it.batch, id).keys().map(((address, _)) => copy address)
 }
 
@@ -218,7 +237,7 @@ fn add_differences(edit differences: Differences, both: Sides) {
     }
   }
 
-  named = both.after.named_topics()
+  named = both.before.named_topics().union(both.after.named_topics())
   for topic in named {
     invariant every other: Text {
       every effect: Effect {

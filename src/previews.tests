@@ -2,9 +2,9 @@
 import tasks
 import zone { Zone }
 import ./audiences
-import ./batches { Batch, Signature }
+import ./batches { Batch, Correction, Signature }
 import ./lists
-import ./model { Said, Subject }
+import ./model { Ledger, Said, Subject }
 
 const by_rex = Signature { member_id: "rex", name: "rex", at: Moment.epoch() }
 
@@ -28,12 +28,13 @@ fn read_rows(state: State, said: [Said], zone: Zone?) -> List<lists.Row> {
   if said.is_empty() { [] } else { lists.parse(file, context) }
 }
 
-fn upload(edit state: State, id: Str, said: [Said]) {
+fn upload(edit state: State, id: Str, said: [Said], replaces: Str? = none) {
+  correction = replaces.map(it => Correction { replaces: it, reason: "slip" })
   rows = read_rows(state, said.filter(row => row.is_in_utc), Zone.new_utc())
     + read_rows(state, said.filter(row => not row.is_in_utc), none)
   state.add_batch(
     id,
-    Batch { source: "shop", zone: "UTC", sign_ups: 0, opt_outs: 0, uploaded: by_rex },
+    Batch { source: "shop", zone: "UTC", sign_ups: 0, opt_outs: 0, uploaded: by_rex, correction },
     rows,
   )
 }
@@ -59,19 +60,27 @@ fn previewed(state: State, id: Str, subject: Subject, effect: Effect) -> List<Te
   }
 }
 
-test "each preview and each audience is the model's, whichever batch is accepted next" (
-  uploads: List<(u8, List<Said>)>,
-) {
-  var state = with_topics(), accepted = List<Said>()
-  for at, (_, rows) in uploads { upload(edit state, "{at}", rows) }
+// `turn` gives the order of acceptance, and `corrects` picks a batch to replace.
+data Upload { turn: u8, rows: List<Said>, corrects: u8? }
 
-  // The generated numbers give the order of acceptance.
-  for at in List.filled_by(uploads.size, i => i).sorted_by(i => uploads[i].0) {
-    (id, rows) = ("{at}", uploads[at].1)
+test "each preview and each audience is the model's, whichever batch is accepted next" (
+  uploads: List<Upload>,
+) {
+  var state = with_topics(), ledger = Ledger {}
+  for at, next in uploads {
+    if next.corrects is none { upload(edit state, "{at}", next.rows) }
+  }
+
+  for at in List.filled_by(uploads.size, i => i).sorted_by(i => uploads[i].turn) {
+    Upload { rows, corrects, .. } = uploads[at]
+    (id, replaces) = ("{at}", ledger.replaceable(corrects))
+    if corrects is not none { upload(edit state, id, rows, replaces) }
+    accepted = ledger.accepting(id, rows, replaces)
+
     var expected = List<Total>()
     for subject in Subject.all {
       (before, after) =
-        (model.audience(accepted, subject), model.audience(accepted + rows, subject))
+        (model.audience(ledger.rows(), subject), model.audience(accepted.rows(), subject))
       (gained, lost) =
         (after.filter(it => not before.has(it)), before.filter(it => not after.has(it)))
       expect previewed(state, id, subject, :becomes_reachable) == gained
@@ -88,8 +97,8 @@ test "each preview and each audience is the model's, whichever batch is accepted
     expect totals(state, id) == expected
 
     state.decide(id, :accepted, by_rex)
-    accepted.extend(rows)
-    for subject in Subject.all { check_audience(state, accepted, subject) }
+    ledger = accepted
+    for subject in Subject.all { check_audience(state, ledger.rows(), subject) }
   }
 }
 
