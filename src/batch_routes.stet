@@ -7,7 +7,7 @@ import server/http { Created, Reply, Request, Response }
 import server/sheets
 import server/verbs { Verbs }
 import ./access { Marketer }
-import ./batches { Batch, Source, Stage }
+import ./batches { Batch, Correction, Reason, Source, Stage }
 import ./lists
 import ./replies { BatchReply, PageSize }
 import ./state { database, signature, State }
@@ -23,8 +23,24 @@ pub fn add_routes(edit router: http.Router<Text>) {
   })
 }
 
-data Upload { source: Source, zone: Text? = none }
-Upload is http.Query { null_is_none = false }  // So an empty `zone=` is refused.
+type BatchId = Text where not it.is_empty(), "must be a batch's id"
+
+data Upload {
+  source: Source,
+  zone: Text? = none,
+  replaces: BatchId? = none,
+  reason: Reason? = none,
+}
+
+Upload is http.Query { null_is_none = false }  // So an empty `zone=` or `replaces=` is refused.
+
+fn Upload.correction(self) -> Correction? {
+  if @replaces is none and @reason is none { return none }
+  Correction {
+    replaces: error.check_field("replaces", @replaces, "must be given with reason"),
+    reason: error.check_field("reason", @reason, "must be given with replaces"),
+  }
+}
 
 data Refusal is Json { error: Text, message: Text, problems: List<lists.Problem> }
 
@@ -34,12 +50,19 @@ fn upload(marketer: Marketer, request: Request, given: Upload, file: http.Body) 
     any lists.parse(read_from, _) returned parsed { read_from == file.bytes and parsed == stored }
   }
 
+  correction = given.correction()
   zone = given.zone.map(name => {
     error.check_field("zone", tzdata.load(name), "must be a name such as Europe/Berlin")
   })
 
   // Topics are never removed, so these are all still there when the batch is saved.
-  context = lists.Context { topics: Set.of(database.state().topic_names()), zone, now: Clock.now() }
+  context = lists.Context {
+    topics: Set.of(database.state().topic_names()),
+    zone,
+    now: Clock.now(),
+    needs_a_row: correction is none,
+  }
+
   rows = lists.parse(file.bytes, context) catch e {
     message = "Nothing was saved. Mend these lines, and upload the list again."
     return http.json(422, json.encode(Refusal { error: "bad_list", message, problems: e.problems }))
@@ -47,6 +70,7 @@ fn upload(marketer: Marketer, request: Request, given: Upload, file: http.Body) 
 
   database.write(request, marketer.caller, (state, tx) => {
     access.check_role(tx.role, access.marketer)
+    if correction is some(it) { state.check_replaceable(it.replaces) }
     if state.pending_count(tx.user_id) >= max_pending_per_person {
       fail error.conflict("Too many of your batches are waiting for review.", code: "too_many")
     }
@@ -58,6 +82,7 @@ fn upload(marketer: Marketer, request: Request, given: Upload, file: http.Body) 
       sign_ups: rows.count(row => row.action is :sign_up),
       opt_outs: rows.count(row => row.action is :opt_out),
       uploaded: signature(tx),
+      correction,
     }
 
     state.add_batch(id, batch, rows)

@@ -44,7 +44,7 @@ fn list_history(
   wanted = normalized(address)
   database.read(request, state => {
     page = state.entries.all().under(wanted).page(paging.from, paging.limit, ((_, id), entry) => {
-      if not state.is_accepted(id) { return none }
+      if not state.was_accepted(id) { return none }
       some(entry.statements.map(statement => replies.evidence(state, statement)))
     })
 

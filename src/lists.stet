@@ -18,7 +18,7 @@ pub data Problem is Json { line: Int, message: Text }
 pub data BadList { problems: List<Problem> }
 
 // What a list's rows are checked against.
-pub data Context { topics: Set<Text>, zone: Zone?, now: Moment }
+pub data Context { topics: Set<Text>, zone: Zone?, now: Moment, needs_a_row: Bool = true }
 
 // Returns every row, or fails with the first problems that it finds.
 pub fn parse(file: [u8], context: Context) -> List<Row> {
@@ -93,7 +93,7 @@ fn parse_rows(text: Str, context: Context) -> List<Row> {
   }
 
   if not problems.is_empty() { fail BadList { problems } }
-  if rows.is_empty() { fail refusal(1, "the list has no rows") }
+  if rows.is_empty() and context.needs_a_row { fail refusal(1, "the list has no rows") }
   rows
 }
 

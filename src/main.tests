@@ -153,9 +153,13 @@ test "whatever fails as two admins demote each other, an admin is left" with sce
 
 // Runs a scene with a marketer, a reviewer and a few topics.
 fn with_team(scene: fn(TestClient, TestClient)) {
+  with_team_for(["news", "news.sport", "offers"], scene)
+}
+
+fn with_team_for(topics: [Str], scene: fn(TestClient, TestClient)) {
   with_server(() => {
     (mia, rex) = (hire("mia", "marketer"), hire("rex", "reviewer"))
-    for topic in ["news", "news.sport", "offers"] { expect add_topic(rex, topic).status() == 201 }
+    for topic in topics { expect add_topic(rex, topic).status() == 201 }
     scene(mia, rex)
   })
 }
@@ -739,8 +743,7 @@ fn batch_rows(client: TestClient, id: Str) -> List<Text> {
 }
 
 test "a batch downloads in the order of its lines, and can be uploaded again" with scenarios {
-  with_team((mia, rex) => {
-    expect add_topic(rex, "events").status() == 201
+  with_events((mia, rex) => {
     rows = "Zoe@X.org,sign_up,news,2024-03\n+al@x.org,opt_out,all,\nzoe@x.org,opt_out,events,2023"
     id = upload(mia, rows, in_utc).text_at("id")
     expect batch_rows(mia, id) == [
@@ -779,6 +782,190 @@ test "a batch's download that overlaps its rejection is whole or refused" with s
     }))
 
     expect (replies[0].status(), replies[0].body.lines().size) is (200, 3) | (409, 1)
+  })
+}
+
+// In the tests of corrections, `a` stands for a@x.org, a space ends a row, and dates are in UTC.
+fn in_full(rows: Str) -> Text {
+  rows.words().map(row => "{row[..1]}@x.org{row[1..]}").join("\n")
+}
+
+fn with_events(scene: fn(TestClient, TestClient)) {
+  with_team_for(["events", "news", "news.sport"], scene)
+}
+
+fn import_short(mia: TestClient, rex: TestClient, rows: Str) -> Text {
+  import_rows(mia, rex, in_full(rows), in_utc)
+}
+
+fn correct(client: TestClient, id: Str, rows: Str) -> Reply {
+  upload(client, in_full(rows), "source=fair&zone=UTC&replaces={id}&reason=slip")
+}
+
+// Returns each topic in a preview, with how many would become reachable and unreachable.
+fn previewed(client: TestClient, id: Str) -> List<Text> {
+  json.parse(client.get("/batches/{id}/preview").body).at("topics").items().map(total => {
+    (gained, lost) = (total.at("become_reachable").int(), total.at("become_unreachable").int())
+    "{total.at("topic").text()} {gained} {lost}"
+  })
+}
+
+fn batch_ids(client: TestClient, status: Str) -> List<Text> {
+  page = client.get("/batches?status={status}")
+  List.filled_by(page.int_at("batches.size"), i => page.text_at("batches.{i}.id"))
+}
+
+// Returns the batch of each row in an address's history, and the one that took it back.
+fn history_of(client: TestClient, address: Str) -> List<Text> {
+  json.parse(client.get("/addresses/{address}/history").body).at("history").items().map(row => {
+    "{row.at("batch").text()} {row.at("taken_back_by").opt_text() else "counts"}"
+  })
+}
+
+fn is_not_replaceable(reply: Reply) -> Bool {
+  reply.status() == 409 and reply.text_at("error") == "not_replaceable"
+}
+
+test "a correction takes back a batch's sign-ups, and puts its own in their place" with scenarios {
+  restarts = each(false, true)
+  with_events((mia, rex) => {
+    a = import_short(mia, rex, "a,sign_up,all,2024-05 b,sign_up,all,2024-05")
+    b = import_short(mia, rex, "b,sign_up,news,2023")
+    as_accepted = mia.get("/batches/{a}").body
+
+    uploaded = correct(mia, a, "a,sign_up,events,2024-05 c,sign_up,events,2024-05")
+    c = uploaded.text_at("id")
+    expect uploaded.text_at("status") == "pending" and uploaded.text_at("source") == "fair"
+    expect uploaded.text_at("replaces") == a and uploaded.text_at("reason") == "slip"
+    expect audience(mia, "news") == "a@x.org b@x.org"
+    expect mia.get("/batches/{a}").body == as_accepted
+
+    expect previewed(rex, c) == ["all 0 2", "events 1 1", "news 0 1", "news.sport 0 1"]
+    listed = rex.get("/batches/{c}/preview/events")
+    changes = List.filled_by(listed.int_at("changes.size"), i => {
+      "{listed.text_at("changes.{i}.address")} {listed.text_at("changes.{i}.effect")}"
+    })
+
+    expect changes == ["b@x.org becomes_unreachable", "c@x.org becomes_reachable"]
+
+    seen = revision(rex)
+    expect accept_at(rex, c, seen).status() == 200 and revision(rex) == seen + 1
+    if restarts {
+      kill()
+      start([])
+    }
+
+    expect audience(mia, "all") == ""
+    expect audience(mia, "events") == "a@x.org c@x.org" and audience(mia, "news") == "b@x.org"
+    for i in 0..2 {
+      expect mia.get("/audiences/events").text_at("audience.{i}.sign_up.batch") == c
+    }
+
+    expect mia.get("/audiences/news").text_at("audience.0.sign_up.batch") == b
+
+    expect mia.get("/batches/{a}").body
+      == as_accepted.replace(`"accepted"`, `"replaced"`).replace("}", ",\"replaced_by\":\"{c}\"}")
+    expect batch_ids(mia, "accepted") == [c, b] and batch_ids(mia, "replaced") == [a]
+    expect mia.get("/addresses/b@x.org").text_at("topics.events.status") == "no_consent"
+    expect history_of(mia, "b@x.org") == ["{a} {c}", "{b} counts"]
+    expect batch_rows(mia, a) == ["a@x.org,sign_up,all,2024-05,2", "b@x.org,sign_up,all,2024-05,3"]
+  })
+}
+
+test "a replaced batch's opt-outs go on counting" with scenarios {
+  with_events((mia, rex) => {
+    a = import_short(mia, rex, "d,opt_out,news,2024-03 e,opt_out,news,2024-03")
+    c = correct(rex, a, "d,sign_up,news,2024-03 e,sign_up,news,2024-04").text_at("id")
+    expect accept(rex, c).status() == 403 and accept(admin(), c).status() == 200
+
+    expect audience(mia, "news") == "e@x.org"
+    news = mia.get("/audiences/news")
+    expect news.text_at("audience.0.overridden_opt_out.batch") == a
+    expect news.text_at("audience.0.overridden_opt_out.accepted_by") == "rex"
+    expect mia.get("/addresses/d@x.org").text_at("topics.news.status") == "opted_out"
+    expect history_of(mia, "d@x.org") == ["{a} counts", "{c} counts"]
+  })
+}
+
+test "a batch's uploader may accept its correction, and a repeated opt-out keeps its evidence"
+    with scenarios {
+  with_events((mia, rex) => {
+    a = import_short(rex, admin(), "d,opt_out,news,2024-03")
+    standing = mia.get("/addresses/d@x.org").json_at("topics")
+    expect accept(rex, correct(mia, a, "d,opt_out,news,2024-03").text_at("id")).status() == 200
+    expect mia.get("/addresses/d@x.org").json_at("topics") == standing
+  })
+}
+
+test "a correction may be a header alone, and opt-outs that were overridden stand again"
+    with scenarios {
+  with_events((mia, rex) => {
+    a = import_short(mia, rex, "f,sign_up,news,2024 g,sign_up,news.sport,2024")
+    _ = import_short(mia, rex, "f,opt_out,news,2023 g,sign_up,news,2022 g,opt_out,news.sport,2023")
+    c = correct(mia, a, "").text_at("id")
+    expect previewed(rex, c) == ["news 0 1", "news.sport 0 2"] and batch_rows(rex, c) == []
+
+    expect accept(rex, c).status() == 200
+    expect mia.get("/addresses/f@x.org").text_at("topics.news.status") == "opted_out"
+    expect audience(mia, "news.sport") == "" and audience(mia, "news") == "g@x.org"
+    expect mia.get("/audiences/news").json_at("audience.0.except") == `["news.sport"]`
+  })
+}
+
+test "only one correction of a batch is accepted, and it can be corrected in turn" with scenarios {
+  is_withdrawn = each(true, false)
+  with_events((mia, rex) => {
+    a = import_short(mia, rex, "h,sign_up,news,")
+    c = correct(mia, a, "i,sign_up,news,").text_at("id")
+    d = correct(mia, a, "j,sign_up,news,").text_at("id")
+    seen = revision(rex)
+    expect accept(rex, c).status() == 200 and audience(mia, "news") == "i@x.org"
+
+    expect is_not_replaceable(rex.get("/batches/{d}/preview"))
+    expect is_not_replaceable(rex.get("/batches/{d}/preview/news"))
+    expect is_not_replaceable(accept_at(rex, d, seen)) and is_not_replaceable(accept(rex, d))
+    expect is_not_replaceable(correct(mia, a, ""))
+
+    (client, verb) = if is_withdrawn { (mia, "withdraw") } else { (rex, "reject") }
+    expect client.post("/batches/{d}/{verb}", "").status() == 200
+    expect client.post("/batches/{a}/{verb}", "").text_at("error") == "already_decided"
+    expect accept(rex, a).text_at("error") == "already_decided"
+
+    e = correct(mia, c, "").text_at("id")
+    expect accept(rex, e).status() == 200 and audience(mia, "news") == ""
+    expect history_of(mia, "h@x.org") == ["{a} {c}"] and history_of(mia, "i@x.org") == ["{c} {e}"]
+  })
+}
+
+test "a bad correction saves nothing" with scenarios {
+  with_events((mia, rex) => {
+    row = "a@x.org,sign_up,news,"
+    (a, p) = (import_rows(mia, rex, row), upload(mia, row).text_at("id"))
+    for query in [
+      "replaces={a}",
+      "replaces={a}&reason=",
+      "replaces={a}&reason=+++",
+      "replaces={a}&reason={"x".repeat(201)}",
+      "replaces={a}&reason={"%C3%A9".repeat(101)}",
+      "replace={a}&reason=slip",
+      "replaces=&reason=slip",
+      "replaces=",
+      "reason=",
+      "replaces=&reason=",
+    ] {
+      expect upload(mia, row, "{in_utc}&{query}").status() == 400
+    }
+
+    for id in ["nothing", "x".repeat(10_000)] { expect correct(mia, id, "").status() == 404 }
+    expect is_not_replaceable(correct(mia, p, "a,sign_up,news,"))
+    expect correct(mia, a, "a,sign_up,nwes,").status() == 422
+    expect mia.post("/batches?{in_utc}&replaces={a}&reason=slip", "", :text).status() == 422
+    expect upload(mia, "").status() == 422
+    expect mia.get("/batches").int_at("batches.size") == 2
+
+    expect rex.post("/batches/{p}/reject", "").status() == 200
+    expect is_not_replaceable(correct(mia, p, ""))
+    expect upload(mia, "", "{in_utc}&replaces={a}&reason={"x".repeat(200)}").status() == 201
   })
 }
 

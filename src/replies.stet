@@ -20,6 +20,9 @@ pub data BatchReply is Json {
   uploaded_at: Moment,
   decided_by: Text?,
   decided_at: Moment?,
+  replaces: Text?,
+  reason: Text?,
+  replaced_by: Text?,
 }
 
 pub fn batch(id: Str, stored: Batch) -> BatchReply {
@@ -34,6 +37,9 @@ pub fn batch(id: Str, stored: Batch) -> BatchReply {
     uploaded_at: stored.uploaded.at,
     decided_by: stored.decided?.name,
     decided_at: stored.decided?.at,
+    replaces: stored.correction?.replaces,
+    reason: stored.correction?.reason,
+    replaced_by: stored.replaced_by,
   }
 }
 
@@ -49,6 +55,7 @@ pub data Evidence is Json {
   uploaded_by: Text,
   accepted_by: Text?,
   accepted_at: Moment?,
+  taken_back_by: Text? = none,
 }
 
 pub fn evidence(state: State, statement: Statement) -> Evidence {
@@ -64,6 +71,7 @@ pub fn evidence(state: State, statement: Statement) -> Evidence {
     uploaded_by: origin.uploaded.name,
     accepted_by: origin.decided?.name,
     accepted_at: origin.decided?.at,
+    taken_back_by: if statement.action is :sign_up { origin.replaced_by } else { none },
   }
 }
 

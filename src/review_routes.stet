@@ -27,7 +27,7 @@ data Preview is Json { revision: Int, topics: List<Total> }
 
 fn preview(_: Marketer, request: Request, id: Str) -> Preview {
   database.read(request, state => {
-    _ = state.pending_batch(id)
+    state.check_acceptable(id)
     Preview { revision: state.revision, topics: previews.totals(state, id) }
   })
 }
@@ -37,7 +37,7 @@ data ChangePage is Json { revision: Int, changes: List<ChangeReply>, next: Text?
 
 fn preview_topic(_: Marketer, request: Request, id: Str, topic: Str, paging: Paging) -> ChangePage {
   database.read(request, state => {
-    _ = state.pending_batch(id)
+    state.check_acceptable(id)
     if not state.has_topic(topic) { fail error.not_found() }
     page = previews.page(state, id, topic, cursors.resume(state, paging.from), paging.limit)
     changes = page.changes.map(((address, change)) => ChangeReply {
@@ -63,6 +63,7 @@ fn accept(reviewer: Reviewer, request: Request, id: Str, approval: Approval) -> 
 
   database.write(request, reviewer.caller, (state, tx) => {
     check_may_decide(state, tx, id, :accepted)
+    state.check_acceptable(id)
     state.check_revision(approval.revision)
     decide(edit state, tx, id, :accepted)
   })

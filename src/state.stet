@@ -87,8 +87,6 @@ spec fn State.looks_the_same_as(self, before: State) -> Bool {
 
 pub spec fn State.stage_of(self, id: Str) -> Stage? { @batches.row(id)?.stage }
 
-spec fn State.was_accepted(self, id: Str) -> Bool { @stage_of(id) is some(:accepted | :replaced) }
-
 // Fails if an audience may have changed since the caller saw this revision.
 pub fn State.check_revision(self, seen: Int) {
   if seen != @revision {
@@ -98,6 +96,11 @@ pub fn State.check_revision(self, seen: Int) {
 
 pub fn State.is_accepted(self, id: Str) -> Bool { @batches.get(id)?.stage == some(:accepted) }
 
+// Returns whether the batch's rows are in the history, though it may have been replaced since.
+pub fn State.was_accepted(self, id: Str) -> Bool {
+  @batches.get(id)?.stage is some(:accepted | :replaced)
+}
+
 pub fn State.pending_batch(self, id: Str) -> Batch {
   batch = error.found(@batches.get(id))
   if batch.stage is not :pending {
@@ -105,6 +108,21 @@ pub fn State.pending_batch(self, id: Str) -> Batch {
   }
 
   batch
+}
+
+pub fn State.check_replaceable(self, id: Str) {
+  stage = error.found(@batches.get(id)).stage
+  if stage is not :accepted {
+    fail error.conflict(
+      "The batch to correct is {stage}, and only an accepted one can be replaced.",
+      code: "not_replaceable",
+    )
+  }
+}
+
+// Fails unless the batch is pending, and the one that it corrects, if any, can still be replaced.
+pub fn State.check_acceptable(self, id: Str) {
+  if @pending_batch(id).correction is some(correction) { @check_replaceable(correction.replaces) }
 }
 
 // Returns the batch that accepting this one would replace.
