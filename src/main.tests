@@ -9,7 +9,7 @@ import server/access_test { Customer }
 import server/request_search
 import server/scenarios { Reply, TestClient, anonymous, as_user, kill, start }
 import server/two_worlds
-import ./model { Said, Subject }
+import ./model { Ledger, Said, Subject }
 
 fn with_server(scene: fn()) {
   scenarios.run(main, settings: ["ADMIN_NAME=ada", "ADMIN_PASSWORD=ada long password"], scene)
@@ -1011,22 +1011,43 @@ type Rows = List<Said> where 1 <= it.size <= 6
 type Fate = accepted | rejected | withdrawn | left_pending
 
 // `turn` gives the order in which the lists are decided, once all have been uploaded.
-data Import { rows: Rows, fate: Fate, turn: u8 }
+data Import { rows: Rows, fate: Fate, turn: u8, then: Fixes }
 type Imports = List<Import> where it.size <= 4
 
+// A correction of one of the batches that are accepted by then, which `target` picks.
+data Fix { target: u8, rows: FixRows, fate: Fate }
+type FixRows = List<Said> where it.size <= 4
+type Fixes = List<Fix> where it.size <= 2
+
 // A list has one zone or none, so its first row decides for the rest.
-fn Import.listed(self) -> List<Said> {
-  @rows.map(row => Said { ..row, is_in_utc: @rows[0].is_in_utc })
+fn in_one_zone(rows: [Said]) -> List<Said> {
+  rows.map(row => Said { ..row, is_in_utc: rows[0].is_in_utc })
 }
 
-fn Import.query(self) -> Str {
-  if @rows[0].is_in_utc { in_utc } else { "source=shop" }
+fn upload_said(client: TestClient, rows: [Said], more: Str = "") -> Text {
+  query = if rows.first()?.is_in_utc == some(true) { in_utc } else { "source=shop" }
+  upload(client, rows.map(row => row.csv_line()).join("\n"), "{query}{more}").text_at("id")
 }
 
-// The rows of each accepted batch, by its id.
-type Accepted = Map<Text, List<Said>>
+// Previews a batch and decides it. Returns `if_accepted` if that's its fate, or else `ledger`.
+fn review(
+  mia: TestClient,
+  rex: TestClient,
+  id: Str,
+  fate: Fate,
+  ledger: Ledger,
+  if_accepted: Ledger,
+) -> Ledger {
+  seen = check_preview(rex, id, ledger.rows(), if_accepted.rows())
+  match fate {
+    :accepted => expect accept_at(rex, id, seen).status() == 200
+    :rejected => expect rex.post("/batches/{id}/reject", "").status() == 200
+    :withdrawn => expect mia.post("/batches/{id}/withdraw", "").status() == 200
+    :left_pending => {}
+  }
 
-fn all_rows(accepted: Accepted) -> List<Said> { accepted.values().flat_map(rows => copy rows) }
+  if fate is :accepted { if_accepted } else { ledger }
+}
 
 // The proofs stop at the routes, so this compares what's really sent with the plain model.
 test "the server's previews, audiences and evidence are the model's" (imports: Imports)
@@ -1035,36 +1056,56 @@ test "the server's previews, audiences and evidence are the model's" (imports: I
   with_server(() => {
     (mia, rex) = (hire("mia", "marketer"), hire("rex", "reviewer"))
     for subject in Subject.all[1..] { expect add_topic(rex, subject.topic).status() == 201 }
-    ids = imports.map(
-      it => upload(mia, it.rows.map(row => row.csv_line()).join("\n"), it.query()).text_at("id")
-    )
+    ids = imports.map(it => upload_said(mia, it.rows))
 
-    var accepted = Accepted()
+    var ledger = Ledger {}
     for at in List.filled_by(imports.size, i => i).sorted_by(i => imports[i].turn) {
-      (id, rows) = (ids[at], imports[at].listed())
-      seen = check_preview(rex, id, all_rows(accepted), rows)
-      match imports[at].fate {
-        :accepted => {
-          expect accept_at(rex, id, seen).status() == 200
-          accepted[id] = rows
-        }
-        :rejected => expect rex.post("/batches/{id}/reject", "").status() == 200
-        :withdrawn => expect mia.post("/batches/{id}/withdraw", "").status() == 200
-        :left_pending => {}
+      imported = ledger.accepting(ids[at], in_one_zone(imports[at].rows), none)
+      ledger = review(mia, rex, ids[at], imports[at].fate, ledger, imported)
+
+      for fix in imports[at].then {
+        target = ledger.replaceable(fix.target) else break
+        id = upload_said(mia, fix.rows, "&replaces={target}&reason=slip")
+        fixed = ledger.accepting(id, in_one_zone(fix.rows), target)
+        ledger = review(mia, rex, id, fix.fate, ledger, fixed)
       }
     }
 
     kill()
     start([])
-    for subject in Subject.all { check_audience(mia, subject, accepted) }
+    for subject in Subject.all { check_audience(mia, subject, ledger) }
+    for address in ["ann@x.org", "bo@x.org"] { check_history(mia, address, ledger) }
+    for id, rows in ledger.batches {
+      expect batch_rows(mia, id) == List.filled_by(rows.size, i => "{rows[i].csv_line()},{i + 2}")
+    }
   })
 }
 
+// Every row that was ever accepted is there, in the order of its upload.
+fn check_history(client: TestClient, address: Str, ledger: Ledger) {
+  page = client.get("/addresses/{address}/history")
+  var expected = List<Text>()
+  for id in ledger.batches.keys().sorted() {
+    accepted_at = client.get("/batches/{id}").text_at("decided_at")
+    for i, row in ledger.batches[id] {
+      if "{row.who}@x.org" != address { continue }
+      shown = "history.{expected.size}"
+      expect page.int_at("{shown}.line") == i + 2
+      expect page.text_at("{shown}.accepted_by") == "rex"
+      expect page.text_at("{shown}.accepted_at") == accepted_at
+      taken_back_by = if row.is_sign_up { ledger.replaced_by.get(id) } else { none }
+      expected.push("{id} {taken_back_by else "counts"}")
+    }
+  }
+
+  expect history_of(client, address) == expected
+}
+
 // Returns the preview's revision.
-fn check_preview(client: TestClient, id: Str, accepted: [Said], rows: [Said]) -> Int {
+fn check_preview(client: TestClient, id: Str, now: [Said], if_accepted: [Said]) -> Int {
   var totals = List<Text>()
   for subject in Subject.all {
-    (before, after) = (model.audience(accepted, subject), model.audience(accepted + rows, subject))
+    (before, after) = (model.audience(now, subject), model.audience(if_accepted, subject))
     changed = (before + after).filter(it => before.has(it) != after.has(it)).sorted()
     listed = client.get("/batches/{id}/preview/{subject.topic}")
     expect listed.int_at("changes.size") == changed.size
@@ -1090,8 +1131,8 @@ fn check_preview(client: TestClient, id: Str, accepted: [Said], rows: [Said]) ->
   preview.int_at("revision")
 }
 
-fn check_audience(client: TestClient, subject: Subject, accepted: Accepted) {
-  rows = all_rows(accepted)
+fn check_audience(client: TestClient, subject: Subject, ledger: Ledger) {
+  rows = ledger.rows()
   expected = model.audience(rows, subject)
   page = client.get("/audiences/{subject.topic}")
   sheet = csv.rows(client.get("/audiences/{subject.topic}/csv").body, ',')[1..]
@@ -1106,7 +1147,8 @@ fn check_audience(client: TestClient, subject: Subject, accepted: Accepted) {
     // The evidence points to an uploaded line, which is enough to allow the mailing by itself.
     evidence = "audience.{i}.sign_up"
     (batch, line) = (page.text_at("{evidence}.batch"), page.int_at("{evidence}.line"))
-    sign_up = accepted[batch][line - 2]
+    expect not ledger.replaced_by.has(batch)
+    sign_up = ledger.batches[batch][line - 2]
     (topic, when) = (page.text_at("{evidence}.topic"), page.text_at("{evidence}.when"))
     expect sign_up.csv_line() == "{address},sign_up,{topic},{when}"
     expect model.audience(rows.filter(row => not row.is_sign_up) + [sign_up], subject) == [address]
@@ -1117,6 +1159,9 @@ fn check_audience(client: TestClient, subject: Subject, accepted: Accepted) {
   for who in ["ann@x.org", "bo@x.org"] {
     standing = json.parse(client.get("/addresses/{who}").body).at("topics").at(subject.topic)
     expect (standing.at("status").text() == "reachable") == expected.has(who)
+    if standing.at("sign_up").at("batch").opt_text() is some(batch) {
+      expect not ledger.replaced_by.has(batch)
+    }
   }
 }
 
