@@ -969,42 +969,108 @@ test "a bad correction saves nothing" with scenarios {
   })
 }
 
+test "of two corrections that are accepted at once, just one is" with scenarios {
+  with_events((mia, rex) => {
+    (a, names) = (import_short(mia, rex, "h,sign_up,news,"), ["i", "j"])
+    ids = names.map(name => correct(mia, a, "{name},sign_up,news,").text_at("id"))
+    (reviewers, seen) = ([rex, admin()], revision(rex))
+    replies = simulate(only: [], () => tasks.map_index(3, i => {
+      if i < 2 { accept_at(reviewers[i], ids[i], seen) } else { correct(mia, a, "") }
+    }))
+
+    winner = replies.find_where(reply => reply.status() == 200) else panic("one succeeded")
+    expect is_not_replaceable(replies[1 - winner])
+    late = replies[2]
+    expect is_not_replaceable(late) or is_not_replaceable(accept(rex, late.text_at("id")))
+    expect mia.get("/batches/{a}").text_at("replaced_by") == ids[winner]
+    expect audience(mia, "news") == "{names[winner]}@x.org"
+  })
+}
+
+test "whatever fails, a correction is saved once, and is accepted in one step" with scenarios {
+  with_events((mia, rex) => {
+    a = import_short(mia, rex, "h,sign_up,news, j,opt_out,news,")
+    (uploader, seen) = (mia.with_header("idempotency-key", "k"), revision(rex))
+    rows = "i,sign_up,news, j,sign_up,news,"
+    was_acknowledged = simulate(() => {
+      uploaded = correct(uploader, a, rows)
+      uploaded.end is :status(201)
+        and accept_at(rex, uploaded.text_at("id"), seen).end is :status(200)
+    })
+
+    c = correct(uploader, a, rows).text_at("id")
+    if batch_ids(mia, "pending") == [c] {
+      expect not was_acknowledged and audience(mia, "news") == "h@x.org"
+      expect batch_ids(mia, "accepted") == [a] and accept_at(rex, c, seen).status() == 200
+    }
+
+    // A repeat still gets the first answer, though the batch can no longer be replaced.
+    expect correct(uploader, a, rows).text_at("id") == c
+    expect mia.get("/batches").int_at("batches.size") == 2
+    expect batch_ids(mia, "replaced") == [a] and audience(mia, "news") == "i@x.org"
+  })
+}
+
 // The program saved this when a date with no zone was in UTC, and it took placeholders and garbled
 // addresses. It has two accepted batches and a pending one, none of which named a zone.
 const old_store = embed "old_store/"
 
-test "batches from before the stricter reading keep their rows, zone and answers" with scenarios {
+// Runs a scene on that data, with a new admin.
+fn with_old_store(scene: fn(TestClient)) {
   paths = old_store.map(file => "data/{file.0}")
   files = List.filled_by(paths.size, i => (paths[i][..], old_store[i].1))
   scenarios.run(
     main,
     settings: ["ADMIN_NAME=eve", "ADMIN_PASSWORD=eve long password"],
     files: files,
-    () => {
-      eve = enter("/login", "eve")
-      (first, second) = ("066467b6b341501b7d5ad52550ea181c", "066467b6b358c0a34d7204b6afb8cc65")
-
-      // This is what that program exported.
-      expect csv.rows(eve.get("/audiences/news/csv").body, ',')[1..].map(cells => cells.join(","))
-        == [
-          "a@x.org,,news,2024-03-31T20:00:00-05:00,UTC,shop,{first},5,mia,ada,news,2024-03,UTC,shop,{first},2,mia,ada",
-          "b@x.org,,news,2024-04-01T11:59:59Z,UTC,shop,{first},6,mia,ada,news,2024-03,UTC,shop,{first},3,mia,ada",
-          "c@x.org,,news,2024-04-01T12:00:00Z,UTC,shop,{first},7,mia,ada,news,2024-03,UTC,shop,{first},4,mia,ada",
-          "d@x.org,,news,2019-05-01,UTC,shop,{second},3,mia,ada,news,1970-01-01,UTC,shop,{second},2,mia,ada",
-          "jos\u{fffd}@x.org,,news,2024,UTC,shop,{second},4,mia,ada,,,,,,,,",
-        ]
-
-      garbled = "/addresses/jos%EF%BF%BD@x.org"
-      expect eve.get(garbled).text_at("topics.news.status") == "reachable"
-      expect eve.get("{garbled}/history").text_at("history.0.zone") == "UTC"
-
-      // In this one, e left on 2024-03-05 and signed up on 2024-03-06, and Zoë signed up in 0000.
-      pending = eve.get("/batches?status=pending").text_at("batches.0.id")
-      expect accept(eve, pending).text_at("zone") == "UTC"
-      expect audience(eve, "news")
-        == "a@x.org b@x.org c@x.org d@x.org e@x.org jos\u{fffd}@x.org zo\u{fffd}@x.org"
-    },
+    () => scene(enter("/login", "eve")),
   )
+}
+
+test "batches from before the stricter reading keep their rows, zone and answers" with scenarios {
+  with_old_store(eve => {
+    (first, second) = ("066467b6b341501b7d5ad52550ea181c", "066467b6b358c0a34d7204b6afb8cc65")
+
+    // This is what that program exported.
+    expect csv.rows(eve.get("/audiences/news/csv").body, ',')[1..].map(cells => cells.join(","))
+      == [
+        "a@x.org,,news,2024-03-31T20:00:00-05:00,UTC,shop,{first},5,mia,ada,news,2024-03,UTC,shop,{first},2,mia,ada",
+        "b@x.org,,news,2024-04-01T11:59:59Z,UTC,shop,{first},6,mia,ada,news,2024-03,UTC,shop,{first},3,mia,ada",
+        "c@x.org,,news,2024-04-01T12:00:00Z,UTC,shop,{first},7,mia,ada,news,2024-03,UTC,shop,{first},4,mia,ada",
+        "d@x.org,,news,2019-05-01,UTC,shop,{second},3,mia,ada,news,1970-01-01,UTC,shop,{second},2,mia,ada",
+        "jos\u{fffd}@x.org,,news,2024,UTC,shop,{second},4,mia,ada,,,,,,,,",
+      ]
+
+    garbled = "/addresses/jos%EF%BF%BD@x.org"
+    expect eve.get(garbled).text_at("topics.news.status") == "reachable"
+    expect eve.get("{garbled}/history").text_at("history.0.zone") == "UTC"
+
+    // In this one, e left on 2024-03-05 and signed up on 2024-03-06, and Zoë signed up in 0000.
+    pending = eve.get("/batches?status=pending").text_at("batches.0.id")
+    expect accept(eve, pending).text_at("zone") == "UTC"
+    expect audience(eve, "news")
+      == "a@x.org b@x.org c@x.org d@x.org e@x.org jos\u{fffd}@x.org zo\u{fffd}@x.org"
+  })
+}
+
+test "a correction removes an old batch's garbled sign-up" with scenarios {
+  with_old_store(eve => {
+    (max, garbled) = (enter("/join", "max"), "066467b6b358c0a34d7204b6afb8cc65")
+    expect set_role(eve, "max", "marketer").status() == 204
+    expect batch_rows(max, garbled) == [
+      "d@x.org,opt_out,news,1970-01-01,2",
+      "d@x.org,sign_up,news,2019-05-01,3",
+      "jos\u{fffd}@x.org,sign_up,news,2024,4",
+    ]
+
+    id = correct(max, garbled, "d,sign_up,news,2019-05-01").text_at("id")
+    expect accept(eve, id).status() == 200
+
+    kill()
+    start([])
+    expect audience(eve, "news") == "a@x.org b@x.org c@x.org d@x.org"
+    expect history_of(eve, "jos%EF%BF%BD@x.org") == ["{garbled} {id}"]
+  })
 }
 
 type Rows = List<Said> where 1 <= it.size <= 6
@@ -1175,6 +1241,9 @@ fn set_up_team(name: Str) -> Customer {
 
   (rows, query) = ("{name}@x.org,sign_up,{topic},2024", "source={name}&zone=Europe/Berlin")
   _ = import_rows(mia, rex, "{rows}\n{name}-2@x.org,sign_up,{topic},", query)
+  mistaken = import_rows(mia, rex, rows, query)
+  mended = import_rows(mia, rex, rows, "{query}&replaces={mistaken}&reason={name}")
+  for _ in 0..2 { expect correct(mia, mended, "").status() == 201 }
   next = rex.get("/audiences/{topic}?limit=1").text_at("next")
   _ = rex.post("/batches/{upload(mia, rows, query).text_at("id")}/reject", "")
   _ = mia.post("/batches/{upload(mia, rows, query).text_at("id")}/withdraw", "")
