@@ -11,7 +11,7 @@ data Login is Json { name: Text, password: Text }
 data Session is Json { token: Text }
 data NewTopic is Json { topic: Text }
 data Batch is Json { id: Text }
-pub data Total is Json { become_reachable: Int }
+pub data Total is Json { become_reachable: Int, become_unreachable: Int }
 pub data Preview is Json { revision: Int, topics: List<Total> }
 data Approval is Json { revision: Int }
 
@@ -62,14 +62,23 @@ pub fn add_topic(reviewer: web.Client, topic: Str) {
 }
 
 // Uploads a batch of the largest size, and returns its id.
-pub fn upload(marketer: web.Client, row: fn(Int) -> Text) -> Text {
+pub fn upload(marketer: web.Client, row: fn(Int) -> Text, replaces: Str? = none) -> Text {
   file = "address,action,topic,when\n" + List.filled_by(max_rows, row).join("\n")
-  json.decode<Batch>(marketer.post("/batches?source=shop", :bytes("text/csv", file)).body).id
+  path: Url = match replaces {
+    none => "/batches?source=shop"
+    some(id) => "/batches?source=shop&replaces={id}&reason=slip"
+  }
+
+  json.decode<Batch>(marketer.post(path, :bytes("text/csv", file)).body).id
 }
 
 // Uploads such a batch, and has it previewed and accepted. Returns the preview.
 pub fn import_batch(marketer: web.Client, reviewer: web.Client, row: fn(Int) -> Text) -> Preview {
-  id = upload(marketer, row)
+  review(reviewer, upload(marketer, row))
+}
+
+// Previews a batch and accepts it. Returns the preview.
+pub fn review(reviewer: web.Client, id: Str) -> Preview {
   preview = reviewer.get_json<Preview>("/batches/{id}/preview")
   approval = json.encode(Approval { revision: preview.revision })
   _ = reviewer.post_json<Batch>("/batches/{id}/accept", approval)

@@ -29,6 +29,12 @@ fn main() {
   if audience_size(mia, topic(0)) != max_rows + 1 { panic("the audience is wrong") }
   _ = mia.request("/addresses/cy@example.org", web.Request {})
 
+  // A correction weighs all of those too.
+  mistaken = built.upload(mia, _ => "cy@example.org,sign_up,all,2024")
+  _ = built.review(ada, mistaken)
+  mended = built.upload(mia, i => "cy@example.org,sign_up,{topic(i)},2024", mistaken)
+  if built.review(ada, mended).topics.size != 1 { panic("the correction's preview is wrong") }
+
   // The first 600 members of one audience have left every topic beneath it.
   for batch in 0..30 {
     _ = import_batch(mia, ada, i => {
