@@ -260,6 +260,17 @@ pub proof fn an_opt_out_never_opens_a_topic(
   claim if after.weigh(topic).status is :reachable { before.weigh(topic).status is :reachable }
 }
 
+// Taking sign-ups back never makes anyone reachable, so long as every opt-out stays.
+pub proof fn only_a_new_sign_up_opens_a_topic(before: [Statement], after: [Statement], topic: Str) {
+  require every left in before {
+    if left.action is :opt_out { after.has(left) }
+  }
+
+  claim if may_contact(after, topic) and not may_contact(before, topic) {
+    any joined in after { joined.is_sign_up_for(topic) and not before.has(joined) }
+  }
+}
+
 // Knowing less about when things happened, as when an upload leaves out its zone, never makes
 // anyone reachable.
 pub proof fn a_vaguer_date_never_opens_a_topic(vague: [Statement], exact: [Statement], topic: Str) {

@@ -40,9 +40,20 @@ pub spec fn counted_after(state: State, address: Str, replacing: Str?) -> [State
     }
   }
 
-  state.entries.entries()
-    .filter(row => row.0.0 == address)
-    .flat_map(row => row.1.statements.filter(it => counts(state, row.0.1, address, it, replacing)))
+  stored(state, address)
+    .filter(statement => any id: Text { counts(state, id, address, statement, replacing) })
+}
+
+spec fn stored(state: State, address: Str) -> [Statement] {
+  opaque
+
+  claim every id: Text {
+    every statement: Statement {
+      if state.has_stored(id, address, statement) { result.has(statement) }
+    }
+  }
+
+  state.entries.entries().filter(row => row.0.0 == address).flat_map(row => row.1.statements)
 }
 
 // The rule, applied to the stored rows. Audiences and previews are both proved against this.

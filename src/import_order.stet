@@ -1,5 +1,5 @@
-// Proves that the order of imports doesn't matter, starting from the uploaded rows. The server
-// never runs any of this.
+// Proves that neither the order of imports nor a replaced batch's sign-ups matter, starting from
+// the uploaded rows. The server never runs any of this.
 part of history
 
 // The changes that the routes make to batches and their rows.
@@ -7,7 +7,8 @@ pub type Step = upload(Text, Batch, List<lists.Row>) | decide(Text, Stage, Signa
 
 // Two new servers may upload, accept and turn down batches in any order. If the batches that they
 // accepted have the same rows between them, however those were split up or repeated, then they have
-// the same audiences.
+// the same audiences. A replaced batch's sign-ups are left out of that comparison, so a server that
+// made corrections has the audiences of one that was never given those.
 pub fn order_of_imports_is_ignored(
   one: [Step],
   other: [Step],
@@ -38,40 +39,48 @@ pub fn order_of_imports_is_ignored(
   )
 }
 
-// Each row of each upload that `part` accepted is also in one that `whole` accepted, on any line.
+// Each uploaded row that `part` kept is also one that `whole` kept, in any batch and on any line.
 spec fn has_all_rows_of(
   whole: State,
   whole_steps: [Step],
   part: State,
   part_steps: [Step],
 ) -> Bool {
-  every row in accepted_rows(part, part_steps) {
-    any same in accepted_rows(whole, whole_steps) {
+  every row in kept_rows(part, part_steps) {
+    any same in kept_rows(whole, whole_steps) {
       (row.address, row.action, row.topic, row.when)
         == (same.address, same.action, same.topic, same.when)
     }
   }
 }
 
-spec fn accepted_rows(state: State, steps: [Step]) -> [lists.Row] {
+// The rows of the uploads that were accepted, as if the replaced ones had never held a sign-up.
+spec fn kept_rows(state: State, steps: [Step]) -> [lists.Row] {
   opaque
 
   claim every step in steps {
-    if step is :upload(id, _, rows) and state.stage_of(id) == some(:accepted) {
-      every row in rows { result.has(row) }
+    if step is :upload(id, _, rows) {
+      every row in rows {
+        if is_kept(state, id, row) { result.has(row) }
+      }
     }
   }
 
   claim every row in result {
     any step in steps {
-      step is :upload(id, _, rows) and state.stage_of(id) == some(:accepted) and rows.has(row)
+      step is :upload(id, _, rows) and is_kept(state, id, row) and rows.has(row)
     }
   }
 
   steps.flat_map(step => match step {
-    :upload(id, _, rows) if state.stage_of(id) == some(:accepted) => rows
+    :upload(id, _, rows) => rows.filter(row => is_kept(state, id, row))
     else => []
   })
+}
+
+spec fn is_kept(state: State, id: Str, row: lists.Row) -> Bool {
+  state.stage_of(id) == some(:accepted)
+    or (state.stage_of(id) == some(:replaced) and row.action is not :sign_up)
 }
 
 fn replay(steps: [Step]) -> State {
@@ -126,29 +135,31 @@ proof fn carries_over(
   claim consent.says_all_of(counted(whole, address), counted(part, address))
 
   // A statement in `part` comes from an uploaded row,
-  history_is_the_accepted_rows(part, part_steps, address)
+  history_is_the_kept_rows(part, part_steps, address)
 
   // and the same row gives one in `whole`.
-  history_is_the_accepted_rows(whole, whole_steps, address)
+  history_is_the_kept_rows(whole, whole_steps, address)
 }
 
-proof fn history_is_the_accepted_rows(state: State, steps: [Step], address: Str) {
+proof fn history_is_the_kept_rows(state: State, steps: [Step], address: Str) {
   require has_just_uploads(state, steps)
 
   claim every statement in counted(state, address) {
-    any row in accepted_rows(state, steps) { row.address == address and says(statement, row) }
+    any row in kept_rows(state, steps) { row.address == address and says(statement, row) }
   }
 
-  claim every row in accepted_rows(state, steps) {
+  claim every row in kept_rows(state, steps) {
     if row.address == address {
       any statement in counted(state, address) { says(statement, row) }
     }
   }
 
   prove every step in steps {
-    if step is :upload(id, _, rows) and state.stage_of(id) == some(:accepted) {
+    if step is :upload(id, _, rows) {
       every row in rows {
-        if row.address == address { counted(state, address).has(record_of(id, row)) }
+        if row.address == address and is_kept(state, id, row) {
+          counted(state, address).has(record_of(id, row))
+        }
       }
     }
   }

@@ -189,16 +189,8 @@ pub fn totals(state: State, id: Str) -> List<Total> {
 
 // Returns each address that's named by the batch or by the one that it replaces, once and in order.
 fn addresses_in(state: State, id: Str) -> List<Text> {
-  claim every address: Text {
-    result.has(address)
-      == (state.entries.row((address, id)) is not none
-        or (state.would_replace(id) is some(replaced)
-          and state.entries.row((address, replaced)) is not none))
-  }
-
-  claim every later in 0..result.size {
-    every earlier in 0..later { result[earlier] < result[later] }
-  }
+  claim every address: Text { result.has(address) == is_touched(state, id, address) }
+  claim is_rising(result)
 
   // The batch has no effect on any other.
   claim every address: Text {
@@ -207,17 +199,58 @@ fn addresses_in(state: State, id: Str) -> List<Text> {
     }
   }
 
-  var addresses = named_by(state, id)
-  if state.would_replace(id) is some(replaced) {
-    addresses.append(named_by(state, replaced))
-    addresses.sort()
-    addresses.dedup()
+  prove every address: Text {
+    every topic: Text {
+      if not is_touched(state, id, address) { effect_of(state, id, address, topic) is none }
+    }
+  } by {
+    untouched_has_no_effect(state, id, address, topic)
   }
 
-  addresses
+  replaced = state.would_replace(id) else return named_by(state, id)
+  merged(named_by(state, id), named_by(state, replaced))
+}
+
+spec fn is_touched(state: State, id: Str, address: Str) -> Bool {
+  state.entries.row((address, id)) is not none
+    or (state.would_replace(id) is some(replaced)
+      and state.entries.row((address, replaced)) is not none)
+}
+
+proof fn untouched_has_no_effect(state: State, id: Str, address: Str, topic: Str) {
+  require not is_touched(state, id, address)
+
+  claim effect_of(state, id, address, topic) is none
+
+  consent.only_the_rows_matter(history.counted(state, address), with_batch(state, id, address))
+}
+
+spec fn is_rising(addresses: [Text]) -> Bool {
+  every later in 0..addresses.size {
+    every earlier in 0..later { addresses[earlier] < addresses[later] }
+  }
+}
+
+fn merged(one: [Text], other: [Text]) -> List<Text> {
+  claim every address: Text {
+    result.has(address) == (one.has(address) or other.has(address))
+  }
+
+  claim is_rising(result)
+
+  var both = one + other
+  both.sort()
+  both.dedup()
+  both
 }
 
 fn named_by(state: State, id: Str) -> List<Text> {
+  claim every address: Text {
+    result.has(address) == (state.entries.row((address, id)) is not none)
+  }
+
+  claim is_rising(result)
+
   state.entries.all_with_key(it => it.batch, id).keys().map(((address, _)) => copy address)
 }
 
@@ -295,5 +328,34 @@ pub fn accepting_does_what_was_shown(
   proof consent.only_the_rows_matter(
     history.counted(state, address),
     with_batch(old state, id, address),
+  )
+}
+
+// Whatever a correction replaces, it can't undo someone's opt-out or stand in for their consent.
+// Nothing calls this either.
+pub fn a_correction_takes_back_only_sign_ups(
+  edit state: State,
+  id: Str,
+  by: Signature,
+  address: Str,
+  topic: Str,
+) {
+  claim every left in history.counted(old state, address) {
+    if left.action is :opt_out { history.counted(state, address).has(left) }
+  }
+
+  // Nobody becomes reachable unless it has a sign-up of theirs.
+  claim if history.is_reachable(state, address, topic)
+      and not history.is_reachable(old state, address, topic) {
+    any joined: Statement {
+      joined.action is :sign_up and (old state).has_stored(id, address, joined)
+    }
+  }
+
+  state.decide(id, :accepted, by)
+  proof consent.only_a_new_sign_up_opens_a_topic(
+    history.counted(old state, address),
+    history.counted(state, address),
+    topic,
   )
 }

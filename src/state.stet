@@ -85,6 +85,27 @@ spec fn State.looks_the_same_as(self, before: State) -> Bool {
     }
 }
 
+// A batch that was ever accepted keeps its rows, where they came from, and who accepted them and
+// when. If it has been replaced, it stays so.
+spec fn State.keeps_the_history_of(self, before: State) -> Bool {
+  (every id: Text {
+    if before.batches.row(id) is some(was) and was.stage is :accepted | :replaced {
+      @batches.row(id) is some(batch)
+        and batch.stage is :accepted | :replaced
+        and batch.source == was.source
+        and batch.zone == was.zone
+        and batch.uploaded == was.uploaded
+        and batch.decided == was.decided
+        and if was.stage is :replaced { batch == was }
+    }
+  })
+    and every key: (Text, Text) {
+      if before.stage_of(key.1) is some(:accepted | :replaced) {
+        @entries.row(key) == before.entries.row(key)
+      }
+    }
+}
+
 pub spec fn State.stage_of(self, id: Str) -> Stage? { @batches.row(id)?.stage }
 
 // Fails if an audience may have changed since the caller saw this revision.
@@ -420,6 +441,10 @@ pub State is saved_state.Stored {
     // So a preview or an export stays true for as long as the revision is the same.
     if not tx.skips_proof {
       proved require if after.revision == before.revision { after.looks_the_same_as(before) }
+    }
+
+    if not tx.skips_proof {
+      proved require after.keeps_the_history_of(before)
     }
   }
 }
