@@ -14,7 +14,8 @@ NOTES.md has the finer rules.
     ADMIN_NAME=ada ADMIN_PASSWORD='a long password' tmp/main
 
 It listens on 127.0.0.1:8080 (`HOST`, `PORT`), and keeps its data in data/ (`DATA`). Set `HOSTS` to
-the names that it's reached by. One server serves one organization. In another shell:
+the names that it's reached by. One server serves one organization. It opens data from before there
+were corrections, but going back to that version then takes a backup. In another shell:
 
 ```sh
 api=127.0.0.1:8080
@@ -39,6 +40,45 @@ curl -s $api/batches/$batch/accept -H "$ada" --json "{\"revision\":$revision}"
 curl -s $api/audiences/news.sport/csv -H "$mia"    # Ann and Cy
 curl -s $api/addresses/bo@example.com -H "$mia"    # why not Bo
 ```
+
+### Correcting a batch
+
+A batch that was accepted by mistake is replaced by a correction, which is reviewed like any other
+batch. Going on from above, Di signed up for events, but her row says `all`:
+
+```sh
+accept() {
+  revision=$(curl -s $api/batches/$1/preview -H "$ada" | field revision)
+  curl -s $api/batches/$1/accept -H "$ada" --json "{\"revision\":$revision}"
+}
+curl -s $api/topics -H "$ada" --json '{"topic":"events"}'
+wrong=$(curl -s "$api/batches?source=fair&zone=UTC" -H "$mia" -H 'Content-Type: text/csv' --data-binary \
+'address,action,topic,when
+di@example.com,sign_up,all,2024-05' | field id)
+accept $wrong
+
+curl -s $api/batches/$wrong/csv -H "$mia" | sed 's/"all"/"events"/' > mended.csv
+right=$(curl -s "$api/batches?source=fair&zone=UTC&replaces=$wrong&reason=wrong+topic" -H "$mia" \
+  -H 'Content-Type: text/csv' --data-binary @mended.csv | field id)
+curl -s $api/batches/$right/preview -H "$ada"             # Di would leave everything but events
+accept $right
+curl -s $api/batches/$wrong -H "$mia"                     # replaced, with replaced_by
+curl -s $api/addresses/di@example.com/history -H "$mia"   # her first sign-up has taken_back_by
+```
+
+The `reason` has 1 to 200 bytes, and isn't blank. The file doesn't carry the old batch's zone, so name
+that again, and take the angle brackets off any address that has them.
+
+All of the old batch's sign-ups stop counting, so the correction has to repeat those that were right.
+It may be a header alone, to put nothing in their place. To remove a saved sign-up with a garbled
+address, leave out its row. Sign-ups in other batches still count, even identical ones.
+
+**A mistaken opt-out can't be taken back.** The old batch's opt-outs go on counting, whether or not
+the correction repeats them. Only a sign-up that's certainly later overrides one.
+
+Only one correction of a batch is ever accepted, and previewing or accepting another then gets 409
+`not_replaceable`. An accepted correction can be corrected in turn, which brings no earlier sign-ups
+back.
 
 ### Replacing an admin
 
@@ -89,7 +129,8 @@ Each role includes those before it: marketer, reviewer, admin. Someone who has j
 | `GET /topics` | marketer | Lists the topics |
 | `POST /topics` | reviewer | Adds a `topic` beneath one that exists |
 | `POST /batches?source=…` | marketer | Uploads a list as a pending batch |
-| `GET /batches` † | marketer | Lists batches, newest first, or those with `?status=pending` |
+| `POST /batches?source=…&replaces=…&reason=…` | marketer | Uploads a correction, and gets 409 `not_replaceable` unless the batch that it replaces is `accepted` |
+| `GET /batches` † | marketer | Lists batches, newest first, or those with `?status=pending`, `accepted`, `rejected`, `withdrawn` or `replaced` |
 | `GET /batches/:id` | marketer | Shows one |
 | `GET /batches/:id/csv` | marketer | Gives its rows with their lines, or 409 `rows_deleted` if it was rejected or withdrawn |
 | `GET /batches/:id/preview` | marketer | Counts who would become reachable or unreachable, by topic |
@@ -100,7 +141,7 @@ Each role includes those before it: marketer, reviewer, admin. Someone who has j
 | `GET /audiences/:topic` † | marketer | Lists who may be contacted, with the evidence |
 | `GET /audiences/:topic/csv` | marketer | The same as one file |
 | `GET /addresses/:address` | marketer | Explains where it stands on each topic |
-| `GET /addresses/:address/history` † | marketer | Lists its accepted rows, `limit` batches at a time |
+| `GET /addresses/:address/history` † | marketer | Lists every row of its that was ever accepted, `limit` batches at a time |
 
 † These take `limit` (up to 1,000), and `from`, which is the last page's `next`. Go on until there's
 no `next`, even after an empty page. A write that's repeated with the same `Idempotency-Key` header
@@ -114,7 +155,8 @@ is done once.
 - A topic's parent is its name without the last word, or `all`. A topic is covered by itself, by
   whatever covers its parent, and by nothing else.
 - An address is weighed as reachable exactly when the rule at the top says so, on all of its rows
-  from accepted batches and on no others.
+  that count and on no others. Those are the rows of accepted batches, and the opt-outs of replaced
+  ones.
 - An opt-out stops its topic and those beneath it until a certainly later sign-up, and learning of
   one never makes anyone reachable.
 - Making dates vaguer never makes anyone reachable. That a date with no zone is read as a vaguer form
@@ -126,15 +168,19 @@ is done once.
   dropped. Storing a batch puts each under its own address, with its batch and line, and adds
   nothing else. Splitting the CSV into rows and reading their cells are only tested.
 - No row of a list that's taken has U+FFFD in its address.
-- If two new servers accept the same rows, the same people are reachable on both. It doesn't matter
-  how the rows were split up or repeated, in what order they were uploaded and accepted, or what else
-  was turned down or left pending.
+- If two new servers accept the same rows, apart from the sign-ups of batches that they've replaced,
+  the same people are reachable on both. It doesn't matter how the rows were split up or repeated, in
+  what order they were uploaded and accepted, or what else was turned down or left pending. So after
+  any corrections, it's as if the replaced batches had never held their sign-ups.
+- Accepting a correction leaves every opt-out counting, and makes nobody reachable unless it has a
+  sign-up of theirs.
 
 **Proved of audiences:**
 - A page has everyone who's reachable in its stretch of addresses, once each, and nobody else. Its
   cursor resumes where that stretch ends, and is refused at any other revision.
-- Each member has an accepted sign-up that covers the topic, and is certainly later than all of their
-  accepted opt-outs that do. If there are any of those, the one that may be last is given too.
+- Each member has a sign-up that still counts, covers the topic, and is certainly later than all of
+  their opt-outs that count and cover it. If there are any of those, the one that may be last is given
+  too.
 - A member's `except` has just the topics beneath that they left and haven't come back to. Every
   narrower topic that they may not be contacted about is at or beneath one of those.
 
@@ -142,9 +188,10 @@ is done once.
 - A topic's list is paged in the same way, and has just the addresses that would become reachable or
   unreachable, and which. The totals count those, and leave out no topic that has any.
 - Accepting a batch has just that effect on every address and topic, including addresses that it
-  doesn't name. The route accepts it only at the revision that the reviewer sends.
-- No route changes the topics, which batches are accepted, or a pending or accepted batch's rows
-  without raising the revision, except by uploading a new batch or turning one down.
+  doesn't name. That goes for a correction too. The route accepts it only at the revision that the
+  reviewer sends.
+- No route changes the topics, which batches are accepted or replaced, or the rows of those or of a
+  pending batch without raising the revision, except by uploading a new batch or turning one down.
 
 **Proved of every route, and also checked on every write:**
 - Only a reviewer adds a topic, beneath one that exists, and it then stays.
@@ -152,6 +199,10 @@ is done once.
   Only a reviewer who didn't upload it accepts or rejects it. Only its uploader withdraws it, and
   only while they have a role.
 - A row arrives with its batch and names it. It never changes, and goes only if that's turned down.
+- A batch is replaced just when a correction of it is accepted, in the same write. That happens only
+  to an accepted batch, at most once, and is never undone.
+- A batch that was ever accepted keeps its rows, and who accepted it and when. That an address's
+  history lists them all, and marks those that were taken back, is only tested.
 
 **Checked on every write, but not proved:** only an admin sets a role, and never their own. That an
 admin is left when two demote each other at once is tested, with races and crashes.
@@ -164,9 +215,10 @@ request would keep the rules about routes.
 **Only tested:** reading CSV, addresses and dates, including time zones and placeholders; that
 batches saved by an earlier version keep their answers; that a fair request succeeds, and that an
 upload's 201 means it's saved; that each route asks for the right page; the JSON and CSV that are
-sent, with their evidence and reasons; who may read, and that someone with no role can't tell what
-was imported; and what survives races, crashes and a full disk. On generated lists, the server's own
-previews and exports are compared with a plain model.
+sent, with their evidence and reasons, and a batch's own rows; which uploads of a correction are
+refused; who may read, and that someone with no role can't tell what was imported; and what survives
+races, crashes and a full disk. On generated lists and corrections, the server's own previews,
+exports and histories are compared with a plain model.
 
 On a four-core machine, a million accepted rows took about 430 MB of memory, 4 s to start up and 5 s
 to download as CSV. A full batch took 0.3 s to upload. A preview took about 1 s for each million rows
