@@ -141,7 +141,7 @@ Each role includes those before it: marketer, reviewer, admin. Someone who has j
 | `GET /audiences/:topic` † | marketer | Lists who may be contacted, with the evidence |
 | `GET /audiences/:topic/csv` | marketer | The same as one file |
 | `GET /addresses/:address` | marketer | Explains where it stands on each topic |
-| `GET /addresses/:address/history` † | marketer | Lists every row of its that was ever accepted, `limit` batches at a time |
+| `GET /addresses/:address/history` † | marketer | Lists its rows from accepted and replaced batches, `limit` batches at a time |
 
 † These take `limit` (up to 1,000), and `from`, which is the last page's `next`. Go on until there's
 no `next`, even after an empty page. A write that's repeated with the same `Idempotency-Key` header
