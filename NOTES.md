@@ -2,7 +2,9 @@
 
 ## Open questions about the spec
 
-None.
+1. **Should a time that its zone's clocks skipped be refused?** Berlin had no `2024-03-31 02:30`. The
+   ticket doesn't list that among the bad rows, and a till whose clock wasn't changed could write it.
+   So we take it, with the doubt going against contact, as the rule below says.
 
 ## Rules that must always hold
 
@@ -26,6 +28,8 @@ None.
 14. Every row that was ever accepted stays in its address's history, with who accepted it and when.
 15. A batch is replaced just when a correction of it is accepted. That happens at most once, and is
     never undone.
+16. A new form of `when` never changes what an older form means, or a saved batch's answers.
+17. Evidence, histories and a batch's CSV give each `when` as it was written.
 
 ## Other rules
 
@@ -44,10 +48,15 @@ None.
 - Addresses are compared without case or surrounding spaces. Dots and +tags make a different address.
   They're exported with their case folded, which also turns a final ς into σ.
   A domain outside ASCII has to be written in its xn-- form.
-- A time is as exact as its last digit, so 10:00:00.5 isn't certainly later than 10:00:00. A time with
-  no offset is refused, and so is a leap second.
-- A row whose date is wholly in the future is refused. The current month is allowed. With no zone, a
-  date is in the future only if it hasn't begun at UTC+14:00.
+- A time is as exact as its last digit, so 10:00:00.5 isn't certainly later than 10:00:00, nor is
+  10:00:59 than 10:00. A leap second is refused.
+- A time with no offset that its zone's clocks showed twice runs from its first showing to the end of
+  its second. One that they skipped runs between its readings by the offsets before and after the
+  change. So in Berlin, 02:30 on either night runs from 00:30 to the end of 01:30 in UTC.
+- A time with an offset may have a lower-case `t` or `z`, and an offset such as `+01` or `+0100`, with
+  or without seconds. A time with no offset can't have a lower-case `t`.
+- A row whose date or time is wholly in the future is refused. The current month or minute is allowed.
+  With no zone, it's in the future only if it hasn't begun at UTC+14:00.
 - A `zone` that isn't a zone's name gets 400, even if it's empty or `unknown`. A misspelled parameter,
   such as `&timezone=`, is ignored, so that upload names no zone.
 - A list is checked and its dates are read once, as it's uploaded. A saved batch keeps its rows, its
