@@ -41,7 +41,7 @@ pub fn is_placeholder(written: Str) -> Bool {
   year.size == 4 and year <= "1970"
 }
 
-// Reads an RFC 3339 time, a day, a month, a year or "". A time has its own offset, and the others
+// Reads a time, a day, a month, a year or "". A time has its own offset, and the others
 // are on the calendar of `local`. If that's none, they may be anywhere's.
 pub fn parse(written: Str, local: Zone?) -> When? {
   if written == "" { return undated }
@@ -74,12 +74,28 @@ fn from_days_anywhere(written: Str, first: Date, last: Date) -> When {
   When { written, earliest: start.micros(), latest: end.micros() + 999 }
 }
 
-// A time is only as exact as its last digit, so 10:00:00 may be anywhere in that second.
-fn parse_time(written: Str) -> When? {
-  earliest = (try time.parse(written)).micros()
-  if written.contains(":60") { return none }  // A leap second would be read as the next day.
+const clock_start = "2024-03-05T".size
+const clock_character = ascii_set("0123456789:.")
 
-  (_, fraction) = written.cut('.')
-  places = if fraction is some(digits) { digits.skip(0, digit) } else { 0 }
-  When { written, earliest, latest: earliest + 10.pow(6 - min(places, 6)) - 1 }
+fn parse_time(written: Str) -> When? {
+  rest = try written.slice(clock_start, written.size)
+  clock = rest[..rest.skip(0, clock_character)]
+  (day, offset) = (written[..clock_start], rest[clock.size..])
+  if clock.contains(":60") { return none }  // A leap second would be read as the next day.
+
+  // This fills in what RFC 3339 needs, and a list may leave out.
+  seconds = if has_seconds(clock) { "" } else { ":00" }
+  earliest = (try time.parse("{day}{clock}{seconds}{offset}")).micros()
+  When { written, earliest, latest: earliest + length_in_micros(clock) - 1 }
+}
+
+fn has_seconds(clock: Str) -> Bool { clock.size > "10:00".size }
+
+// A time is only as exact as its last digit, so 10:00 may be anywhere in that minute, and 10:00:00
+// anywhere in that second.
+fn length_in_micros(clock: Str) -> Int {
+  if not has_seconds(clock) { return 1m.micros() }
+  (_, fraction) = clock.cut('.')
+  places = if fraction is some(digits) { digits.size } else { 0 }
+  10.pow(6 - min(places, 6))
 }

@@ -20,6 +20,8 @@ test "these are certainly in order" {
     ("2024-03-05T10:00:00Z", "2024-03-05T10:00:01Z"),
     ("2024-03-05T10:00:00.1Z", "2024-03-05T10:00:00.2Z"),
     ("2024-03-05T11:00:00+02:00", "2024-03-05T10:00:00Z"),
+    ("2024-03-05T10:00Z", "2024-03-05T10:01Z"),
+    ("2024-03-05T09:59:59.999999Z", "2024-03-05T10:00Z"),
     ("0000", "9999"),
   )
 
@@ -35,6 +37,7 @@ test "these could be in either order" {
     ("2024-03-05T10:00:00Z", "2024-03-05T12:00:00+02:00"),
     ("2024-03-05T10:00:00Z", "2024-03-05T10:00:00.999Z"),
     ("2024-03-05T10:00:00.0000001Z", "2024-03-05T10:00:00.0000009Z"),
+    ("2024-03-05T10:00Z", "2024-03-05T10:00:59.999999Z"),
     ("", "2024-03-05T10:00:00Z"),
     ("", ""),
   )
@@ -152,6 +155,43 @@ test "a time lasts as long as its last digit" {
   expect when.earliest == 0 and when.latest == micros - 1
 }
 
+const offsets: [Str] = ["Z", "z", "+00:00", "-00:00", "+01", "-0330", "+05:45", "-23:59"]
+
+test "a time with no seconds lasts from its first second to its last" {
+  (minute, offset) = ("2024-03-05{each("T", "t", " ")}{each("00:00", "23:59")}", each(offsets))
+  when = anywhere("{minute}{offset}")
+  expect when.earliest == anywhere("{minute}:00{offset}").earliest
+  expect when.latest == anywhere("{minute}:59{offset}").latest
+}
+
+// This is how a time was read when it needed both its seconds and its offset.
+fn parse_full_time(written: Str) -> When? {
+  earliest = (try time.parse(written)).micros()
+  if written.contains(":60") { return none }
+
+  (_, fraction) = written.cut('.')
+  places = if fraction is some(digits) { digits.skip(0, digit) } else { 0 }
+  When { written, earliest, latest: earliest + 10.pow(6 - min(places, 6)) - 1 }
+}
+
+test "a time with seconds and an offset means what it always did, in any zone" (
+  day: Date,
+  clock: TimeOfDay,
+  digits: u32,
+) {
+  (kolkata, fraction) = (tzdata.load("Asia/Kolkata"), ".{Int(digits).zero_pad(10)}")
+  for separator in ["T", "t", " "] {
+    second = zone.format("%F{separator}%T", day.at(clock))
+    for size in 0..=fraction.size {
+      for offset in offsets {
+        written = "{second}{fraction[..size]}{offset}"
+        expect parse(written, none) == parse_full_time(written)
+        expect parse(written, kolkata) == parse_full_time(written)
+      }
+    }
+  }
+}
+
 test "what's malformed or ambiguous isn't guessed at" {
   written = each(
     "2024-13",
@@ -161,7 +201,17 @@ test "what's malformed or ambiguous isn't guessed at" {
     "+024",
     "soon",
     "2024-03-05T10:00:00",
-    "2024-03-05T10:00Z",
+    "2024-03-05T10Z",
+    "2024-03-05T10+01:00",
+    "2024-03-05T1000Z",
+    "2024-03-05T9:00Z",
+    "2024-03-05T10:00:Z",
+    "2024-03-05T10:00.5Z",
+    "2024-03-05T10:60Z",
+    "2024-03-05T24:00Z",
+    "2024-03-05T10:00+01:60",
+    "2024-03-05T10:00 +01:00",
+    "2024-03-05\u{a0}10:00Z",
     "2024-03-05T10:00:00,5Z",
     "2016-12-31T23:59:60Z",
   )
