@@ -134,7 +134,7 @@ fn parse_row(reader: csv.Reader, columns: Columns, context: Context) -> Row {
   when = (if written.size <= max_when_bytes { timing.parse(written, context.zone) } else { none })
     else fail Problem {
       line,
-      message: "when must be empty, or like 2024, 2024-03, 2024-03-05 or 2024-03-05T10:00:00Z",
+      message: "when must be empty, or like 2024, 2024-03, 2024-03-05, 2024-03-05 10:00:00 or 2024-03-05T10:00:00Z",
     }
 
   // A sign-up that's dated next year would override every opt-out until then.

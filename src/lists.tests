@@ -1,5 +1,6 @@
 import tasks
 import time
+import tzdata
 
 const header = "address,action,topic,when\n"
 
@@ -61,22 +62,42 @@ test "each bad row is reported with its line" {
 }
 
 test "a date may include the present, but can't be all in the future" {
-  for when in ["2027", "2027-03", "2027-03-15", "2027-03-15T09:00:00Z"] {
+  for when in ["2027", "2027-03", "2027-03-15", "2027-03-15T09:00:00Z", "2027-03-15 09:00"] {
     expect problems_in("{header}ann@x.org,sign_up,news,{when}").is_empty()
   }
 
-  for when in ["9999", "2027-04", "2027-03-16", "2027-03-15T09:00:01Z"] {
+  for when in ["9999", "2027-04", "2027-03-16", "2027-03-15T09:00:01Z", "2027-03-15 09:01"] {
     expect problems_in("{header}ann@x.org,sign_up,news,{when}") == ["2: when is in the future"]
   }
 }
 
 test "with no zone, a date is in the future until it begins at +14:00" {
-  file = "{header}ann@x.org,sign_up,news,{each("2027", "2027-01", "2027-01-01")}"
+  file =
+    "{header}ann@x.org,sign_up,news,{each("2027", "2027-01", "2027-01-01", "2027-01-01 00:00")}"
   now = time.parse("2027-01-01T00:00:00+14:00") else panic("that's a time")
   context = Context { topics: Set.of(["news"]), zone: none, now }
   expect parse(file, context).size == 1
   expect parse(file, Context { ..context, now: now - 1us }) fails BadList {
     problems: [Problem { line: 2, message: "when is in the future" }],
+  }
+}
+
+test "a time that the clocks show twice is in the future until they first show it" {
+  file = "{header}ann@x.org,opt_out,news,2024-10-27 02:30"
+  now = time.parse("2024-10-27T02:30:00+02:00") else panic("that's a time")
+  context = Context { topics: Set.of(["news"]), zone: tzdata.load("Europe/Berlin"), now }
+  expect parse(file, context).size == 1
+  expect parse(file, Context { ..context, now: now - 1us }) fails BadList {
+    problems: [Problem { line: 2, message: "when is in the future" }],
+  }
+}
+
+test "a when that can't be read gets examples that can, including a time with no offset" {
+  problem = problems_in("{header}ann@x.org,opt_out,news,soon")[0]
+  examples = problem.trim_prefix("2: when must be empty, or like ").replace(" or ", ", ")
+  expect examples.split_text(", ").has("2024-03-05 10:00:00")
+  for when in examples.split_text(", ") {
+    expect problems_in("{header}ann@x.org,opt_out,news,{when}").is_empty()
   }
 }
 
@@ -86,7 +107,15 @@ test "a date is a placeholder just when its year, as written, is 1970 or earlier
   action = each(Action.all)
 
   // In UTC, the last two are in the year before and the year after.
-  rest = each("", "-06", "-01-01", "-12-30", "-01-01T00:00:00+14:00", "-12-31 23:00:00.5-05:00")
+  rest = each(
+    "",
+    "-06",
+    "-01-01",
+    "-12-30",
+    "-12-31 23:59",
+    "-01-01T00:00:00+14:00",
+    "-12-31 23:00:00.5-05:00",
+  )
   for year in 0..2027 {
     problems = problems_in("{header}ann@x.org,{action},news, {year.zero_pad(4)}{rest}")
     expect problems.join("") == if year <= 1970 { placeholder } else { "" }

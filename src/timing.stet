@@ -41,8 +41,8 @@ pub fn is_placeholder(written: Str) -> Bool {
   year.size == 4 and year <= "1970"
 }
 
-// Reads a time, a day, a month, a year or "". A time has its own offset, and the others
-// are on the calendar of `local`. If that's none, they may be anywhere's.
+// Reads a time, a day, a month, a year or "". A time may have its own offset, and the rest go by
+// the clocks of `local`. If that's none, they may be anywhere's.
 pub fn parse(written: Str, local: Zone?) -> When? {
   if written == "" { return undated }
   if Date.parse(written) is some(day) { return from_days(written, day, day, local) }
@@ -54,39 +54,49 @@ pub fn parse(written: Str, local: Zone?) -> When? {
     return from_days(written, try Date.of(Int(year), 1, 1), try Date.of(Int(year), 12, 31), local)
   }
 
-  parse_time(written)
+  parse_time(written, local)
 }
 
 const last_millisecond = TimeOfDay { hour: 23, minute: 59, second: 59, ms: 999 }
 
 fn from_days(written: Str, first: Date, last: Date, local: Zone?) -> When {
-  named = local else return from_days_anywhere(written, first, last)
-  end = match named.to_moment(zone.LocalTime { date: last, time: last_millisecond }) {
-    :unique(moment) | :ambiguous(_, moment) | :skipped(_, moment) => moment
-  }
-
-  When { written, earliest: named.start_of_day(first).micros(), latest: end.micros() + 999 }
+  start = local?.start_of_day(first) else (first.start_of_day() - furthest_ahead)
+  (_, end) = readings(last.at(last_millisecond), local)
+  When { written, earliest: start.micros(), latest: end.micros() + 999 }
 }
 
-// A day begins first at UTC+14:00, and ends last at UTC-12:00.
-fn from_days_anywhere(written: Str, first: Date, last: Date) -> When {
-  (start, end) = (first.start_of_day() - 14h, last.at(last_millisecond) + 12h)
-  When { written, earliest: start.micros(), latest: end.micros() + 999 }
+// Clocks run from UTC+14:00 to UTC-12:00.
+const furthest_ahead = 14h
+const furthest_behind = 12h
+
+// Returns the first and last instants that a local time could mean, given the one that it would
+// mean in UTC. If the clocks repeated or skipped it, it may go by the offset on either side of that
+// change.
+fn readings(as_utc: Moment, local: Zone?) -> (Moment, Moment) {
+  named = local else return (as_utc - furthest_ahead, as_utc + furthest_behind)
+  wall = zone.LocalTime { date: time.date(as_utc), time: time.time_of_day(as_utc) }
+  finer = as_utc - wall.date.at(wall.time)  // A LocalTime stops at milliseconds.
+  match named.to_moment(wall) {
+    :unique(only) => (only + finer, only + finer)
+    :ambiguous(first, last) | :skipped(first, last) => (first + finer, last + finer)
+  }
 }
 
 const clock_start = "2024-03-05T".size
 const clock_character = ascii_set("0123456789:.")
 
-fn parse_time(written: Str) -> When? {
+fn parse_time(written: Str, local: Zone?) -> When? {
   rest = try written.slice(clock_start, written.size)
   clock = rest[..rest.skip(0, clock_character)]
   (day, offset) = (written[..clock_start], rest[clock.size..])
   if clock.contains(":60") { return none }  // A leap second would be read as the next day.
+  if offset == "" and day.ends_with("t") { return none }  // Only RFC 3339 allows that for a T.
 
   // This fills in what RFC 3339 needs, and a list may leave out.
   seconds = if has_seconds(clock) { "" } else { ":00" }
-  earliest = (try time.parse("{day}{clock}{seconds}{offset}")).micros()
-  When { written, earliest, latest: earliest + length_in_micros(clock) - 1 }
+  start = try time.parse("{day}{clock}{seconds}{if offset == "" { "Z" } else { offset }}")
+  (first, last) = if offset == "" { readings(start, local) } else { (start, start) }
+  When { written, earliest: first.micros(), latest: last.micros() + length_in_micros(clock) - 1 }
 }
 
 fn has_seconds(clock: Str) -> Bool { clock.size > "10:00".size }

@@ -61,6 +61,10 @@ test "every zone can read the calendar's ends, and a day that Samoa skipped" {
     for written in ["0000", "0000-01-01", "9999", "9999-12-31", "2011-12-30"] {
       expect in_zone(name, written).written == written
     }
+
+    for written in ["0000-01-01 00:00", "9999-12-31 23:59:59.999999", "2011-12-30 12:00"] {
+      expect in_zone(name, written).written == written
+    }
   }
 }
 
@@ -164,6 +168,61 @@ test "a time with no seconds lasts from its first second to its last" {
   expect when.latest == anywhere("{minute}:59{offset}").latest
 }
 
+test "a time with no offset runs from its earliest reading to the end of its latest" {
+  (name, minute, first_offset, last_offset) = each(
+    ("UTC", "2024-03-05T10:00", "Z", "Z"),
+    ("Asia/Kathmandu", "2024-03-05 00:00", "+05:45", "+05:45"),
+    ("no zone", "2024-03-05 10:00", "+14:00", "-12:00"),
+
+    // The clocks skipped from 02:00 to 03:00.
+    ("Europe/Berlin", "2024-03-31 01:59", "+01:00", "+01:00"),
+    ("Europe/Berlin", "2024-03-31 02:00", "+02:00", "+01:00"),
+    ("Europe/Berlin", "2024-03-31 02:59", "+02:00", "+01:00"),
+    ("Europe/Berlin", "2024-03-31 03:00", "+02:00", "+02:00"),
+
+    // They went back from 03:00 to 02:00.
+    ("Europe/Berlin", "2024-10-27 01:59", "+02:00", "+02:00"),
+    ("Europe/Berlin", "2024-10-27 02:00", "+02:00", "+01:00"),
+    ("Europe/Berlin", "2024-10-27 02:59", "+02:00", "+01:00"),
+    ("Europe/Berlin", "2024-10-27 03:00", "+01:00", "+01:00"),
+
+    // Half an hour came twice, and a whole day was skipped.
+    ("Australia/Lord_Howe", "2024-04-07 01:45", "+11:00", "+10:30"),
+    ("Pacific/Apia", "2011-12-30 12:00", "+14:00", "-10:00"),
+  )
+
+  for rest in ["", ":00", ":59", ":00.5", ":00.250", ":00.0001", ":59.999999", ":59.9999999999"] {
+    written = "{minute}{rest}"
+    expect parse(written, tzdata.load(name)) == some(When {
+      written,
+      earliest: anywhere("{written}{first_offset}").earliest,
+      latest: anywhere("{written}{last_offset}").latest,
+    })
+  }
+}
+
+// A time that's read too narrowly would let a sign-up override an opt-out that may be later.
+test "around each change of any zone's clocks, what they show includes the real instant" {
+  set_time_limit(120s)
+  for name in tzdata.names() {
+    local = tzdata.load(name)
+    clocks = local else panic("no such zone")
+    var change = time.parse("1971-01-02T00:00:00Z") else panic("that's a time")
+    while clocks.to_local(change).date.year < 2040 {
+      for instant in [change - 1h, change - 1us, change, change + 1h - 1us] {
+        for pattern in ["%F %H:%M", "%FT%T"] {
+          written = clocks.format(pattern, instant)
+          (vague, exact) = (anywhere(written), parse(written, local) else panic("that's a time"))
+          expect exact.earliest <= instant.micros() <= exact.latest
+          expect vague.earliest <= exact.earliest and exact.latest <= vague.latest
+        }
+      }
+
+      change = clocks.next_change(change) else break
+    }
+  }
+}
+
 // This is how a time was read when it needed both its seconds and its offset.
 fn parse_full_time(written: Str) -> When? {
   earliest = (try time.parse(written)).micros()
@@ -200,7 +259,21 @@ test "what's malformed or ambiguous isn't guessed at" {
     "24",
     "+024",
     "soon",
-    "2024-03-05T10:00:00",
+    "2024-03-05T",
+    "2024-03-05t10:00",
+    "2024-03-05_10:00",
+    "2024-03-05  10:00",
+    "2024-03 10:00",
+    "2024-03-05 10:0",
+    "2024-03-05 10.00",
+    "2024-03-05 10:61",
+    "2024-03-05 10:00:0",
+    "2024-03-05 10:00:61",
+    "2024-03-05 10:00:00.",
+    "2024-03-05 10:00:00:00",
+    "2024-03-05 10:00am",
+    "2024-03-05 10:00:00 UTC",
+    "2016-12-31 23:59:60",
     "2024-03-05T10Z",
     "2024-03-05T10+01:00",
     "2024-03-05T1000Z",
