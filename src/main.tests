@@ -467,11 +467,13 @@ fn draw_zone(edit rng: random.Rng) -> Text { zone_names[rng.below(zone_names.siz
 // When something really happened, and what a list says of that.
 data Event { at: Moment, written: Text }
 
+const forms: [Str] = ["%Y", "%Y-%m", "%F", "%F %H:%M", "%F %T", "%FT%H:%M%:z", "%FT%T%:z"]
+
 // Draws an instant within two days of a new year, and writes it more or less exactly in any zone.
 fn draw_event(edit rng: random.Rng) -> Event {
   at = (time.parse("2023-12-30T00:00:00Z") else panic("that's a time")) + 15m * rng.below(384)
   local = tzdata.load(draw_zone(edit rng)) else panic("no such zone")
-  Event { at, written: local.format(["%Y", "%Y-%m", "%F", "%FT%T%:z"][rng.below(4)], at) }
+  Event { at, written: local.format(forms[rng.below(forms.size)], at) }
 }
 
 test "an upload with no zone reaches nobody who left last, or whom a zone would keep out" (
@@ -1008,6 +1010,137 @@ test "whatever fails, a correction is saved once, and is accepted in one step" w
     expect correct(uploader, a, rows).text_at("id") == c
     expect mia.get("/batches").int_at("batches.size") == 2
     expect batch_ids(mia, "replaced") == [a] and audience(mia, "news") == "i@x.org"
+  })
+}
+
+test "times on the local clock are weighed, shown as written, and can be corrected" with scenarios {
+  rows = """
+    a@x.org,opt_out,news,2024-03-05 10:00:00
+    a@x.org,sign_up,news,2024-03-05 10:00:01
+    b@x.org,sign_up,news,2024-03-05T10:00:00
+    b@x.org,opt_out,news,2024-03-05 15:30
+    """
+
+  with_team_for(["news"], (mia, rex) => {
+    id = upload(mia, rows, in_berlin).text_at("id")
+    expect previewed(rex, id) == ["news 1 0"]
+    expect accept(rex, id).status() == 200 and audience(mia, "news") == "a@x.org"
+
+    page = mia.get("/audiences/news")
+    expect page.text_at("audience.0.sign_up.when") == "2024-03-05 10:00:01"
+    expect page.text_at("audience.0.sign_up.zone") == "Europe/Berlin"
+
+    kill()
+    start([])
+    expect mia.get("/audiences/news").body == page.body
+    expect_as_written(mia, id, rows)
+
+    file = mia.get("/batches/{id}/csv").body
+    again = mia.post("/batches?{in_berlin}&replaces={id}&reason=slip", file, :text).text_at("id")
+    expect previewed(rex, again) == [] and accept(rex, again).status() == 200
+    expect mia.get("/audiences/news").text_at("audience.0.sign_up.batch") == again
+  })
+}
+
+const in_berlin = "source=shop&zone=Europe/Berlin"
+
+// The batch's CSV and its addresses' histories give these rows' times unchanged.
+fn expect_as_written(client: TestClient, id: Str, rows: Str) {
+  lines = rows.lines()
+  expect batch_rows(client, id) == List.filled_by(lines.size, i => "{lines[i]},{i + 2}")
+  for cells in csv.rows(rows, ',') {
+    listed = json.parse(client.get("/addresses/{cells[0]}/history").body)
+    expect listed.at("history").items().any(row => row.at("when").text() == cells[3])
+  }
+}
+
+test "a time with no offset goes by its zone's offset on that day" with scenarios {
+  opt_outs = """
+    c@x.org,opt_out,news,2024-07-01T14:30:00Z
+    d@x.org,opt_out,news,2024-07-01T14:30:00Z
+    e@x.org,opt_out,news,2024-01-15T14:30:00Z
+    """
+
+  sign_ups = """
+    c@x.org,sign_up,news,2024-07-01 10:45:00
+    d@x.org,sign_up,news,2024-07-01 10:15:00
+    e@x.org,sign_up,news,2024-01-15 09:45
+    """
+
+  with_team((mia, rex) => {
+    _ = import_rows(mia, rex, opt_outs, in_utc)
+    _ = import_rows(mia, rex, sign_ups, "source=shop&zone=America/New_York")
+    expect audience(mia, "news") == "c@x.org e@x.org"
+    expect mia.get("/addresses/d@x.org").text_at("topics.news.status") == "opted_out"
+  })
+}
+
+test "a list may mix the forms, and a time's own offset outranks the zone" with scenarios {
+  rows = """
+    f@x.org,opt_out,news,2024-03-05 15:00
+    f@x.org,sign_up,news,2024-03-05T10:00Z
+    g@x.org,opt_out,news,2024-03-05 16:00:00.250
+    g@x.org,sign_up,news,2024-03-05 11:00+01:00
+    """
+
+  with_team((mia, rex) => {
+    id = import_rows(mia, rex, rows, "source=shop&zone=Asia/Kolkata")
+    expect audience(mia, "news") == "f@x.org"
+    expect_as_written(mia, id, rows)
+  })
+}
+
+test "with no zone, a time with no offset may be anywhere's" with scenarios {
+  a_day_apart = """
+    i@x.org,opt_out,news,2024-03-05 10:00
+    j@x.org,opt_out,news,2024-03-05 10:00
+    i@x.org,sign_up,news,2024-03-06 12:00:59
+    j@x.org,sign_up,news,2024-03-06 12:01
+    """
+
+  with_team((mia, rex) => {
+    _ = import_rows(mia, rex, "h@x.org,sign_up,news,2024-03-05 10:00:00")
+    expect audience(mia, "news") == "h@x.org"
+    expect mia.get("/audiences/news").text_at("audience.0.sign_up.zone") == "unknown"
+
+    _ = import_rows(mia, rex, a_day_apart)
+    expect audience(mia, "news") == "h@x.org j@x.org"
+  })
+}
+
+test "an opt-out stands against a sign-up in the same repeated or skipped hour" with scenarios {
+  night = each("2024-10-27", "2024-03-31")
+  rows = """
+    a@x.org,opt_out,news,{night} 02:10
+    b@x.org,opt_out,news,{night} 02:10
+    a@x.org,sign_up,news,{night} 02:50
+    b@x.org,sign_up,news,{night} 03:11
+    """
+
+  with_team((mia, rex) => {
+    _ = import_rows(mia, rex, rows, in_berlin)
+    expect audience(mia, "news") == "b@x.org"
+  })
+}
+
+test "a list with bad times is refused" with scenarios {
+  times: [Str] = [
+    "2024-02-30 10:00",
+    "2024-03-05 24:00",
+    "2024-03-05 23:59:60",
+    "2024-03-05 10",
+    "2024-03-05 9:00",
+    "2024-03-05 10:00.5",
+    "2024-03-05 10:00 PM",
+    "05/03/2024 10:00",
+    "1970-01-01 00:00:00",
+    "2999-01-01 00:00",
+  ]
+
+  rows = times.map(when => "a@x.org,opt_out,news,{when}").join("\n")
+  with_team((mia, _) => {
+    expect problem_lines(upload(mia, rows, in_utc)) == [2, 3, 4, 5, 6, 7, 8, 9, 10, 11]
+    expect mia.get("/batches").int_at("batches.size") == 0
   })
 }
 
