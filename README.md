@@ -74,7 +74,8 @@ It may be a header alone, to put nothing in their place. To remove a saved sign-
 address, leave out its row. Sign-ups in other batches still count, even identical ones.
 
 **A mistaken opt-out can't be taken back.** The old batch's opt-outs go on counting, whether or not
-the correction repeats them. Only a sign-up that's certainly later overrides one.
+the correction repeats them. Only a sign-up that's certainly later overrides one. So an opt-out whose
+time was cut down to a day still lasts all of that day, even if a correction gives its time.
 
 Only one correction of a batch is ever accepted, and previewing or accepting another then gets 409
 `not_replaceable`. An accepted correction can be corrected in turn, which brings no earlier sign-ups
@@ -100,12 +101,30 @@ order doesn't matter. It needs these columns, and any others are ignored.
 | `address` | An email address |
 | `action` | `sign_up` or `opt_out` |
 | `topic` | A topic that has been added, such as `news.sport`, or `all`, which is above every other |
-| `when` | `2024-03-05T10:00:00+01:00`, `2024-03-05`, `2024-03`, `2024`, or nothing |
+| `when` | A time, `2024-03-05`, `2024-03`, `2024`, or nothing |
 
-Days, months and years are in the zone that the upload names, as in `&zone=America/New_York` or
-`&zone=UTC`. If it names none, each may be anywhere's, and runs from its start at UTC+14:00 to its end
-at UTC-12:00. So even within one list, 5 March is certainly before 8 March, but not before 7 March.
-The batch and its evidence then give the zone as `unknown`.
+A time is a day, then one space or a `T`, then `HH:MM` or `HH:MM:SS` on the 24-hour clock. Only seconds
+may have a fraction. It may end with an offset, and then goes by that, whatever the upload's zone. One
+list may mix all the forms. A time with no seconds may be anywhere in its minute.
+
+| | With no offset | With an offset |
+|-|-|-|
+| No seconds | `2024-03-05 10:00` | `2024-03-05T10:00+01:00` |
+| Seconds | `2024-03-05 10:00:00` | `2024-03-05T10:00:00Z` |
+| A fraction | `2024-03-05T10:00:00.250` | `2024-03-05 10:00:00.250-05:00` |
+
+Days, months, years and times with no offset are in the zone that the upload names, as in
+`&zone=America/New_York` or `&zone=UTC`. If it names none, each may be anywhere's, and runs from its
+start at UTC+14:00 to its end at UTC-12:00. So even within one list, 5 March is certainly before
+8 March, but not before 7 March, and two such times have to be over 26 hours apart. **Name the zone,**
+or an afternoon's sign-up won't override that morning's opt-out. With none, the batch and its evidence
+give the zone as `unknown`.
+
+A time that the zone's clocks repeated or skipped may go by the offset on either side of that change.
+So on those nights in Berlin, a sign-up at 02:50 isn't certainly later than an opt-out at 02:10.
+
+These make a bad row: a day that doesn't exist, an hour above 23, a minute or second above 59, an hour
+alone, AM or PM, a date with slashes, and a `when` that's wholly in the future.
 
 A `when` whose year, as written, is 1970 or earlier makes a bad row, since old tools write
 `1970-01-01`, `1899-12-30` or `0000` for "unknown". Leave the cell empty instead. No other placeholder
@@ -159,15 +178,17 @@ is done once.
   ones.
 - An opt-out stops its topic and those beneath it until a certainly later sign-up, and learning of
   one never makes anyone reachable.
-- Making dates vaguer never makes anyone reachable. That a date with no zone is read as a vaguer form
-  of the same date in each named zone is only tested, around every change of every zone's clocks
-  from 1971 to 2039.
+- Making dates vaguer never makes anyone reachable. That a date or a time with no zone is read as a
+  vaguer form of the same one in each named zone is only tested, around every change of every zone's
+  clocks from 1971 to 2039.
 
 **Proved of imports:**
 - A list is taken only if it was read to its end, and each row was checked and found good. None is
   dropped. Storing a batch puts each under its own address, with its batch and line, and adds
   nothing else. Splitting the CSV into rows and reading their cells are only tested.
 - No row of a list that's taken has U+FFFD in its address.
+- Reading a `when` keeps its text as it was. That evidence, histories and a batch's CSV then show the
+  cell's text is only tested.
 - If two new servers accept the same rows, apart from the sign-ups of batches that they've replaced,
   the same people are reachable on both. It doesn't matter how the rows were split up or repeated, in
   what order they were uploaded and accepted, or what else was turned down or left pending. So after
@@ -212,13 +233,14 @@ limit. They take the libraries' word for how rows are kept and who is signed in.
 whose address and date have been read, and end before a reply is made. A server that refused every
 request would keep the rules about routes.
 
-**Only tested:** reading CSV, addresses and dates, including time zones and placeholders; that
-batches saved by an earlier version keep their answers; that a fair request succeeds, and that an
-upload's 201 means it's saved; that each route asks for the right page; the JSON and CSV that are
-sent, with their evidence and reasons, and a batch's own rows; which uploads of a correction are
-refused; who may read, and that someone with no role can't tell what was imported; and what survives
-races, crashes and a full disk. On generated lists and corrections, the server's own previews,
-exports and histories are compared with a plain model.
+**Only tested:** reading CSV, addresses, dates and times, including time zones, changes of the clocks
+and placeholders; that a time with seconds and an offset means what it always did; that batches saved
+by an earlier version keep their answers; that a fair request succeeds, and that an upload's 201 means
+it's saved; that each route asks for the right page; the JSON and CSV that are sent, with their
+evidence and reasons, and a batch's own rows; which uploads of a correction are refused; who may read,
+and that someone with no role can't tell what was imported; and what survives races, crashes and a
+full disk. On generated lists and corrections, the server's own previews, exports and histories are
+compared with a plain model.
 
 On a four-core machine, a million accepted rows took about 430 MB of memory, 4 s to start up and 5 s
 to download as CSV. A full batch took 0.3 s to upload. A preview took about 1 s for each million rows

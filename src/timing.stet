@@ -44,6 +44,9 @@ pub fn is_placeholder(written: Str) -> Bool {
 // Reads a time, a day, a month, a year or "". A time may have its own offset, and the rest go by
 // the clocks of `local`. If that's none, they may be anywhere's.
 pub fn parse(written: Str, local: Zone?) -> When? {
+  // Whatever is filled in to read it, the text that's kept as evidence is the list's own.
+  claim if result is some(when) { when.written == written }
+
   if written == "" { return undated }
   if Date.parse(written) is some(day) { return from_days(written, day, day, local) }
   if YearMonth.parse(written) is some(month) {
