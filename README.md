@@ -173,78 +173,89 @@ is done once.
   with no date is neither certainly later nor certainly earlier than any other.
 - A topic's parent is its name without the last word, or `all`. A topic is covered by itself, by
   whatever covers its parent, and by nothing else.
-- An address is weighed as reachable exactly when the rule at the top says so, on all of its rows
-  that count and on no others. Those are the rows of accepted batches, and the opt-outs of replaced
-  ones.
+- An address is reachable exactly when the rule at the top says so, going by all of its rows that
+  count and no others. Those are the rows of accepted batches, and the opt-outs of replaced ones.
 - An opt-out stops its topic and those beneath it until a certainly later sign-up, and learning of
   one never makes anyone reachable.
-- Making dates vaguer never makes anyone reachable. That a date or a time with no zone is read as a
-  vaguer form of the same one in each named zone is only tested, around every change of every zone's
-  clocks from 1971 to 2039.
+- Making dates vaguer never makes anyone reachable. That leaving out the zone just makes them vaguer
+  is only tested, around every change of every zone's clocks from 1971 to 2039.
 
 **Proved of imports:**
 - A list is taken only if it was read to its end, and each row was checked and found good. None is
   dropped. Storing a batch puts each under its own address, with its batch and line, and adds
   nothing else. Splitting the CSV into rows and reading their cells are only tested.
-- No row of a list that's taken has U+FFFD in its address.
+- No row of a new upload has U+FFFD in its address. A batch saved by an earlier version may.
 - Reading a `when` keeps its text as it was. That evidence, histories and a batch's CSV then show the
   cell's text is only tested.
-- If two new servers accept the same rows, apart from the sign-ups of batches that they've replaced,
-  the same people are reachable on both. It doesn't matter how the rows were split up or repeated, in
-  what order they were uploaded and accepted, or what else was turned down or left pending. So after
-  any corrections, it's as if the replaced batches had never held their sign-ups.
-- Accepting a correction leaves every opt-out counting, and makes nobody reachable unless it has a
-  sign-up of theirs.
+- If two new servers accept the same rows, each read in the same zone, the same people are reachable
+  on both. It doesn't matter how the rows were split up or repeated, in what order they were uploaded
+  and accepted, or what else was turned down or left pending.
+- After any corrections, the same people are reachable as if the replaced batches had never held their
+  sign-ups.
+- Accepting a correction takes back no opt-out, and makes nobody reachable unless it has a sign-up of
+  theirs.
 
 **Proved of audiences:**
-- A page has everyone who's reachable in its stretch of addresses, once each, and nobody else. Its
-  cursor resumes where that stretch ends, and is refused at any other revision.
-- Each member has a sign-up that still counts, covers the topic, and is certainly later than all of
-  their opt-outs that count and cover it. If there are any of those, the one that may be last is given
-  too.
+- A page covers a range of addresses. It has everyone in that range who's reachable, once each, and
+  nobody else.
+- A page's `next` is refused once the `revision` has changed, as it does when a batch is accepted or a
+  topic is added.
+- Each member comes with a sign-up that still counts and covers the topic. It's certainly later than
+  each of their opt-outs that counts and covers it, and the one of those that may be last is given too.
 - A member's `except` has just the topics beneath that they left and haven't come back to. Every
   narrower topic that they may not be contacted about is at or beneath one of those.
 
 **Proved of previews:**
-- A topic's list is paged in the same way, and has just the addresses that would become reachable or
-  unreachable, and which. The totals count those, and leave out no topic that has any.
+- A topic's list is paged in the same way. It has just the addresses that would become reachable or
+  unreachable, and says which. The totals count those, and leave out no topic that has any.
 - Accepting a batch has just that effect on every address and topic, including addresses that it
-  doesn't name. That goes for a correction too. The route accepts it only at the revision that the
-  reviewer sends.
-- No route changes the topics, which batches are accepted or replaced, or the rows of those or of a
-  pending batch without raising the revision, except by uploading a new batch or turning one down.
+  doesn't name. That goes for a correction too.
+- A batch is accepted only if the `revision` that the reviewer sends is still current. Nothing checks
+  that they got it from this batch's preview.
+- While the `revision` stays the same, so do the topics and rows that an audience or a pending batch's
+  preview is worked out from.
 
 **Proved of every route, and also checked on every write:**
 - Only a reviewer adds a topic, beneath one that exists, and it then stays.
-- A batch starts out pending, in the name of the marketer who uploads it, and is decided at most once.
-  Only a reviewer who didn't upload it accepts or rejects it. Only its uploader withdraws it, and
-  only while they have a role.
-- A row arrives with its batch and names it. It never changes, and goes only if that's turned down.
+- A batch starts out pending, under the account that uploads it, and is decided at most once. Only a
+  reviewer with another account accepts or rejects it. Only its uploader withdraws it, and only while
+  they have a role.
+- A row is saved with its batch, and names that batch. It never changes, and is deleted only if the
+  batch is rejected or withdrawn.
 - A batch is replaced just when a correction of it is accepted, in the same write. That happens only
   to an accepted batch, at most once, and is never undone.
-- A batch that was ever accepted keeps its rows, and who accepted it and when. That an address's
-  history lists them all, and marks those that were taken back, is only tested.
+- A batch that was ever accepted keeps its rows, and its record of who accepted it and when. The
+  accounts that it records are proved right, but the names and times shown for them aren't.
 
 **Checked on every write, but not proved:** only an admin sets a role, and never their own. That an
 admin is left when two demote each other at once is tested, with races and crashes.
 
 **Where the proofs stop.** They're about calls that return, so they don't rule out a panic or a
 limit. They take the libraries' word for how rows are kept and who is signed in. They start from rows
-whose address and date have been read, and end before a reply is made. A server that refused every
-request would keep the rules about routes.
+whose cells have been read, and end before a reply is made. A server that refused every request would
+keep the rules about routes.
 
-**Only tested:** reading CSV, addresses, dates and times, including time zones, changes of the clocks
-and placeholders; that a time with seconds and an offset means what it always did; that batches saved
-by an earlier version keep their answers; that a fair request succeeds, and that an upload's 201 means
-it's saved; that each route asks for the right page; the JSON and CSV that are sent, with their
-evidence and reasons, and a batch's own rows; which uploads of a correction are refused; who may read,
-and that someone with no role can't tell what was imported; and what survives races, crashes and a
-full disk. On generated lists and corrections, the server's own previews, exports and histories are
-compared with a plain model.
+**Only tested:**
+- Reading CSV, addresses, dates and times, including time zones, changes of the clocks and
+  placeholders.
+- That an upload is read in the `zone` that it names, that a correction is tied to the batch that its
+  `replaces` names, and which corrections are refused.
+- That a time with seconds and an offset means what it always did, and that batches saved by an
+  earlier version keep their answers.
+- That a fair request succeeds, and that an upload's 201 means it's saved.
+- That each page starts where the last one ended, and that an audience's CSV has every page.
+- The JSON and CSV that are sent, with their evidence and reasons. That includes a batch's own rows,
+  and that an address's history lists all of its rows and marks those that were taken back.
+- That someone gets just the role that an admin chose, who may read, and that someone with no role
+  can't tell what was imported.
+- What survives races, crashes and a full disk.
+
+On generated lists and corrections, the server's own previews, exports and histories are compared with
+a plain model.
 
 On a four-core machine, a million accepted rows took about 430 MB of memory, 4 s to start up and 5 s
 to download as CSV. A full batch took 0.3 s to upload. A preview took about 1 s for each million rows
 that its addresses had.
 
 All rows stay in memory, pending ones too. Near three quarters of `STET_MEMORY` (or the machine's),
-writes get 507, and even turning down a large batch may. Turn down the newest first, or raise it.
+writes get 503 or 507, and even turning down a large batch may. Turn down the newest first, or raise it.
