@@ -58,3 +58,72 @@ Each of these follows the rules as they're written, but could hurt someone. Ever
 
 The open question in NOTES.md, on skipped times, errs against contact. In Berlin, an opt-out at
 `2024-03-31 02:30` stands against a sign-up at `03:15`.
+
+## 2027-01-07, second review, at b7f0c41
+
+**One bug found,** in a rare kind of address. All of this was run against the built server.
+
+- **Addresses.** Each letter outside ASCII against its other case (2,906 pairs), invisible characters,
+  and addresses with `mailto:`, quotes or slashes. Topics called `csv`, `null`, `1.10` and `news.all`.
+- **Zones.** 85,936 pairs of rows in 598 zones, on both sides of the edge of "certainly later", against
+  Python's zoneinfo. All but 18 agreed. Those were in three zones whose rules the program has from a
+  newer zone database.
+- **Callers.** A role or a session lost during an upload, a role lost during a download, repeated
+  parameters, and an `Idempotency-Key` reused with another zone or by another person. A download that's
+  stopped by a change, SIGTERM or a kill never looked whole, even over HTTP/1.0. The log had no address.
+- **Stored data.** An upgrade from before corrections, killed at eight moments, and then going back,
+  which is refused. A flipped bit in the journal is refused too. When the disk refused writes, uploads
+  got 507 and left nothing behind. A store that had filled its memory restarted with every row.
+- **Size.** 12,000 batches, paged through; 20,000 of the widest rows, downloaded and sent back as a
+  correction; and 9 million rows over 150 topics, where a preview took 12 s. Of 20 previews at once
+  over 3 million rows, 15 got 504.
+- README.md's two examples work as written, and a batch's recorded upload time agreed with the clock.
+
+### Bug: an opt-out with a capital `İ` doesn't meet the same address in lower case
+
+With the topic `news`, upload this list with `zone=UTC`, and accept it. The second row's `i̇` is
+U+0069 U+0307.
+
+```csv
+address,action,topic,when
+irem@x.org,sign_up,news,2020
+i̇rem@x.org,sign_up,news,2020
+İrem@x.org,opt_out,all,2024
+élise@x.org,sign_up,news,2020
+Élise@x.org,opt_out,all,2024
+```
+
+**The right answer.** NOTES.md says that addresses are compared without case, so the opt-out should
+stop İrem's sign-up, as Élise's stops hers. `İ` (U+0130) is the capital of `i` in Turkish, so it's how
+someone there capitalizes `irem`. Its lower case is `i` by Turkish rules, and `i̇` by Unicode's default
+ones. Whichever the owner prefers, at least one of the first two rows is the person who left.
+
+**What the program did.** The preview counts 2 becoming reachable, and the audience has both
+`irem@x.org` and `i̇rem@x.org`. `/addresses/irem@x.org` says "no opt-out covers this topic". The opt-out
+is kept under a third address, `İrem@x.org`, still with its capital. So she's mailed after leaving, with
+no warning. No other capital letter missed its lower case.
+
+### For the owner to decide
+
+These are in addition to the nine above.
+
+**Someone who left may be mailed:**
+
+10. **Should other spellings of one address be merged or refused?** An opt-out by `o’neil@x.org`, with
+    the apostrophe that autocorrect writes, leaves `o'neil@x.org` reachable. So does `ａｎｎ@` in full-width
+    letters for `ann@`, `IŞIK@` for `ışık@`, and `STRASSE@` for `straße@`.
+11. **Should a correction that has lost its line breaks be refused?** `curl -d @mended.csv` strips them.
+    If a short file has no quotes and ends with an ignored column, such as `line`, it's then read as a
+    header alone, and gets 201. Its opt-outs are dropped. The reply does show 0 sign-ups and 0 opt-outs.
+12. **Should a range of times be caught?** An event's slot, `2024-03-05 10:00-11:00`, is read as 10:00 at
+    UTC-11:00. With `zone=Europe/Berlin`, that sign-up overrides an opt-out at `2024-03-05 15:00`.
+
+**Other:**
+
+13. **Should losing a role stop a download at once?** A marketer whose role was taken away during an
+    audience's download still got all 100,000 addresses. One that was stalled for 35 s was cut off.
+14. **Should the CSV files begin with a byte-order mark?** They don't, and the csv library's manual says
+    that Excel then garbles letters outside ASCII. A batch's file that's mended there could come back with
+    `josÃ©@x.org`, which question 5 shows is taken. Excel itself wasn't tried.
+15. **Should an address with `/./` or `/../` be refused?** `a/../b@x.org` is taken and exported, but
+    asking for its standing or its history gets 400 `odd_path`.
