@@ -1123,6 +1123,46 @@ test "an opt-out stands against a sign-up in the same repeated or skipped hour" 
   })
 }
 
+test "a day that's written as midnight lasts all day" with scenarios {
+  rows = """
+    a@x.org,opt_out,news,2024-03-05 00:00:00
+    a@x.org,sign_up,news,2024-03-05T09:00:00Z
+    b@x.org,opt_out,news,2024-03-05 00:00
+    b@x.org,sign_up,news,2024-03-06 00:00:00
+    c@x.org,opt_out,news,2024-03-05 00:00:01
+    c@x.org,sign_up,news,2024-03-05 09:00
+    """
+
+  with_team_for(["news"], (mia, rex) => {
+    id = import_rows(mia, rex, rows, in_utc)
+    expect audience(mia, "news") == "b@x.org c@x.org"
+
+    a = mia.get("/addresses/a@x.org")
+    expect a.text_at("topics.news.status") == "opted_out"
+    expect a.text_at("topics.news.opt_out.when") == "2024-03-05 00:00:00"
+    expect_as_written(mia, id, rows)
+  })
+}
+
+test "midnight's day goes by its own offset, or else by its zone's clocks" with scenarios {
+  // That day in October had 25 hours.
+  rows = """
+    d@x.org,opt_out,news,2024-03-05T00:00:00.000-05:00
+    e@x.org,opt_out,news,2024-03-05T00:00:00.000-05:00
+    d@x.org,sign_up,news,2024-03-06T04:59:59Z
+    e@x.org,sign_up,news,2024-03-06T05:00:00Z
+    f@x.org,opt_out,news,2024-10-27 00:00:00
+    g@x.org,opt_out,news,2024-10-27 00:00:00
+    f@x.org,sign_up,news,2024-10-27 23:30
+    g@x.org,sign_up,news,2024-10-28 00:01
+    """
+
+  with_team_for(["news"], (mia, rex) => {
+    _ = import_rows(mia, rex, rows, in_berlin)
+    expect audience(mia, "news") == "e@x.org g@x.org"
+  })
+}
+
 test "a list with bad times is refused" with scenarios {
   times: [Str] = [
     "2024-02-30 10:00",
