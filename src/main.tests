@@ -467,7 +467,9 @@ fn draw_zone(edit rng: random.Rng) -> Text { zone_names[rng.below(zone_names.siz
 // When something really happened, and what a list says of that.
 data Event { at: Moment, written: Text }
 
-const forms: [Str] = ["%Y", "%Y-%m", "%F", "%F %H:%M", "%F %T", "%FT%H:%M%:z", "%FT%T%:z"]
+const forms: [Str] = [
+  "%Y", "%Y-%m", "%F", "%F %H:%M", "%F %T", "%FT%H:%M%:z", "%FT%T%:z", "%F 00:00:00", "%FT00:00%:z",
+]
 
 // Draws an instant within two days of a new year, and writes it more or less exactly in any zone.
 fn draw_event(edit rng: random.Rng) -> Event {

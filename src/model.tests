@@ -13,17 +13,19 @@ pub table Subject | topic: Str        | path: Str {
 // The digits are the points on a toy timeline at which it could have happened, if its list names
 // UTC and if it names no zone. 3 is the first second of March in UTC, 4 is the rest of that day,
 // and 5 and 6 are the halves of the rest of March.
-pub table Dated  | written: Str             | in_utc: Str  | anywhere: Str {
-  unknown        | ""                       | "0123456789" | "0123456789"
-  year           | "2024"                   | "12345678"   | "0123456789"
-  february       | "2024-02"                | "2"          | "1234"
-  march          | "2024-03"                | "3456"       | "234567"
-  first_of_march | "2024-03-01"             | "34"         | "2345"
-  midnight       | "2024-03-01T00:00:00Z"   | "3"          | "3"
-  minute_before  | "2024-03-01T00:59+01:00" | "2"          | "2"
-  local_midnight | "2024-03-01 00:00:00"    | "3"          | "234"
-  local_morning  | "2024-03-01 10:00"       | "4"          | "234"
-  april          | "2024-04"                | "7"          | "678"
+pub table Dated  | written: Str                | in_utc: Str  | anywhere: Str {
+  unknown        | ""                          | "0123456789" | "0123456789"
+  year           | "2024"                      | "12345678"   | "0123456789"
+  february       | "2024-02"                   | "2"          | "1234"
+  march          | "2024-03"                   | "3456"       | "234567"
+  first_of_march | "2024-03-01"                | "34"         | "2345"
+  midnight       | "2024-03-01T00:00:00Z"      | "34"         | "34"
+  first_second   | "2024-03-01T01:00:00+01:00" | "3"          | "3"
+  minute_before  | "2024-03-01T00:59+01:00"    | "2"          | "2"
+  local_midnight | "2024-03-01 00:00:00"       | "34"         | "2345"
+  local_start    | "2024-03-01 00:00:00.5"     | "3"          | "234"
+  local_morning  | "2024-03-01 10:00"          | "4"          | "234"
+  april          | "2024-04"                   | "7"          | "678"
 }
 
 pub type Person = ann | bo

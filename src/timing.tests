@@ -1,3 +1,4 @@
+import random
 import tzdata
 
 fn in_zone(name: Str, written: Str) -> When {
@@ -210,7 +211,7 @@ test "around each change of any zone's clocks, what they show includes the real 
     var change = time.parse("1971-01-02T00:00:00Z") else panic("that's a time")
     while clocks.to_local(change).date.year < 2040 {
       for instant in [change - 1h, change - 1us, change, change + 1h - 1us] {
-        for pattern in ["%F %H:%M", "%FT%T"] {
+        for pattern in ["%F %H:%M", "%FT%T", "%F 00:00:00"] {
           written = clocks.format(pattern, instant)
           (vague, exact) = (anywhere(written), parse(written, local) else panic("that's a time"))
           expect exact.earliest <= instant.micros() <= exact.latest
@@ -219,6 +220,29 @@ test "around each change of any zone's clocks, what they show includes the real 
       }
 
       change = clocks.next_change(change) else break
+    }
+  }
+}
+
+// Tools cut an instant down to a year, a month, a day, a minute or a second, and may pad a day with
+// zeros.
+const exported_forms: [Str] = [
+  "%Y", "%Y-%m", "%F", "%F %H:%M", "%FT%T", "%F 00:00", "%FT00:00:00", "%F 00:00:00.000",
+  "%FT%H:%M%:z", "%F %T%:z", "%FT00:00%:z", "%F 00:00:00%z", "%Ft00:00:00.0000000000%:z",
+]
+
+test "however a tool exports an instant, what's read includes it" (seed: u64) {
+  var rng = random.new(seed)
+  names = tzdata.names()
+  clocks = tzdata.load(names[rng.below(names.size)]) else panic("no such zone")
+
+  // From 1973 on, every zone's offset is in whole minutes, so a list can write it.
+  first = time.parse("1973-01-01T00:00:00Z") else panic("that's a time")
+  instant = first + 24h * rng.below(24_000) + 1ms * rng.below(24h.ms())
+  for form in exported_forms {
+    written = clocks.format(form, instant)
+    for when in [anywhere(written), parse(written, clocks) else panic("that's a time")] {
+      expect when.earliest <= instant.micros() <= when.latest
     }
   }
 }
