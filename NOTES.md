@@ -28,7 +28,8 @@
 14. Every row that was ever accepted stays in its address's history, with who accepted it and when.
 15. A batch is replaced just when a correction of it is accepted. That happens at most once, and is
     never undone.
-16. A new form of `when` never changes what an older form means, or a saved batch's answers.
+16. A new form of `when` never changes a saved batch's answers, or what an older form means. The one
+    exception is midnight, which in a new upload stands for its whole day.
 17. Evidence, histories and a batch's CSV give each `when` as it was written.
 
 ## Other rules
@@ -48,8 +49,8 @@
 - Addresses are compared without case or surrounding spaces. Dots and +tags make a different address.
   They're exported with their case folded, which also turns a final ς into σ.
   A domain outside ASCII has to be written in its xn-- form.
-- A time is as exact as its last digit, so 10:00:00.5 isn't certainly later than 10:00:00, nor is
-  10:00:59 than 10:00. A leap second is refused.
+- A time other than midnight is as exact as its last digit, so 10:00:00.5 isn't certainly later than
+  10:00:00, nor is 10:00:59 than 10:00. A leap second is refused.
 - A time with no offset that its zone's clocks showed twice runs from its first showing to the end of
   its second. One that they skipped runs between its readings by the offsets before and after the
   change. So in Berlin, 02:30 on either night runs from 00:30 to the end of 01:30 in UTC.

@@ -113,6 +113,11 @@ list may mix all the forms. A time with no seconds may be anywhere in its minute
 | Seconds | `2024-03-05 10:00:00` | `2024-03-05T10:00:00Z` |
 | A fraction | `2024-03-05T10:00:00.250` | `2024-03-05 10:00:00.250-05:00` |
 
+**Midnight stands for its whole day,** since many tools write a bare day that way. That's any time whose
+digits are all zero. So `2024-03-05 00:00:00` means just what `2024-03-05` does, and
+`2024-03-05T00:00-05:00` means that day at that offset. A batch that an earlier version saved keeps its
+readings, and a correction that repeats its rows has them read in this way.
+
 Days, months, years and times with no offset are in the zone that the upload names, as in
 `&zone=America/New_York` or `&zone=UTC`. If it names none, each may be anywhere's, and runs from its
 start at UTC+14:00 to its end at UTC-12:00. So even within one list, 5 March is certainly before
@@ -240,8 +245,8 @@ keep the rules about routes.
   placeholders.
 - That an upload is read in the `zone` that it names, that a correction is tied to the batch that its
   `replaces` names, and which corrections are refused.
-- That a time with seconds and an offset means what it always did, and that batches saved by an
-  earlier version keep their answers.
+- That midnight stands for its day, that any other time with seconds and an offset means what it always
+  did, and that batches saved by an earlier version keep their answers.
 - That a fair request succeeds, and that an upload's 201 means it's saved.
 - That each page starts where the last one ended, and that an audience's CSV has every page.
 - The JSON and CSV that are sent, with their evidence and reasons. That includes a batch's own rows,

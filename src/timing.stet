@@ -98,15 +98,23 @@ fn parse_time(written: Str, local: Zone?) -> When? {
   // This fills in what RFC 3339 needs, and a list may leave out.
   seconds = if has_seconds(clock) { "" } else { ":00" }
   start = try time.parse("{day}{clock}{seconds}{if offset == "" { "Z" } else { offset }}")
+  if offset == "" and is_midnight(clock) {
+    return from_days(written, time.date(start), time.date(start), local)
+  }
+
   (first, last) = if offset == "" { readings(start, local) } else { (start, start) }
   When { written, earliest: first.micros(), latest: last.micros() + length_in_micros(clock) - 1 }
 }
 
 fn has_seconds(clock: Str) -> Bool { clock.size > "10:00".size }
 
+// Many tools write a bare day this way, so it stands for the whole day.
+fn is_midnight(clock: Str) -> Bool { clock.bytes.all(byte => byte is '0' | ':' | '.') }
+
 // A time is only as exact as its last digit, so 10:00 may be anywhere in that minute, and 10:00:00
 // anywhere in that second.
 fn length_in_micros(clock: Str) -> Int {
+  if is_midnight(clock) { return 24h.micros() }
   if not has_seconds(clock) { return 1m.micros() }
   (_, fraction) = clock.cut('.')
   places = if fraction is some(digits) { digits.size } else { 0 }

@@ -163,7 +163,7 @@ test "a time lasts as long as its last digit" {
 const offsets: [Str] = ["Z", "z", "+00:00", "-00:00", "+01", "-0330", "+05:45", "-23:59"]
 
 test "a time with no seconds lasts from its first second to its last" {
-  (minute, offset) = ("2024-03-05{each("T", "t", " ")}{each("00:00", "23:59")}", each(offsets))
+  (minute, offset) = ("2024-03-05{each("T", "t", " ")}{each("00:01", "23:59")}", each(offsets))
   when = anywhere("{minute}{offset}")
   expect when.earliest == anywhere("{minute}:00{offset}").earliest
   expect when.latest == anywhere("{minute}:59{offset}").latest
@@ -172,7 +172,7 @@ test "a time with no seconds lasts from its first second to its last" {
 test "a time with no offset runs from its earliest reading to the end of its latest" {
   (name, minute, first_offset, last_offset) = each(
     ("UTC", "2024-03-05T10:00", "Z", "Z"),
-    ("Asia/Kathmandu", "2024-03-05 00:00", "+05:45", "+05:45"),
+    ("Asia/Kathmandu", "2024-03-05 00:01", "+05:45", "+05:45"),
     ("no zone", "2024-03-05 10:00", "+14:00", "-12:00"),
 
     // The clocks skipped from 02:00 to 03:00.
@@ -224,6 +224,44 @@ test "around each change of any zone's clocks, what they show includes the real 
   }
 }
 
+const midnights: [Str] = [" 00:00", "T00:00:00", " 00:00:00.0", "T00:00:00.0000000000"]
+
+test "with no offset, midnight means just what its day does" {
+  (name, day) = each(
+    ("UTC", "2024-03-05"),
+    ("no zone", "2024-03-05"),
+    ("Europe/Berlin", "2024-03-31"),   // 23 hours
+    ("Europe/Berlin", "2024-10-27"),   // 25 hours
+    ("America/Havana", "2020-11-01"),  // Midnight came twice.
+    ("America/Havana", "2020-03-08"),  // Midnight was skipped.
+    ("Pacific/Apia", "2011-12-30"),    // The whole day was skipped.
+  )
+
+  (written, local) = ("{day}{each(midnights)}", tzdata.load(name))
+  alone = parse(day, local) else panic("that's a day")
+  expect parse(written, local) == some(When { ..alone, written })
+}
+
+test "with an offset, midnight means its day at that offset, whatever the zone" {
+  offset = each(offsets)
+  when = in_zone("Europe/Berlin", "2024-10-27{each(midnights)}{offset}")
+  expect when.earliest == anywhere("2024-10-26T23:59:59{offset}").latest + 1
+  expect when.latest == anywhere("2024-10-27T23:59:59{offset}").latest
+}
+
+test "any digit but zero keeps a time as exact as it's written" {
+  (clock, length) = each(
+    ("10:00", 1m),
+    ("00:01", 1m),
+    ("00:00:01", 1s),
+    ("00:00:00.001", 1ms),
+    ("00:00:00.0000001", 1us),
+  )
+
+  when = in_zone("UTC", "2024-03-05T{clock}{each("", "Z", "+01:00")}")
+  expect when.latest - when.earliest + 1 == length.micros()
+}
+
 // Tools cut an instant down to a year, a month, a day, a minute or a second, and may pad a day with
 // zeros.
 const exported_forms: [Str] = [
@@ -257,7 +295,7 @@ fn parse_full_time(written: Str) -> When? {
   When { written, earliest, latest: earliest + 10.pow(6 - min(places, 6)) - 1 }
 }
 
-test "a time with seconds and an offset means what it always did, in any zone" (
+test "but for midnight, a time with seconds and an offset means what it always did, in any zone" (
   day: Date,
   clock: TimeOfDay,
   digits: u32,
@@ -268,8 +306,12 @@ test "a time with seconds and an offset means what it always did, in any zone" (
     for size in 0..=fraction.size {
       for offset in offsets {
         written = "{second}{fraction[..size]}{offset}"
-        expect parse(written, none) == parse_full_time(written)
-        expect parse(written, kolkata) == parse_full_time(written)
+        var expected = parse_full_time(written)
+        if second.ends_with("00:00:00") and fraction[..size].trim_chars(ascii_set(".0")) == "" {
+          expected = expected.map(it => When { ..it, latest: it.earliest + 24h.micros() - 1 })
+        }
+
+        expect parse(written, none) == expected and parse(written, kolkata) == expected
       }
     }
   }
@@ -298,6 +340,11 @@ test "what's malformed or ambiguous isn't guessed at" {
     "2024-03-05 10:00am",
     "2024-03-05 10:00:00 UTC",
     "2016-12-31 23:59:60",
+    "2024-03-05 00",
+    "2024-03-05 0:00",
+    "2024-03-05 00:00.0",
+    "2024-03-05t00:00",
+    "2024-02-30 00:00",
     "2024-03-05T10Z",
     "2024-03-05T10+01:00",
     "2024-03-05T1000Z",
