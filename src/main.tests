@@ -232,6 +232,37 @@ test "a list with a garbled address is refused" with scenarios {
   })
 }
 
+test "a list whose ditto marks hide a row is refused" with scenarios {
+  (header, first, second, line) = each(
+    ("action,topic,when,note", `d@x.org,sign_up,news,2023,"`, `d@x.org,opt_out,news,2024,"`, 2),
+    ("note,action,topic,when", `d@x.org,",SIGN_UP,news,2023`, `e@x.org,",OPT_OUT,news,2024`, 2),
+    (`action,topic,when,"`, `d@x.org,opt_out,news,2023,"`, "e@x.org,sign_up,news,2024,", 1),
+  )
+
+  with_team_for(["news"], (mia, _) => {
+    refusal = mia.post("/batches?source=shop", "address,{header}\n{first}\n{second}\n", :text)
+    expect problem_lines(refusal) == [line]
+    expect refusal.text_at("problems.0.message").contains("look for a stray quote")
+    expect mia.get("/batches").int_at("batches.size") == 0
+  })
+}
+
+test "an ignored cell may span lines, or name an action" with scenarios {
+  file = """
+    address,action,topic,when,note
+    h@x.org,sign_up,news,2023,"1 High Street
+    Leeds"
+    j@x.org,sign_up,news,2023,asked how to opt_out
+    """
+
+  with_team_for(["news"], (mia, rex) => {
+    batch = mia.post("/batches?source=shop", file, :text)
+    expect batch.status() == 201 and batch.int_at("sign_ups") == 2
+    expect accept(rex, batch.text_at("id")).status() == 200
+    expect audience(mia, "news") == "h@x.org j@x.org"
+  })
+}
+
 test "a person has at most 100 batches waiting" with scenarios {
   with_team((mia, rex) => {
     statuses = tasks.map_index(101, _ => upload(mia, "ann@x.org,sign_up,news,").status())
