@@ -1,12 +1,13 @@
+import random
 import tasks
 import time
 import tzdata
 
 const header = "address,action,topic,when\n"
 
-fn read_list(file: [u8]) -> List<Row> {
+fn read_list(file: [u8], needs_a_row: Bool = true) -> List<Row> {
   now = time.parse("2027-03-15T09:00:00Z") else panic("that's a time")
-  parse(file, Context { topics: Set.of(["all", "news"]), zone: Zone.new_utc(), now })
+  parse(file, Context { topics: Set.of(["all", "news"]), zone: Zone.new_utc(), now, needs_a_row })
 }
 
 fn problems_in(file: [u8]) -> List<Text> {
@@ -45,6 +46,45 @@ test "no other columns change how a list is read" (extras: Extras) {
   file.write_row(cells)
   expect read_list(file.take_text()) is [row]
     and "{row.address} {row.action} {row.topic} {row.when.written}" == "ann@x.org opt_out news 2024"
+}
+
+// Returns a header and a good row for each of these addresses, with the columns in any order.
+fn draw_cells(edit rng: random.Rng, people: [Text]) -> List<List<Text>> {
+  var names: List<Text> = ["address", "action", "topic", "when"]
+  names.grow_by(rng.below(4), "note")
+  rng.shuffle(edit names)
+
+  var lines: List<List<Text>> = [names]
+  for address in people {
+    action = ["sign_up", "opt_out", "Sign_Up", " OPT_OUT"][rng.below(4)]
+    lines.push(names.map<Text>(name => match name {
+      "address" => address
+      "action" => action
+      "topic" => "news"
+      "when" => "2024"
+      else => ""
+    }))
+  }
+
+  lines
+}
+
+test "wherever quotes stray, a list that's taken has every row" (seed: u64) {
+  var rng = random.new(seed)
+  for _ in 0..200 {
+    people = List.filled_by(1 + rng.below(4), i => "p{i}@x.org")
+    var lines = draw_cells(edit rng, people)
+    for _ in 0..=rng.below(4) {
+      (line, column) = (rng.below(lines.size), rng.below(lines[0].size))
+      edit cell = lines[line][column]
+      cell.insert(if rng.below(2) == 0 { 0 } else { cell.size }, `"`)
+    }
+
+    // A correction may have no rows, so even its last can vanish.
+    file = lines.map(cells => cells.join(",")).join(["\n", "\r\n"][rng.below(2)])
+    rows = read_list(file, needs_a_row: false) catch _ { continue }
+    expect (file, rows.map(row => "{row.address}")) == (file, people)
+  }
 }
 
 test "each bad row is reported with its line" {
