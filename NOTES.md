@@ -31,6 +31,7 @@
 16. A new form of `when` never changes a saved batch's answers, or what an older form means. The one
     exception is midnight, which in a new upload stands for its whole day.
 17. Evidence, histories and a batch's CSV give each `when` as it was written.
+18. A stray quote never makes a good row vanish from a list that's taken.
 
 ## Other rules
 

@@ -138,6 +138,10 @@ is recognized, so one such as `1980-01-01` or `2000-01-01` counts as a real date
 An address with the replacement character U+FFFD makes a bad row too. No other garbling is recognized,
 so `josÃ©@x.org` and `jos?@x.org` count as other people than `josé@x.org`.
 
+A cell that holds both a line break and `sign_up` or `opt_out`, in any case, makes a bad row, even in
+an ignored column or the header. Look for a stray quote there, since all that's between two ditto marks
+(`"`) is read as one cell. Other ignored cells may span lines, as street addresses do.
+
 A list with a bad row gets 422 with up to 100 `problems` and their lines, and none of it is saved.
 
 ## Routes

@@ -53,7 +53,21 @@ fn refusal(line: Int, message: Str) -> BadList { BadList { problems: [Problem { 
 // Where each cell that's needed is in a row, and how many cells a row has.
 data Columns { address: Int, action: Int, topic: Int, when: Int, count: Int }
 
+const stray_quote =
+  "a cell must not hold both a line break and sign_up or opt_out, so look for a stray quote"
+
+fn spans_lines(cell: Str) -> Bool { cell.has('\n') or cell.has('\r') }
+
+// All that's between two stray quotes, such as ditto marks, is read as one cell.
+fn may_hide_a_row(cell: Str) -> Bool {
+  if not spans_lines(cell) { return false }
+  lower = cell.lower_ascii()
+  Action.all.any(action => lower.contains(action.name))
+}
+
 fn parse_header(reader: csv.Reader) -> Columns {
+  if reader.row.any(may_hide_a_row) { fail refusal(reader.line, stray_quote) }
+
   Columns {
     address: find_column(reader, "address"),
     action: find_column(reader, "action"),
@@ -100,6 +114,7 @@ fn parse_rows(text: Str, context: Context) -> List<Row> {
 fn parse_row(reader: csv.Reader, columns: Columns, context: Context) -> Row {
   line = reader.line
   cells = reader.row
+  if cells.any(may_hide_a_row) { fail Problem { line, message: stray_quote } }
   if cells.size != columns.count {
     fail Problem { line, message: "a row must have one cell for each column" }
   }

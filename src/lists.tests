@@ -31,7 +31,12 @@ test "columns that are ignored may share a name" {
 data Extra { at: u8, name: Text, cell: Text }
 type Extras = List<Extra> where it.size <= 196
 
-test "no other columns change how a list is read" (extras: Extras) {
+fn has_a_break_and_an_action(cell: Str) -> Bool {
+  cell.bytes.any(byte => byte is '\r' | '\n')
+    and ["SIGN_UP", "OPT_OUT"].any(word => cell.upper_ascii().contains(word))
+}
+
+test "no other columns change how a list is read, unless one may hide a row" (extras: Extras) {
   var names: List<Text> = ["address", "action", "topic", "when"]
   var cells: List<Text> = ["ann@x.org", "opt_out", "news", "2024"]
   for extra in extras {
@@ -44,8 +49,31 @@ test "no other columns change how a list is read" (extras: Extras) {
   var file = csv.Writer.for_programs(',')
   file.write_row(names)
   file.write_row(cells)
-  expect read_list(file.take_text()) is [row]
+  text = file.take_text()
+  if (names + cells).any(has_a_break_and_an_action) {
+    expect problems_in(text) is [problem] and problem.ends_with("look for a stray quote")
+    return
+  }
+
+  expect read_list(text) is [row]
     and "{row.address} {row.action} {row.topic} {row.when.written}" == "ann@x.org opt_out news 2024"
+}
+
+test "a cell with a line break and an action is reported at its row's first line" {
+  hidden = "\"a{each("\n", "\r\n", "\r")}b {each("sign_up", "Opt_Out")}s\""
+  row = each(
+    "ann@x.org,opt_out,news,,{hidden}",
+    "{hidden},opt_out,news,,",
+    "ann@x.org,{hidden}",  // This has too few cells as well.
+  )
+
+  before = "address,action,topic,when,note\nbo,opt_out,news,,\"1 High Street\nLeeds\"\n"
+  expect problems_in("{before}{row}") is [first, second]
+    and first.starts_with("2: address")
+    and second == "4: {stray_quote}"
+
+  // In a header, it's reported in place of the columns that it hides.
+  expect problems_in("\naddress,{hidden}\nann@x.org,") == ["2: {stray_quote}"]
 }
 
 // Returns a header and a good row for each of these addresses, with the columns in any order.
