@@ -76,6 +76,29 @@ test "a cell with a line break and an action is reported at its row's first line
   expect problems_in("\naddress,{hidden}\nann@x.org,") == ["2: {stray_quote}"]
 }
 
+const run_together = "two rows must not run together, so look for a stray quote"
+
+test "two rows can't run together, though no one cell has both a line break and an action" {
+  (names, rows, line) = each(
+    (`address,note,action,topic,when,"`, [`d@x.org,",OPT_OUT,news,2024,`][..], 1),
+    (
+      "a,b,address,action,topic,when,c,d",
+      [`,,d@x.org,sign_up,news,2023,",`, `",",d@x.org,opt_out,news,2024,,"`][..],
+      2,
+    ),
+  )
+
+  expect read_list("{names}\n{rows.join("\n")}", needs_a_row: false) fails BadList {
+    problems: [Problem { line, message: run_together }],
+  }
+}
+
+test "a header or a row that spans lines may have an action, an address or a topic elsewhere" {
+  more = each("opt_out,,", "opt_out,bo@x.org,", "opt_out,,news", "how to opt_out,bo@x.org,news")
+  cells = "\"Street\naddress\",{more}"
+  expect problems_in("address,action,topic,when,{cells}\nann@x.org,opt_out,news,,{cells}") == []
+}
+
 // Returns a header and a good row for each of these addresses, with the columns in any order.
 fn draw_cells(edit rng: random.Rng, people: [Text]) -> List<List<Text>> {
   var names: List<Text> = ["address", "action", "topic", "when"]
