@@ -138,6 +138,23 @@ test "wherever quotes stray, a list that's taken has every row" (seed: u64) {
   }
 }
 
+test "whichever ignored cells are ditto marks, a list that's taken has every row" {
+  lines = ["address,action,topic,when", "d@x.org,sign_up,news,2023", "e@x.org,opt_out,news,2024"]
+
+  // Each line has two such cells at each end, and there's a bit for each.
+  for marks in 0..1 << 12 {
+    cell = List.filled_by(12, bit => if ((marks >> bit) & 1) == 1 { `"` } else { "" })
+    file = List
+      .filled_by(3, i => {
+        "{cell[4 * i]},{cell[4 * i + 1]},{lines[i]},{cell[4 * i + 2]},{cell[4 * i + 3]}\n"
+      })
+      .join("")
+
+    rows = read_list(file, needs_a_row: false) catch _ { continue }
+    expect (file, rows.map(row => "{row.address}")) == (file, ["d@x.org", "e@x.org"])
+  }
+}
+
 test "each bad row is reported with its line" {
   rows = """
     ann@x.org,sign_up,news,2024
