@@ -2,9 +2,12 @@
 
 ## Open questions about the spec
 
-1. **Should a time that its zone's clocks skipped be refused?** Berlin had no `2024-03-31 02:30`. The
-   ticket doesn't list that among the bad rows, and a till whose clock wasn't changed could write it.
-   So we take it, with the doubt going against contact, as the rule below says.
+1. **May a row that spans lines be refused for holding all the parts of a second row?** Refusing a cell
+   with both a line break and an action isn't enough for rule 18. The header
+   `address,note,action,topic,when,"` swallows the row `d@x.org,",opt_out,news,2024,` with no such
+   cell, and four ditto marks can join two rows in the same way. So we also refuse what README.md
+   describes. An honest row is caught only if it spans lines, and its ignored cells have an address,
+   an action and a topic, each standing alone. Removing one of those columns mends it.
 
 ## Rules that must always hold
 

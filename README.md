@@ -140,7 +140,9 @@ so `josÃ©@x.org` and `jos?@x.org` count as other people than `josé@x.org`.
 
 A cell that holds both a line break and `sign_up` or `opt_out`, in any case, makes a bad row, even in
 an ignored column or the header. Look for a stray quote there, since all that's between two ditto marks
-(`"`) is read as one cell. Other ignored cells may span lines, as street addresses do.
+(`"`) is read as one cell. Other ignored cells may span lines, as street addresses do. But a row that
+spans lines is also bad if it has a second address, a second action and a second topic, or a header if
+it has one of each, since that's how two rows look when they've run together.
 
 A list with a bad row gets 422 with up to 100 `problems` and their lines, and none of it is saved.
 

@@ -53,20 +53,53 @@ fn refusal(line: Int, message: Str) -> BadList { BadList { problems: [Problem { 
 // Where each cell that's needed is in a row, and how many cells a row has.
 data Columns { address: Int, action: Int, topic: Int, when: Int, count: Int }
 
-const stray_quote =
-  "a cell must not hold both a line break and sign_up or opt_out, so look for a stray quote"
+// Fails if stray quotes, such as ditto marks, may have made these cells out of more rows than they
+// should hold, which is one, or none for a header.
+fn check_quotes(reader: csv.Reader, topics: Set<Text>, own_rows: Int) {
+  if not reader.row.any(spans_lines) { return }
+
+  // All that's between two stray quotes is read as one cell.
+  if reader.row.any(cell => spans_lines(cell) and names_an_action(cell)) {
+    fail Problem {
+      line: reader.line,
+      message: "a cell must not hold both a line break and sign_up or opt_out, so look for a stray quote",
+    }
+  }
+
+  // With one in the header, or more than two, a hidden row's action may be in another cell.
+  if count_possible_rows(reader.row, topics) > own_rows {
+    fail Problem {
+      line: reader.line,
+      message: "two rows must not run together, so look for a stray quote",
+    }
+  }
+}
 
 fn spans_lines(cell: Str) -> Bool { cell.has('\n') or cell.has('\r') }
 
-// All that's between two stray quotes, such as ditto marks, is read as one cell.
-fn may_hide_a_row(cell: Str) -> Bool {
-  if not spans_lines(cell) { return false }
+fn names_an_action(cell: Str) -> Bool {
   lower = cell.lower_ascii()
   Action.all.any(action => lower.contains(action.name))
 }
 
-fn parse_header(reader: csv.Reader) -> Columns {
-  if reader.row.any(may_hide_a_row) { fail refusal(reader.line, stray_quote) }
+// Returns how many rows these cells have an address, an action and a topic for, if they're read as
+// though they had no quotes.
+fn count_possible_rows(cells: [Text], topics: Set<Text>) -> Int {
+  var address_count = 0, action_count = 0, topic_count = 0
+  for cell in cells {
+    unquoted = cell.lower_ascii().replace(`"`, "").replace("\n", ",")
+    for part in unquoted.split(',') {
+      if part.has('@') and addresses.normalize(part) is not none { address_count += 1 }
+      if Action.from_name(part.trim()) is not none { action_count += 1 }
+      if topics.has(part.trim()) { topic_count += 1 }
+    }
+  }
+
+  min(address_count, min(action_count, topic_count))
+}
+
+fn parse_header(reader: csv.Reader, topics: Set<Text>) -> Columns {
+  check_quotes(reader, topics, own_rows: 0) catch problem { fail BadList { problems: [problem] } }
 
   Columns {
     address: find_column(reader, "address"),
@@ -88,7 +121,7 @@ fn parse_rows(text: Str, context: Context) -> List<Row> {
   var reader = csv.reader(text, ',')
   reader.max_cells = max_columns
   if not reader.next() { fail refusal(1, "the file is empty") }
-  columns = parse_header(reader)
+  columns = parse_header(reader, context.topics)
 
   var rows = List<Row>(), problems = List<Problem>()
   while problems.size < max_problems and reader.next() {
@@ -114,7 +147,7 @@ fn parse_rows(text: Str, context: Context) -> List<Row> {
 fn parse_row(reader: csv.Reader, columns: Columns, context: Context) -> Row {
   line = reader.line
   cells = reader.row
-  if cells.any(may_hide_a_row) { fail Problem { line, message: stray_quote } }
+  check_quotes(reader, context.topics, own_rows: 1)
   if cells.size != columns.count {
     fail Problem { line, message: "a row must have one cell for each column" }
   }

@@ -36,6 +36,16 @@ fn has_a_break_and_an_action(cell: Str) -> Bool {
     and ["SIGN_UP", "OPT_OUT"].any(word => cell.upper_ascii().contains(word))
 }
 
+// These cells span lines, and have all the parts of this many rows.
+fn spans_rows(cells: [Text], count: Int) -> Bool {
+  text = cells.join(",").replace(`"`, "").lower_ascii()
+  parts = text.split_in(ascii_set(",\n")).map(part => part.trim())
+  (text.has('\n') or text.has('\r'))
+    and parts.count(part => addresses.normalize(part) is not none) >= count
+    and parts.count(part => part is "sign_up" | "opt_out") >= count
+    and parts.count(part => part is "all" | "news") >= count
+}
+
 test "no other columns change how a list is read, unless one may hide a row" (extras: Extras) {
   var names: List<Text> = ["address", "action", "topic", "when"]
   var cells: List<Text> = ["ann@x.org", "opt_out", "news", "2024"]
@@ -50,7 +60,9 @@ test "no other columns change how a list is read, unless one may hide a row" (ex
   file.write_row(names)
   file.write_row(cells)
   text = file.take_text()
-  if (names + cells).any(has_a_break_and_an_action) {
+  if (names + cells).any(has_a_break_and_an_action)
+      or spans_rows(names, 1)
+      or spans_rows(cells, 2) {
     expect problems_in(text) is [problem] and problem.ends_with("look for a stray quote")
     return
   }
@@ -58,6 +70,9 @@ test "no other columns change how a list is read, unless one may hide a row" (ex
   expect read_list(text) is [row]
     and "{row.address} {row.action} {row.topic} {row.when.written}" == "ann@x.org opt_out news 2024"
 }
+
+const stray_quote =
+  "a cell must not hold both a line break and sign_up or opt_out, so look for a stray quote"
 
 test "a cell with a line break and an action is reported at its row's first line" {
   hidden = "\"a{each("\n", "\r\n", "\r")}b {each("sign_up", "Opt_Out")}s\""
@@ -81,6 +96,7 @@ const run_together = "two rows must not run together, so look for a stray quote"
 test "two rows can't run together, though no one cell has both a line break and an action" {
   (names, rows, line) = each(
     (`address,note,action,topic,when,"`, [`d@x.org,",OPT_OUT,news,2024,`][..], 1),
+    (`address,topic,action,when,"`, [`""d@x.org,news",opt_out,2024,`][..], 1),
     (
       "a,b,address,action,topic,when,c,d",
       [`,,d@x.org,sign_up,news,2023,",`, `",",d@x.org,opt_out,news,2024,,"`][..],
@@ -94,7 +110,7 @@ test "two rows can't run together, though no one cell has both a line break and 
 }
 
 test "a header or a row that spans lines may have an action, an address or a topic elsewhere" {
-  more = each("opt_out,,", "opt_out,bo@x.org,", "opt_out,,news", "how to opt_out,bo@x.org,news")
+  more = each("opt_out,,", "opt_out,bo@x.org,", "opt_out,@,all", "how to opt_out,bo@x.org,news")
   cells = "\"Street\naddress\",{more}"
   expect problems_in("address,action,topic,when,{cells}\nann@x.org,opt_out,news,,{cells}") == []
 }
@@ -134,7 +150,7 @@ test "wherever quotes stray, a list that's taken has every row" (seed: u64) {
     // A correction may have no rows, so even its last can vanish.
     file = lines.map(cells => cells.join(",")).join(["\n", "\r\n"][rng.below(2)])
     rows = read_list(file, needs_a_row: false) catch _ { continue }
-    expect (file, rows.map(row => "{row.address}")) == (file, people)
+    expect rows.map(row => "{row.address}") == people
   }
 }
 
@@ -151,7 +167,7 @@ test "whichever ignored cells are ditto marks, a list that's taken has every row
       .join("")
 
     rows = read_list(file, needs_a_row: false) catch _ { continue }
-    expect (file, rows.map(row => "{row.address}")) == (file, ["d@x.org", "e@x.org"])
+    expect rows.map(row => "{row.address}") == ["d@x.org", "e@x.org"]
   }
 }
 
@@ -282,4 +298,9 @@ fn problems_in_bounded_memory(file: Str) -> List<Text> {
 test "an address with a great many accents is just a bad row" {
   address = "a" + "\u{301}\u{316}".repeat(50_000) + "@x.org"
   expect problems_in_bounded_memory("{header}{address},opt_out,news,").size == 1
+}
+
+test "a cell with a great many lines and commas is just ignored" {
+  note = ",\n".repeat(100_000)
+  expect problems_in_bounded_memory("note,{header}\"{note}\",ann@x.org,opt_out,news,") == []
 }
