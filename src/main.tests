@@ -1221,10 +1221,10 @@ test "a list with bad times is refused" with scenarios {
 // addresses. It has two accepted batches and a pending one, none of which named a zone.
 const old_store = embed "old_store/"
 
-// Runs a scene on that data, with a new admin.
-fn with_old_store(scene: fn(TestClient)) {
-  paths = old_store.map(file => "data/{file.0}")
-  files = List.filled_by(paths.size, i => (paths[i][..], old_store[i].1))
+// Runs a scene on such data, with a new admin.
+fn with_store(saved: [(Str, [u8])], scene: fn(TestClient)) {
+  paths = saved.map(file => "data/{file.0}")
+  files = List.filled_by(paths.size, i => (paths[i][..], saved[i].1))
   scenarios.run(
     main,
     settings: ["ADMIN_NAME=eve", "ADMIN_PASSWORD=eve long password"],
@@ -1234,7 +1234,7 @@ fn with_old_store(scene: fn(TestClient)) {
 }
 
 test "batches from before the stricter reading keep their rows, zone and answers" with scenarios {
-  with_old_store(eve => {
+  with_store(old_store, eve => {
     (first, second) = ("066467b6b341501b7d5ad52550ea181c", "066467b6b358c0a34d7204b6afb8cc65")
 
     // This is what that program exported.
@@ -1260,7 +1260,7 @@ test "batches from before the stricter reading keep their rows, zone and answers
 }
 
 test "a correction removes an old batch's garbled sign-up" with scenarios {
-  with_old_store(eve => {
+  with_store(old_store, eve => {
     (max, garbled) = (enter("/join", "max"), "066467b6b358c0a34d7204b6afb8cc65")
     expect set_role(eve, "max", "marketer").status() == 204
     expect batch_rows(max, garbled) == [
@@ -1276,6 +1276,67 @@ test "a correction removes an old batch's garbled sign-up" with scenarios {
     start([])
     expect audience(eve, "news") == "a@x.org b@x.org c@x.org d@x.org"
     expect history_of(eve, "jos%EF%BF%BD@x.org") == ["{garbled} {id}"]
+  })
+}
+
+// Returns the line of each row in an address's history.
+fn history_lines(client: TestClient, address: Str) -> List<Int> {
+  page = json.parse(client.get("/addresses/{address.percent_encode()}/history").body)
+  page.at("history").items().map(row => row.at("line").int())
+}
+
+test "a dotted i is a plain one, and a dotless one isn't" with scenarios {
+  rows = """
+    irem@x.org,sign_up,news,2020
+    i\u{307}rem@x.org,sign_up,news,2020
+    İpek@x.org,sign_up,news,2020
+    ırmak@x.org,sign_up,news,2020
+    İrem@x.org,opt_out,news,2024
+    irmak@x.org,opt_out,news,2024
+    """
+
+  with_team_for(["news"], (mia, rex) => {
+    _ = import_rows(mia, rex, rows, in_utc)
+    expect audience(mia, "news") == "ipek@x.org ırmak@x.org"
+    expect mia.get("/addresses/%C4%B0rem@x.org/history").text_at("address") == "irem@x.org"
+    expect history_lines(mia, "İrem@x.org") == [2, 3, 6]
+    expect problem_lines(upload(mia, "ann@GMAİL.COM,opt_out,news,")) == [2]
+  })
+}
+
+// The program saved this when İ, and i with U+0307, were other letters than i. Its revision is 4,
+// and it has these batches, each in UTC but for the two corrections, which named no zone:
+// 1. Accepted. irem signs up and İrem leaves, İpek signs up, and a leaves at midnight and signs up
+//    that morning.
+// 2. Replaced. İlker leaves, and İnci signs up.
+// 3. Accepted, and a header alone, which replaced the second.
+// 4. Pending. ilkin signs up on lines 2, 3 and 5 and leaves on line 4, in three spellings. ilker
+//    signs up before he left, and isa signs up with U+0307.
+// 5. Pending, and a correction of the first, in which b signs up.
+const dotted_store = embed "dotted_store/"
+
+test "rows that were saved with a dotted i count under the plain one" with scenarios {
+  with_store(dotted_store, eve => {
+    first = "066476e2db5740d72ba811cd821d4cde"
+    expect audience(eve, "news") == "a@x.org ipek@x.org"
+    expect history_lines(eve, "irem@x.org") == [2, 3]
+    expect history_of(eve, "irem@x.org") == ["{first} counts", "{first} counts"]
+    expect batch_rows(eve, first) == [
+      "irem@x.org,sign_up,news,2020,2",
+      "irem@x.org,opt_out,news,2024,3",
+      "ipek@x.org,sign_up,news,2020,4",
+      "a@x.org,opt_out,news,2024-03-05 00:00:00,5",
+      "a@x.org,sign_up,news,2024-03-05T09:00:00Z,6",
+    ]
+
+    max = enter("/join", "max")
+    expect set_role(eve, "max", "marketer").status() == 204
+    _ = import_rows(max, eve, "ipek@x.org,opt_out,news,2025")
+    expect audience(eve, "news") == "a@x.org"
+
+    kill()
+    start([])
+    expect audience(eve, "news") == "a@x.org"
   })
 }
 

@@ -1,0 +1,2 @@
+
+6358605 9788 18 2 4100
