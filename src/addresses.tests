@@ -27,3 +27,35 @@ test "what isn't plainly one address is refused" {
 test "an exported address is the same one when it's imported again" (name: Text) {
   if normalize("{name}@example.com") is some(address) { expect normalize(address) == address }
 }
+
+test "every character makes the same address as its lower case" {
+  for code in 0..=0x10ffff {
+    written = "a{Char.of(u32(code)) else continue}@x.org"
+    lower = unicode.lower(written)
+    if lower != written { expect normalize(written) == normalize(lower) }
+  }
+}
+
+// The last has two dots, so that taking one off doesn't leave another spelling.
+const spellings_of_i: [Str] = ["i", "I", "İ", "i\u{307}", "I\u{307}", "İ\u{307}"]
+
+// Unicode puts some of these before a dot above, and some after.
+const accents: [Str] = ["", "\u{301}", "\u{308}", "\u{323}", "\u{328}\u{303}", "\u{334}", "\u{345}"]
+
+test "however an i is spelled, and whatever is around it, it's the same address" (
+  before: Text,
+  after: Text,
+) {
+  for accent in accents {
+    plain = normalize("{before}i{accent}{after}@x.org")
+    for i in spellings_of_i {
+      written = "{before}{i}{accent}{after}@x.org"
+      expect normalize(written) == plain and normalize(unicode.nfc(written)) == plain
+    }
+  }
+}
+
+test "other letters keep their dots, and a dotless i gains none" {
+  name = each("ı", "ı\u{307}", "iż", "ij\u{307}", "í\u{307}", "iạ\u{307}")
+  expect normalize("{name}@x.org") == "{name}@x.org"
+}
