@@ -135,6 +135,9 @@ A `when` whose year, as written, is 1970 or earlier makes a bad row, since old t
 `1970-01-01`, `1899-12-30` or `0000` for "unknown". Leave the cell empty instead. No other placeholder
 is recognized, so one such as `1980-01-01` or `2000-01-01` counts as a real date.
 
+Addresses are compared without case. Before the `@`, both `İ` (U+0130) and an `i` of either case
+followed by U+0307 are plain `i`, in uploads, lookups and exports. Dotless `ı` is a different letter.
+
 An address with the replacement character U+FFFD makes a bad row too. No other garbling is recognized,
 so `josÃ©@x.org` and `jos?@x.org` count as other people than `josé@x.org`.
 

@@ -4,7 +4,7 @@ import server/account
 
 pub type Address = Text where it.size <= 254
 
-// Normalizing can shorten an address, but never to a quarter of its size.
+// Normalizing can shorten an address, but a real one never to a quarter of its size.
 const max_written_bytes = 1_024
 
 // Ignores case and surrounding spaces. Dots and +tags are kept, since only some providers ignore
@@ -15,8 +15,33 @@ pub fn normalize(written: Str) -> Address? {
 
   trimmed = unicode.trim(written)
   if trimmed.size > max_written_bytes { return none }
-  address = unicode.nfc(unicode.fold_simple(unicode.nfc(trimmed)))
+  address = with_plain_i(unicode.nfc(unicode.fold_simple(unicode.nfc(trimmed))))
   domain = try address.cut('@').1
   if not account.is_email(address) or not domain.is_ascii() { return none }
   Address.of(address)
+}
+
+const dot_above = "\u{307}"
+
+// Before the @, turns İ, and an i with a dot above, into a plain i. Folding case leaves those
+// apart. The address has to be folded and in NFC, as every saved one is.
+pub fn with_plain_i(address: Str) -> Text {
+  if address.is_ascii() { return address }
+  (name, _) = address.cut('@')
+
+  // NFD writes İ as an I and a dot.
+  var plain = ""
+  for at, part in unicode.nfd(name).replace("I", "i").split_text(dot_above) {
+    if at > 0 and not would_dot_an_i(plain) { plain.add(dot_above) }
+    plain.add(part)
+  }
+
+  unicode.nfc(plain) + address[name.size..]
+}
+
+// Returns whether a dot after this text would be right above an i. NFD may have moved it past some
+// marks, such as those that go below.
+fn would_dot_an_i(text: Str) -> Bool {
+  between = text.cut_last('i').1 else return false
+  unicode.nfd("{dot_above}{between}") == "{between}{dot_above}"
 }

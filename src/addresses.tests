@@ -19,6 +19,8 @@ test "what isn't plainly one address is refused" {
     "ann@example.com,bo@example.com",
     "ann\u{200b}@example.com",
     "ann@müller.de",
+    "ann@GMAİL.COM",
+    "ann@gmai\u{307}l.com",
   )
 
   expect normalize(written) is none
