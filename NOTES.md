@@ -35,6 +35,9 @@
     exception is midnight, which in a new upload stands for its whole day.
 17. Evidence, histories and a batch's CSV give each `when` as it was written.
 18. A stray quote never makes a good row vanish from a list that's taken.
+19. An opt-out meets its owner's sign-ups whether an `i` was written plain, as `İ` or with U+0307, and
+    whenever each was saved.
+20. Apart from that merging, saved batches keep every row and answer.
 
 ## Other rules
 
@@ -52,6 +55,7 @@
   toward its uploader's 100. Its opt-outs never count, so upload them again.
 - Addresses are compared without case or surrounding spaces. Dots and +tags make a different address.
   They're exported with their case folded, which also turns a final ς into σ.
+  A dotted `i` keeps any other accent, so `İ` with a dot below is `ị`.
   A domain outside ASCII has to be written in its xn-- form.
 - A time other than midnight is as exact as its last digit, so 10:00:00.5 isn't certainly later than
   10:00:00, nor is 10:00:59 than 10:00. A leap second is refused.
@@ -65,7 +69,8 @@
 - A `zone` that isn't a zone's name gets 400, even if it's empty or `unknown`. A misspelled parameter,
   such as `&timezone=`, is ignored, so that upload names no zone.
 - A list is checked and its dates are read once, as it's uploaded. A saved batch keeps its rows, its
-  zone and its answers, even if that list would now be refused or read another way.
+  zone and its answers, even if that list would now be refused or read another way. But an address that
+  was saved with a dotted `i` is shown with a plain one, in its batch's CSV too.
 - A topic's name is lower-case words of letters, digits, `-` and `_`, joined by dots, in at most 200
   bytes. A new one can't begin with `-`. There are at most 1,000 besides `all`, and none is ever
   renamed or removed.

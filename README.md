@@ -14,8 +14,7 @@ NOTES.md has the finer rules.
     ADMIN_NAME=ada ADMIN_PASSWORD='a long password' tmp/main
 
 It listens on 127.0.0.1:8080 (`HOST`, `PORT`), and keeps its data in data/ (`DATA`). Set `HOSTS` to
-the names that it's reached by. One server serves one organization. It opens data from before there
-were corrections, but going back to that version then takes a backup. In another shell:
+the names that it's reached by. One server serves one organization. In another shell:
 
 ```sh
 api=127.0.0.1:8080
@@ -90,6 +89,14 @@ back.
 
 That applies from the old admin's next request, and a restart with their `ADMIN_NAME` doesn't undo it.
 Those whom they gave a role keep it. Nobody can change their own role, so an admin is always left.
+
+### Upgrading
+
+It opens the data of every earlier version, but going back to one may then take a backup.
+
+Rows that were saved under an address with `İ`, or with `i` and U+0307, are moved to its plain spelling
+as the server starts, each with its batch and line. That raises the `revision`, so preview any pending
+batch again. It took 10 s for a million such rows, and it carries on at the next start if it's cut short.
 
 ## Lists
 
@@ -208,6 +215,10 @@ is done once.
   sign-ups.
 - Accepting a correction takes back no opt-out, and makes nobody reachable unless it has a sign-up of
   theirs.
+
+**Proved of upgrading:** respelling a batch leaves each of its rows under its address's plain spelling,
+and otherwise as it was. It adds no row, changes no other batch's, and raises the `revision`. No route
+can do it. What the plain spelling is, and finding the batches that need it, are only tested.
 
 **Proved of audiences:**
 - A page covers a range of addresses. It has everyone in that range who's reachable, once each, and

@@ -12,3 +12,5 @@ limits src/main.stet
   only src/accounts may use members.allowed_by_app
   // So every change is proved to keep the rules in src/state.stet.
   nobody may use saved_state.Tx.skip_proof
+  // This moves saved rows, which no route may do.
+  only src/main may use src/state.respell_saved_rows

@@ -4,7 +4,7 @@ import ./timing
 
 test "pages of any size give each member once, however few addresses each looks at" {
   by = Signature { member_id: "mia", name: "mia", at: Moment.epoch() }
-  var state = State {}
+  var state = State()
   for (id, topic, names) in [
     ("1", "news", "a ab b e"),
     ("2", "shop", "a c d f"),
@@ -40,7 +40,7 @@ test "pages of any size give each member once, however few addresses each looks 
 
 test "a page that has many exceptions ends early, and the next goes on from there" {
   by = Signature { member_id: "mia", name: "mia", at: Moment.epoch() }
-  var state = State {}, rows = List<lists.Row>()
+  var state = State(), rows = List<lists.Row>()
   for address in ["a", "b", "c"] {
     joined = lists.Row { line: 2, address, action: :sign_up, topic: "all", when: timing.undated }
     rows.push(joined)
@@ -64,7 +64,7 @@ test "a replaced batch's sign-ups stop counting, and its opt-outs don't" {
   (b, c) = (lists.Row { ..a, address: "b" }, lists.Row { ..a, address: "c" })
   correction = batches.Correction { replaces: "1", reason: "slip" }
 
-  var state = State {}
+  var state = State()
   state.add_batch("1", batch, [a, b, lists.Row { ..c, action: :opt_out }])
   state.add_batch("2", batch, [b, c])
   state.add_batch("3", Batch { ..batch, correction }, [])

@@ -86,7 +86,7 @@ spec fn is_kept(state: State, id: Str, row: lists.Row) -> Bool {
 fn replay(steps: [Step]) -> State {
   claim has_just_uploads(result, steps)
 
-  var state = State {}
+  var state = State()
   for done, step in steps {
     invariant has_just_uploads(state, steps[..done])
 

@@ -43,6 +43,7 @@ fn main() {
   // Check the settings first, since opening the data may upgrade it, and that can't be undone.
   http_config.validate(host)
   with saved_state.Store = database.open() {
+    state.respell_saved_rows()
     members.add_admin_from_env("ADMIN_NAME", "ADMIN_PASSWORD", database, role: access.admin)
     cores.each(config.core_count(port), _ => {
       http.serve(

@@ -1340,6 +1340,24 @@ test "rows that were saved with a dotted i count under the plain one" with scena
   })
 }
 
+test "rows of pending and replaced batches are respelled too, and just once" with scenarios {
+  with_store(dotted_store, eve => {
+    (replaced, pending) = ("066476e2db6ac86332654038748170e7", "066476e2db8620499270c23e33f13006")
+    expect history_of(eve, "inci@x.org") == ["{replaced} {batch_ids(eve, "accepted")[0]}"]
+
+    // The earlier version's preview had ilkin and ilker becoming reachable.
+    expect accept_at(eve, pending, 4).text_at("error") == "stale"
+    expect previewed(eve, pending) == ["news 1 0"]
+
+    seen = revision(eve)
+    kill()
+    start([])
+    expect accept_at(eve, pending, seen).status() == 200
+    expect audience(eve, "news") == "a@x.org ipek@x.org isa@x.org"
+    expect history_lines(eve, "ilkin@x.org") == [2, 3, 4, 5]
+  })
+}
+
 type Rows = List<Said> where 1 <= it.size <= 6
 type Fate = accepted | rejected | withdrawn | left_pending
 

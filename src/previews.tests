@@ -9,7 +9,7 @@ import ./model { Ledger, Said, Subject }
 const by_rex = Signature { member_id: "rex", name: "rex", at: Moment.epoch() }
 
 fn with_topics() -> State {
-  var state = State {}
+  var state = State()
   for subject in Subject.all {
     if subject is not :everything { state.add_topic(subject.topic, by_rex) }
   }

@@ -1,8 +1,12 @@
 // The stored data, and the rules that every change to it has to keep.
+part respelling
+
 import error
+import server/rules
 import server/saved_state { Tx }
 import server/store
 import ./access
+import ./addresses
 import ./batches { Batch, Signature, Stage }
 import ./consent { Statement }
 import ./lists
@@ -34,9 +38,14 @@ pub type State {
 
   // This goes up whenever an audience may have changed.
   pub revision: Int = 0,
+
+  // Only `respell` raises this, which tells the rules that it's moving rows.
+  respellings: Int = 0,
 }
 
 pub State is store.Tables
+
+pub fn State.new() -> State { State {} }
 
 pub const database = saved_state.Database<State>.new()
 
@@ -305,7 +314,7 @@ pub State is saved_state.Stored {
   // This runs after every change, whichever route made it. If a rule is broken, nothing is saved.
   fn rules(before: State, after: State, edit tx: Tx) {
     // A new table won't compile until it's listed here.
-    State { topics: _, batches: _, entries: _, revision: _ } = after
+    State { topics: _, batches: _, entries: _, revision: _, respellings: _ } = after
 
     // So an admin is always left. Unlike the rules below, this one is checked but not proved.
     by_another_admin =
@@ -403,6 +412,10 @@ pub State is saved_state.Stored {
       turned_down_fairly,
     )
     proved require kept_turned_down_fairly
+
+    // The rest would refuse to move a row, so `respell` has claims of its own. No route can call
+    // it.
+    if after.respellings != before.respellings { return }
 
     rows_are_fixed = after.entries.all_changes(before.entries, ((_, id), earlier, later) => {
       match (earlier, later) {
