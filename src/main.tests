@@ -1077,6 +1077,41 @@ test "times on the local clock are weighed, shown as written, and can be correct
 
 const in_berlin = "source=shop&zone=Europe/Berlin"
 
+test "a correction with rows has to name a zone if its batch did" with scenarios {
+  with_team_for(["news"], (mia, rex) => {
+    berlin = import_rows(mia, rex, "a@x.org,opt_out,news,2024-03-05 10:00", in_berlin)
+    zoneless = import_rows(mia, rex, "a@x.org,sign_up,news,2024-03-05T15:00+01:00")
+    file = mia.get("/batches/{berlin}/csv").body
+    query = "source=shop&replaces={berlin}&reason=slip"
+
+    refusal = mia.post("/batches?{query}", file, :text)
+    expect refusal.status() == 409 and refusal.text_at("error") == "zone_needed"
+    expect refusal.text_at("message").contains("Europe/Berlin")
+    expect mia.post("/batches?{query}", "{file}b@x.org,opt_out,nwes,,3", :text).status() == 422
+    expect mia.get("/batches").int_at("batches.size") == 2
+
+    same = mia.post("/batches?{query}&zone=Europe/Berlin", file, :text)
+    expect same.status() == 201 and previewed(rex, same.text_at("id")) == []
+    expect mia.post("/batches?{query}&zone=UTC", file, :text).status() == 201
+    expect upload(mia, "", query).status() == 201
+    expect mia.post("/batches?{query.replace(berlin, zoneless)}", file, :text).status() == 201
+  })
+}
+
+test "a correction's other refusals come before its missing zone" with scenarios {
+  with_team_for(["news"], (mia, rex) => {
+    row = "a@x.org,opt_out,news,"
+    id = upload(mia, row, in_berlin).text_at("id")
+    query = "source=shop&replaces={id}&reason=slip"
+    expect is_not_replaceable(upload(mia, row, query))
+
+    expect accept(rex, id).status() == 200
+    for _ in 0..100 { expect upload(mia, row).status() == 201 }
+    expect upload(mia, row, query).text_at("error") == "too_many"
+    expect upload(rex, row, query).text_at("error") == "zone_needed"
+  })
+}
+
 // The batch's CSV and its addresses' histories give these rows' times unchanged.
 fn expect_as_written(client: TestClient, id: Str, rows: Str) {
   lines = rows.lines()
@@ -1355,6 +1390,13 @@ test "rows of pending and replaced batches are respelled too, and just once" wit
     expect accept_at(eve, pending, seen).status() == 200
     expect audience(eve, "news") == "a@x.org ipek@x.org isa@x.org"
     expect history_lines(eve, "ilkin@x.org") == [2, 3, 4, 5]
+  })
+}
+
+test "a correction that was already pending with no zone can still be accepted" with scenarios {
+  with_store(dotted_store, eve => {
+    expect accept(eve, "066476e2db8df0da45e187f59693cb8f").text_at("zone") == "unknown"
+    expect audience(eve, "news") == "b@x.org"
   })
 }
 
