@@ -78,7 +78,7 @@ fn upload(marketer: Marketer, request: Request, given: Upload, file: http.Body) 
     id = tx.new_id()
     batch = Batch {
       source: given.source,
-      zone: given.zone else "unknown",
+      zone: given.zone else batches.no_zone,
       sign_ups: rows.count(row => row.action is :sign_up),
       opt_outs: rows.count(row => row.action is :opt_out),
       uploaded: signature(tx),

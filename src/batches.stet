@@ -13,9 +13,12 @@ pub data Correction { replaces: Text, reason: Reason }
 pub type Stage = pending | accepted | rejected | withdrawn | replaced
 pub Stage is Json
 
+// A batch's zone if its upload named none.
+pub const no_zone = "unknown"
+
 pub data Batch {
   source: Source,
-  zone: Text,  // This is only shown. Each row keeps the instants that it was read as.
+  zone: Text,  // Its rows were read in this, and each keeps the instants that it was read as.
   sign_ups: Int,
   opt_outs: Int,
   uploaded: Signature,

@@ -1417,9 +1417,9 @@ fn in_one_zone(rows: [Said]) -> List<Said> {
   rows.map(row => Said { ..row, is_in_utc: rows[0].is_in_utc })
 }
 
-fn upload_said(client: TestClient, rows: [Said], more: Str = "") -> Text {
+fn upload_said(client: TestClient, rows: [Said], more: Str = "") -> Reply {
   query = if rows.first()?.is_in_utc == some(true) { in_utc } else { "source=shop" }
-  upload(client, rows.map(row => row.csv_line()).join("\n"), "{query}{more}").text_at("id")
+  upload(client, rows.map(row => row.csv_line()).join("\n"), "{query}{more}")
 }
 
 // Previews a batch and decides it. Returns `if_accepted` if that's its fate, or else `ledger`.
@@ -1449,7 +1449,7 @@ test "the server's previews, audiences and evidence are the model's" (imports: I
   with_server(() => {
     (mia, rex) = (hire("mia", "marketer"), hire("rex", "reviewer"))
     for subject in Subject.all[1..] { expect add_topic(rex, subject.topic).status() == 201 }
-    ids = imports.map(it => upload_said(mia, it.rows))
+    ids = imports.map(it => upload_said(mia, it.rows).text_at("id"))
 
     var ledger = Ledger {}
     for at in List.filled_by(imports.size, i => i).sorted_by(i => imports[i].turn) {
@@ -1458,8 +1458,15 @@ test "the server's previews, audiences and evidence are the model's" (imports: I
 
       for fix in imports[at].then {
         target = ledger.replaceable(fix.target) else break
-        id = upload_said(mia, fix.rows, "&replaces={target}&reason=slip")
-        fixed = ledger.accepting(id, in_one_zone(fix.rows), target)
+        replacing = "&replaces={target}&reason=slip"
+        var rows = in_one_zone(fix.rows)
+        if ledger.needs_a_zone(rows, target) {
+          expect upload_said(mia, rows, replacing).text_at("error") == "zone_needed"
+          for edit row in rows { row.is_in_utc = true }
+        }
+
+        id = upload_said(mia, rows, replacing).text_at("id")
+        fixed = ledger.accepting(id, rows, target)
         ledger = review(mia, rex, id, fix.fate, ledger, fixed)
       }
     }

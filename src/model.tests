@@ -53,6 +53,11 @@ pub fn Ledger.replaceable(self, choice: u8?) -> Text? {
   if ids.is_empty() { none } else { ids[Int(try choice) % ids.size] }
 }
 
+// A correction with rows can't leave out the zone that its batch named.
+pub fn Ledger.needs_a_zone(self, rows: [Said], replaces: Str) -> Bool {
+  rows.any(row => not row.is_in_utc) and @batches[replaces].any(row => row.is_in_utc)
+}
+
 pub fn audience(rows: [Said], subject: Subject) -> List<Text> {
   Person.all
     .filter(who => {

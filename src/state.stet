@@ -347,6 +347,20 @@ pub State is saved_state.Stored {
       tx.keeps_rule("a batch starts out pending, in its uploader's name", starts_pending)
     proved require kept_starts_pending
 
+    // Its opt-outs would last longer than the batch's did, and could never be taken back.
+    keeps_a_zone = after.batches.all_changes(before.batches, (_, earlier, later) => {
+      batch = later else return true
+      correction = batch.correction else return true
+      earlier is not none
+        or (batch.sign_ups == 0 and batch.opt_outs == 0)
+        or batch.zone != batches.no_zone
+        or before.batches.get(correction.replaces)?.zone == some(batches.no_zone)
+    })
+
+    kept_keeps_a_zone =
+      tx.keeps_rule("a new correction with rows names a zone if its batch did", keeps_a_zone)
+    proved require kept_keeps_a_zone
+
     decided_once = after.batches.all_changes(before.batches, (_, earlier, later) => {
       was = earlier else return true
       batch = later else return false

@@ -87,6 +87,18 @@ test "a batch starts out pending, in its uploader's name" {
   expect not is_allowed("mia", access.reviewer, state => state.add_batch("new", accepted, []))
 }
 
+test "a new correction with rows names a zone if its batch did" {
+  (zone, sign_ups, opt_outs, is_fair) = each(
+    ("unknown", 1, 0, false),
+    ("unknown", 0, 1, false),
+    ("unknown", 0, 0, true),
+    ("Europe/Berlin", 1, 1, true),
+  )
+
+  batch = Batch { ..correction_of("done"), zone, sign_ups, opt_outs }
+  expect is_allowed("mia", access.marketer, state => state.add_batch("new", batch, [])) == is_fair
+}
+
 test "rows arrive with their batch, never change, and go only if it's turned down" {
   key = each(("ann@x.org", "first"), ("bo@x.org", "first"), ("bo@x.org", "no such batch"))
   expect not is_allowed("ada", access.admin, state => state.entries.put(key, Entry {
