@@ -8,6 +8,9 @@
    cell, and four ditto marks can join two rows in the same way. So we also refuse what README.md
    describes. An honest row is caught only if it spans lines, and its ignored cells have an address,
    an action and a topic, each standing alone. Removing one of those columns mends it.
+2. **Should a batch from when UTC was the default need a zone in its correction?** Those were saved with
+   the zone `UTC` whether or not they named it, so we can't tell. Their rows were read in UTC, and
+   leaving that out would do the same harm, so such a correction gets `zone_needed`.
 
 ## Rules that must always hold
 
@@ -38,6 +41,7 @@
 19. An opt-out meets its owner's sign-ups whether an `i` was written plain, as `İ` or with U+0307, and
     whenever each was saved.
 20. Apart from that merging, saved batches keep every row and answer.
+21. A new correction that has rows names a zone, if the batch that it replaces did.
 
 ## Other rules
 
@@ -49,8 +53,10 @@
   and don't reject one without uploading its opt-outs again.
 - The history only grows. A correction stops a batch's sign-ups from counting, but a person can't be
   erased.
-- A correction's parameters are checked first (400), then its list (422), and then the batch that it
-  names (404 or 409).
+- A correction's parameters are checked first (400), then its list (422), then the batch that it names
+  (404 or 409), then its uploader's limit of 100 (409), and last whether it needs a zone (409).
+- Only the batch that a correction replaces decides whether it needs a zone, and not any that that one
+  replaced. One that an earlier version left pending with no zone can still be accepted.
 - A correction that another has beaten stays `pending` until it's rejected or withdrawn, and counts
   toward its uploader's 100. Its opt-outs never count, so upload them again.
 - Addresses are compared without case or surrounding spaces. Dots and +tags make a different address.

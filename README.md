@@ -65,8 +65,11 @@ curl -s $api/batches/$wrong -H "$mia"                     # replaced, with repla
 curl -s $api/addresses/di@example.com/history -H "$mia"   # her first sign-up has taken_back_by
 ```
 
-The `reason` has 1 to 200 bytes, and isn't blank. The file doesn't carry the old batch's zone, so name
-that again, and take the angle brackets off any address that has them.
+The `reason` has 1 to 200 bytes, and isn't blank. Take the angle brackets off any address that has them.
+
+The file doesn't carry the old batch's zone, so name that again, or a different one. If that batch named
+a zone, a correction that has rows and names none gets 409 `zone_needed`. The message gives the zone,
+and nothing is saved.
 
 All of the old batch's sign-ups stop counting, so the correction has to repeat those that were right.
 It may be a header alone, to put nothing in their place. To remove a saved sign-up with a garbled
@@ -169,7 +172,7 @@ Each role includes those before it: marketer, reviewer, admin. Someone who has j
 | `GET /topics` | marketer | Lists the topics |
 | `POST /topics` | reviewer | Adds a `topic` beneath one that exists |
 | `POST /batches?source=…` | marketer | Uploads a list as a pending batch |
-| `POST /batches?source=…&replaces=…&reason=…` | marketer | Uploads a correction, and gets 409 `not_replaceable` unless the batch that it replaces is `accepted` |
+| `POST /batches?source=…&replaces=…&reason=…` | marketer | Uploads a correction, and gets 409 `not_replaceable` unless the batch that it replaces is `accepted`, or 409 `zone_needed` if it leaves out that batch's zone |
 | `GET /batches` † | marketer | Lists batches, newest first, or those with `?status=pending`, `accepted`, `rejected`, `withdrawn` or `replaced` |
 | `GET /batches/:id` | marketer | Shows one |
 | `GET /batches/:id/csv` | marketer | Gives its rows with their lines, or 409 `rows_deleted` if it was rejected or withdrawn |
@@ -249,6 +252,7 @@ can do it. What the plain spelling is, and finding the batches that need it, are
   batch is rejected or withdrawn.
 - A batch is replaced just when a correction of it is accepted, in the same write. That happens only
   to an accepted batch, at most once, and is never undone.
+- A new correction that counts any rows names a zone, if the batch that it replaces did.
 - A batch that was ever accepted keeps its rows, and its record of who accepted it and when. The
   accounts that it records are proved right, but the names and times shown for them aren't.
 

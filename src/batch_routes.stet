@@ -42,7 +42,7 @@ fn Upload.correction(self) -> Correction? {
   }
 }
 
-data Refusal is Json { error: Text, message: Text, problems: List<lists.Problem> }
+data Refusal is Json { error: Text, message: Text, problems: List<lists.Problem>? = none }
 
 fn upload(marketer: Marketer, request: Request, given: Upload, file: http.Body) -> Response {
   // What's stored is all that was read from the file.
@@ -83,6 +83,11 @@ fn upload(marketer: Marketer, request: Request, given: Upload, file: http.Body) 
       opt_outs: rows.count(row => row.action is :opt_out),
       uploaded: signature(tx),
       correction,
+    }
+
+    if state.forgotten_zone(batch) is some(name) {
+      message = "The batch to correct was read in {name}, so name that zone or another."
+      return http.json(409, json.encode(Refusal { error: "zone_needed", message }))
     }
 
     state.add_batch(id, batch, rows)

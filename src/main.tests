@@ -1304,6 +1304,10 @@ test "a correction removes an old batch's garbled sign-up" with scenarios {
       "jos\u{fffd}@x.org,sign_up,news,2024,4",
     ]
 
+    // It named no zone, but was saved as if it had.
+    zoneless = upload(max, "d@x.org,sign_up,news,", "source=shop&replaces={garbled}&reason=slip")
+    expect zoneless.text_at("error") == "zone_needed"
+
     id = correct(max, garbled, "d,sign_up,news,2019-05-01").text_at("id")
     expect accept(eve, id).status() == 200
 

@@ -161,6 +161,13 @@ pub fn State.would_replace(self, id: Str) -> Text? {
   if @is_accepted(correction.replaces) { correction.replaces } else { none }
 }
 
+// If this is a correction that has rows and names no zone, returns any zone that its batch named.
+pub fn State.forgotten_zone(self, batch: Batch) -> Text? {
+  if batch.zone != batches.no_zone or batch.sign_ups + batch.opt_outs == 0 { return none }
+  zone = (try @batches.get((try batch.correction).replaces)).zone
+  if zone == batches.no_zone { none } else { zone }
+}
+
 pub fn State.pending_count(self, member_id: Str) -> Int {
   @batches.count_by(it => it.pending_from, member_id)
 }
