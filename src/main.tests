@@ -390,6 +390,42 @@ test "an address's standing is explained for each topic, from accepted batches a
   })
 }
 
+// Runs a scene in which three accepted batches each have a row for a@x.org, and gives it their ids.
+fn with_three_batches(scene: fn(TestClient, [Text])) {
+  with_team_for(["news"], (mia, rex) => {
+    scene(mia, List.filled_by(3, _ => import_rows(mia, rex, "a@x.org,sign_up,news,")))
+  })
+}
+
+const a_history = "/addresses/a@x.org/history"
+
+fn is_bad_from(reply: Reply) -> Bool { reply.status() == 400 and reply.text_at("field") == "from" }
+
+test "a from that isn't a page's next is refused, and an empty one is the first page"
+    with scenarios {
+  path = each("/batches", a_history)
+  with_three_batches((mia, _) => {
+    for from in ["2", "garbage"] { expect is_bad_from(mia.get("{path}?from={from}")) }
+    expect mia.get("{path}?from=").body == mia.get(path).body
+  })
+}
+
+test "following next gives each batch once, though others are uploaded meanwhile" with scenarios {
+  (path, field) = each(("/batches", "batches.0.id"), (a_history, "history.0.batch"))
+  with_three_batches((mia, ids) => {
+    var seen = List<Text>(), from = ""
+    loop {
+      page = mia.get("{path}?limit=1&from={from}")
+      seen.push(page.text_at(field))
+      if not page.contains(`"next"`) { break }
+      from = page.text_at("next")
+      expect upload(mia, "a@x.org,sign_up,news,").status() == 201
+    }
+
+    expect seen.sorted() == ids
+  })
+}
+
 test "of rows that tie, the evidence is the first to be uploaded, whatever its topic"
     with scenarios {
   (one, other) = each(("all", "news"), ("news", "all"), ("news", "news"))
