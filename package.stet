@@ -14,3 +14,5 @@ limits src/main.stet
   nobody may use saved_state.Tx.skip_proof
   // This moves saved rows, which no route may do.
   only src/main may use src/state.respell_saved_rows
+  // It gives the first page for a cursor that it can't read, so every list goes through our check.
+  only src/cursors may use store.Iter.page

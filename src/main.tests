@@ -410,6 +410,35 @@ test "a from that isn't a page's next is refused, and an empty one is the first 
   })
 }
 
+test "no list starts again for a from that it didn't give" (drawn: Text) with scenarios {
+  set_time_limit(120s)
+  with_three_batches((mia, _) => {
+    rows = "b@x.org,sign_up,news,\nc@x.org,sign_up,news,"
+    for _ in 0..2 { _ = import_rows(mia, admin(), rows) }
+    pending = upload(mia, rows.replace("sign_up", "opt_out")).text_at("id")
+    histories = ["a", "b"].map(who => "/addresses/{who}@x.org/history")
+    by_batch = histories + ["/batches"]
+    by_address: List<Text> = ["/audiences/news", "/batches/{pending}/preview/news"]
+
+    for path in by_batch + by_address + ["/addresses/nobody@x.org/history"] {
+      // An audience's and a preview's are alike, and either can be read as the other.
+      others = by_batch + if by_address.has(path) { [] } else { by_address }
+      nexts = others.filter(it => it != path).map(it => mia.get("{it}?limit=1").text_at("next"))
+      for from in nexts + ["?{drawn}"] {
+        expect is_bad_from(mia.get("{path}?from={from.percent_encode()}"))
+      }
+    }
+
+    for path in by_batch {
+      next = mia.get("{path}?limit=1").text_at("next")
+      for from in [next[1..], next[..next.size - 1], "{next}{drawn}", drawn] {
+        if from == "" or from == next { continue }
+        expect is_bad_from(mia.get("{path}?from={from.percent_encode()}"))
+      }
+    }
+  })
+}
+
 test "following next gives each batch once, though others are uploaded meanwhile" with scenarios {
   (path, field) = each(("/batches", "batches.0.id"), (a_history, "history.0.batch"))
   with_three_batches((mia, ids) => {
