@@ -87,6 +87,8 @@
 - Accepting a batch or adding a topic makes earlier previews out of date. It also stops an export
   or a preview's list that's under way: the next page gets 409 `stale`, and an audience's CSV breaks
   off. A batch's CSV is read at one moment, so nothing that's decided meanwhile affects it.
+- The list of batches and an address's history refuse another list's `next` with 400, even if it's from
+  another address's history.
 - In an audience's or a batch's CSV, an address that a spreadsheet could run is in angle brackets, as
   `<+ann@x.org>`, and an upload needs it without them. Any other such cell begins with `'`. JSON gives
   both exactly.

@@ -187,8 +187,9 @@ Each role includes those before it: marketer, reviewer, admin. Someone who has j
 | `GET /addresses/:address/history` † | marketer | Lists its rows from accepted and replaced batches, `limit` batches at a time |
 
 † These take `limit` (up to 1,000), and `from`, which is the last page's `next`. Go on until there's
-no `next`, even after an empty page. A write that's repeated with the same `Idempotency-Key` header
-is done once.
+no `next`, even after an empty page. An empty `from` means the first page, and one that can't be read
+as a `next` gets 400 for the field `from`. A write that's repeated with the same `Idempotency-Key`
+header is done once.
 
 ## How sure it is
 
@@ -272,7 +273,8 @@ keep the rules about routes.
 - That midnight stands for its day, that any other time with seconds and an offset means what it always
   did, and that batches saved by an earlier version keep their answers.
 - That a fair request succeeds, and that an upload's 201 means it's saved.
-- That each page starts where the last one ended, and that an audience's CSV has every page.
+- That each page starts where the last one ended, that an audience's CSV has every page, and that the
+  list of batches and a history refuse a bad `from`.
 - The JSON and CSV that are sent, with their evidence and reasons. That includes a batch's own rows,
   and that an address's history lists all of its rows and marks those that were taken back.
 - That someone gets just the role that an admin chose, who may read, and that someone with no role

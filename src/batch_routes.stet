@@ -8,6 +8,7 @@ import server/sheets
 import server/verbs { Verbs }
 import ./access { Marketer }
 import ./batches { Batch, Correction, Reason, Source, Stage }
+import ./cursors
 import ./lists
 import ./replies { BatchReply, PageSize }
 import ./state { database, signature, State }
@@ -100,7 +101,7 @@ data BatchList is Json { batches: List<BatchReply>, next: Text? }
 
 fn list(_: Marketer, request: Request, wanted: Wanted) -> BatchList {
   database.read(request, state => {
-    page = state.batches.all().reversed().page(wanted.from, wanted.limit, (id, batch) => {
+    page = cursors.page(state.batches.all().reversed(), wanted.from, wanted.limit, (id, batch) => {
       if wanted.status is some(stage) and batch.stage != stage { return none }
       some(replies.batch(id, batch))
     })

@@ -1,14 +1,37 @@
-// A place in a list of addresses. It's only good at its revision, so that one export or preview
-// never mixes two histories. An export could otherwise keep someone whose opt-out was accepted
-// halfway through, and a reviewer could accept a change that no page showed.
+// Reads and makes the cursors that lists are paged by, which are a page's `next` and `from`.
 import codec
 import error
 import server/http
+import server/store
 import ./replies { PageSize }
 import ./state { State }
 
 pub data Paging is http.Query { from: Text? = none, limit: PageSize = 100 }
 
+const not_a_next: Literal = "must be an earlier page's next"
+
+// Returns a page of a table's rows. A row that `to_item` gives an item for must never be removed.
+pub fn page<K: store.SavedKey + Equal, V: Copy + Owned, Item: Owned>(
+  rows: store.Iter<K, V>,
+  from: Str,
+  limit: Int,
+  to_item: fn(K, V) -> Item?,
+) -> store.Page<Item> {
+  // The store starts again at a cursor that it can't read. One that it can is past the first row.
+  if from != "" and first_key(rows, from) == first_key(rows, "") {
+    _ = error.check_field<Text>("from", none, not_a_next)
+  }
+
+  rows.page(from, limit, to_item)
+}
+
+fn first_key<K: store.SavedKey, V: Copy + Owned>(rows: store.Iter<K, V>, from: Str) -> List<K> {
+  rows.page(from, 1, (key, _) => some(key)).items
+}
+
+// A place in a list of addresses. It's only good at its revision, so that one export or preview
+// never mixes two histories. An export could otherwise keep someone whose opt-out was accepted
+// halfway through, and a reviewer could accept a change that no page showed.
 data Cursor { revision: Int, after: Text }
 
 // Returns a page's `next`, given the last address that the page covers.
@@ -35,7 +58,7 @@ pub fn resume(state: State, from: Str?) -> Text? {
   }
 
   encoded = try from
-  cursor = error.check_field("from", decode(encoded), "must be an earlier page's next")
+  cursor = error.check_field("from", decode(encoded), not_a_next)
   state.check_revision(cursor.revision)
   cursor.after
 }

@@ -5,6 +5,7 @@ import server/http { Request, WithSlashes }
 import server/verbs { Verbs }
 import ./access { Marketer }
 import ./addresses { Address }
+import ./cursors
 import ./history
 import ./replies { Evidence, Explanation, Paging }
 import ./state { database }
@@ -43,7 +44,8 @@ fn list_history(
 ) -> HistoryPage {
   wanted = normalized(address)
   database.read(request, state => {
-    page = state.entries.all().under(wanted).page(paging.from, paging.limit, ((_, id), entry) => {
+    entries = state.entries.all().under(wanted)
+    page = cursors.page(entries, paging.from, paging.limit, ((_, id), entry) => {
       if not state.was_accepted(id) { return none }
       some(entry.statements.map(statement => replies.evidence(state, statement)))
     })

@@ -406,6 +406,7 @@ test "a from that isn't a page's next is refused, and an empty one is the first 
   path = each("/batches", a_history)
   with_three_batches((mia, _) => {
     for from in ["2", "garbage"] { expect is_bad_from(mia.get("{path}?from={from}")) }
+    expect mia.get("{path}?from=2").body == mia.get("/audiences/news?from=2").body
     expect mia.get("{path}?from=").body == mia.get(path).body
   })
 }
@@ -432,8 +433,15 @@ test "no list starts again for a from that it didn't give" (drawn: Text) with sc
     for path in by_batch {
       next = mia.get("{path}?limit=1").text_at("next")
       for from in [next[1..], next[..next.size - 1], "{next}{drawn}", drawn] {
-        if from == "" or from == next { continue }
-        expect is_bad_from(mia.get("{path}?from={from.percent_encode()}"))
+        if from == "" { continue }
+        reply = mia.get("{path}?from={from.percent_encode()}")
+
+        // The store can still read a next that has picked up line breaks.
+        if from.replace("\r", "").replace("\n", "") == next {
+          expect reply.body == mia.get("{path}?from={next}").body
+        } else {
+          expect is_bad_from(reply)
+        }
       }
     }
   })
@@ -1651,6 +1659,10 @@ fn set_up_team(name: Str) -> Customer {
   _ = rex.post("/batches/{upload(mia, rows, query).text_at("id")}/reject", "")
   _ = mia.post("/batches/{upload(mia, rows, query).text_at("id")}/withdraw", "")
   pending = upload(mia, "{name}@x.org,opt_out,all,2025", query).text_at("id")
+  for path in ["/batches", "/addresses/{name}@x.org/history"] {
+    expect rex.get("{path}?from={rex.get("{path}?limit=1").text_at("next")}").status() == 200
+  }
+
   for path in [
     "batches/{pending}/csv",
     "batches/{pending}/preview/{topic}",
