@@ -159,6 +159,12 @@ it has one of each, since that's how two rows look when they've run together.
 
 A list with a bad row gets 422 with up to 100 `problems` and their lines, and none of it is saved.
 
+These get no warning:
+- Other spellings of an address, such as one with a curly apostrophe, are other people.
+- `EST` has no summer time, so name a place, such as `America/New_York`.
+- `10:00-11:00` is a time with an offset, and not a range.
+- A correction that has lost its line breaks may be read as a header alone, so check its counts.
+
 ## Routes
 
 Each role includes those before it: marketer, reviewer, admin. Someone who has just joined has none.
@@ -267,7 +273,7 @@ keep the rules about routes.
 
 **Only tested:**
 - Reading CSV, addresses, dates and times, including time zones, changes of the clocks and
-  placeholders.
+  placeholders. That includes the spellings of `i`, and that no stray quote makes a row vanish.
 - That an upload is read in the `zone` that it names, that a correction is tied to the batch that its
   `replaces` names, and which corrections are refused.
 - That midnight stands for its day, that any other time with seconds and an offset means what it always

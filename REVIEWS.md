@@ -1,5 +1,8 @@
 # Reviews
 
+The owner has settled every question below. The bug with `İ` is fixed, and questions 1, 3 and 6 became
+rules in README.md. All else stays as it was, including that a time that the clocks skipped is taken.
+
 ## 2027-01-07, at 34d5661
 
 **No bug found.** All of this was run against the built server.
