@@ -62,6 +62,7 @@
 - Addresses are compared without case or surrounding spaces. Dots and +tags make a different address.
   They're exported with their case folded, which also turns a final ς into σ.
   A dotted `i` keeps any other accent, so `İ` with a dot below is `ị`.
+  One that's written in over 1,024 bytes is refused, however short it would become.
   A domain outside ASCII has to be written in its xn-- form.
 - A time other than midnight is as exact as its last digit, so 10:00:00.5 isn't certainly later than
   10:00:00, nor is 10:00:59 than 10:00. A leap second is refused.

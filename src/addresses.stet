@@ -30,18 +30,21 @@ pub fn with_plain_i(address: Str) -> Text {
   (name, _) = address.cut('@')
 
   // NFD writes İ as an I and a dot.
-  var plain = ""
+  var plain = "", is_after_i = false
   for at, part in unicode.nfd(name).replace("I", "i").split_text(dot_above) {
-    if at > 0 and not would_dot_an_i(plain) { plain.add(dot_above) }
+    if at > 0 and not is_after_i { plain.add(dot_above) }
     plain.add(part)
+    is_after_i = match part.cut_last('i').1 {
+      some(rest) => goes_before_a_dot(rest)
+      none => is_after_i and goes_before_a_dot(part)
+    }
   }
 
   unicode.nfc(plain) + address[name.size..]
 }
 
-// Returns whether a dot after this text would be right above an i. NFD may have moved it past some
-// marks, such as those that go below.
-fn would_dot_an_i(text: Str) -> Bool {
-  between = text.cut_last('i').1 else return false
-  unicode.nfd("{dot_above}{between}") == "{between}{dot_above}"
+// Returns whether NFD would put all of this between a letter and the dot that's right above it, as
+// it does a mark that goes below.
+fn goes_before_a_dot(marks: Str) -> Bool {
+  marks == "" or unicode.nfd("{dot_above}{marks}") == "{marks}{dot_above}"
 }

@@ -49,12 +49,23 @@ test "however an i is spelled, and whatever is around it, it's the same address"
   after: Text,
 ) {
   for accent in accents {
-    plain = normalize("{before}i{accent}{after}@x.org")
-    for i in spellings_of_i {
-      written = "{before}{i}{accent}{after}@x.org"
-      expect normalize(written) == plain and normalize(unicode.nfc(written)) == plain
+    typed = spellings_of_i.map(i => "{before}{i}{accent}{after}@x.org")
+    var readings = Set<Text>()
+    for written in typed + typed.map(it => unicode.nfc(it)) {
+      if unicode.trim(written).size > 1_024 {
+        expect normalize(written) is none
+      } else {
+        readings.add(normalize(written) else "refused")
+      }
     }
+
+    expect readings.size <= 1
   }
+}
+
+test "what's written in over 1,024 bytes is refused, however short it would become" {
+  rest = "{"\u{307}".repeat(508)}a@x.org"
+  expect normalize("i{rest}") == "ia@x.org" and normalize("İ{rest}") is none
 }
 
 test "other letters keep their dots, and a dotless i gains none" {

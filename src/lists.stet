@@ -67,7 +67,7 @@ fn check_quotes(reader: csv.Reader, topics: Set<Text>, own_rows: Int) {
   }
 
   // With one in the header, or more than two, a hidden row's action may be in another cell.
-  if count_possible_rows(reader.row, topics) > own_rows {
+  if could_be_rows(reader.row, topics, own_rows + 1) {
     fail Problem {
       line: reader.line,
       message: "two rows must not run together, so look for a stray quote",
@@ -82,20 +82,23 @@ fn names_an_action(cell: Str) -> Bool {
   Action.all.any(action => lower.contains(action.name))
 }
 
-// Returns how many rows these cells have an address, an action and a topic for, if they're read as
-// though they had no quotes.
-fn count_possible_rows(cells: [Text], topics: Set<Text>) -> Int {
-  var address_count = 0, action_count = 0, topic_count = 0
-  for cell in cells {
-    unquoted = cell.lower_ascii().replace(`"`, "").replace("\n", ",")
-    for part in unquoted.split(',') {
-      if part.has('@') and addresses.normalize(part) is not none { address_count += 1 }
-      if Action.from_name(part.trim()) is not none { action_count += 1 }
-      if topics.has(part.trim()) { topic_count += 1 }
-    }
+// Returns whether these cells, read as though they had no quotes, have an action, a topic and an
+// address for each of this many rows.
+fn could_be_rows(cells: [Text], topics: Set<Text>, count: Int) -> Bool {
+  unquoted = cells.join(",").lower_ascii().replace(`"`, "").replace("\n", ",")
+  has_parts(unquoted, count, part => Action.from_name(part) is not none)
+    and has_parts(unquoted, count, part => topics.has(part))
+    and has_parts(unquoted, count, part => part.has('@') and addresses.normalize(part) is not none)
+}
+
+fn has_parts(text: Str, count: Int, is_wanted: fn(Str) -> Bool) -> Bool {
+  var found = 0
+  for part in text.split(',') {
+    if is_wanted(part.trim()) { found += 1 }
+    if found == count { return true }
   }
 
-  min(address_count, min(action_count, topic_count))
+  false
 }
 
 fn parse_header(reader: csv.Reader, topics: Set<Text>) -> Columns {
