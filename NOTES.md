@@ -75,6 +75,7 @@
   With no zone, it's in the future only if it hasn't begun at UTC+14:00.
 - A `zone` that isn't a zone's name gets 400, even if it's empty or `unknown`. A misspelled parameter,
   such as `&timezone=`, is ignored, so that upload names no zone.
+- A file that can't be read as CSV, as with an odd number of ditto marks, gets just that one problem.
 - A list is checked and its dates are read once, as it's uploaded. A saved batch keeps its rows, its
   zone and its answers, even if that list would now be refused or read another way. But an address that
   was saved with a dotted `i` is shown with a plain one, in its batch's CSV too.

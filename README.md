@@ -227,8 +227,10 @@ header is done once.
   theirs.
 
 **Proved of upgrading:** respelling a batch leaves each of its rows under its address's plain spelling,
-and otherwise as it was. It adds no row, changes no other batch's, and raises the `revision`. No route
-can do it. What the plain spelling is, and finding the batches that need it, are only tested.
+and otherwise as it was. It makes up no row, changes no other batch's, and raises the `revision`. What
+the plain spelling is, finding the batches that need it, and keeping rows once each and in order are
+only tested. It's the one change that's let off the rules below about rows, and the compiler checks that
+only the module that starts the server calls it.
 
 **Proved of audiences:**
 - A page covers a range of addresses. It has everyone in that range who's reachable, once each, and
@@ -259,7 +261,8 @@ can do it. What the plain spelling is, and finding the batches that need it, are
   batch is rejected or withdrawn.
 - A batch is replaced just when a correction of it is accepted, in the same write. That happens only
   to an accepted batch, at most once, and is never undone.
-- A new correction that counts any rows names a zone, if the batch that it replaces did.
+- A new correction names a zone if the batch that it replaces did, unless it shows 0 sign-ups and
+  0 opt-outs.
 - A batch that was ever accepted keeps its rows, and its record of who accepted it and when. The
   accounts that it records are proved right, but the names and times shown for them aren't.
 

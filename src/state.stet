@@ -354,7 +354,7 @@ pub State is saved_state.Stored {
       tx.keeps_rule("a batch starts out pending, in its uploader's name", starts_pending)
     proved require kept_starts_pending
 
-    // Its opt-outs would last longer than the batch's did, and could never be taken back.
+    // With no zone, its opt-outs would outlast the batch's, and could never be taken back.
     keeps_a_zone = after.batches.all_changes(before.batches, (_, earlier, later) => {
       batch = later else return true
       correction = batch.correction else return true
@@ -434,8 +434,7 @@ pub State is saved_state.Stored {
     )
     proved require kept_turned_down_fairly
 
-    // The rest would refuse to move a row, so `respell` has claims of its own. No route can call
-    // it.
+    // The rest would refuse to move a row. `respell` has claims instead, and no route can call it.
     if after.respellings != before.respellings { return }
 
     rows_are_fixed = after.entries.all_changes(before.entries, ((_, id), earlier, later) => {
