@@ -1,47 +1,30 @@
 # Notes
 
-## Open questions about the spec
-
-1. **May a row that spans lines be refused for holding all the parts of a second row?** Refusing a cell
-   with both a line break and an action isn't enough for rule 18. The header
-   `address,note,action,topic,when,"` swallows the row `d@x.org,",opt_out,news,2024,` with no such
-   cell, and four ditto marks can join two rows in the same way. So we also refuse what README.md
-   describes. An honest row is caught only if it spans lines, and its ignored cells have an address,
-   an action and a topic, each standing alone. Removing one of those columns mends it.
-2. **Should a batch from when UTC was the default need a zone in its correction?** Those were saved with
-   the zone `UTC` whether or not they named it, so we can't tell. Their rows were read in UTC, and
-   leaving that out would do the same harm, so such a correction gets `zone_needed`.
-
 ## Rules that must always hold
 
 1. Nobody is in an audience without a sign-up that covers its topic.
-2. An opt-out stands unless a sign-up covering that topic is certainly later.
-3. Leaving a broad topic also stops every topic beneath it.
-4. Importing the same lists in any order gives the same audience.
-5. A batch counts only once a reviewer other than its uploader accepts it, and accepting it does just
-   what its preview showed.
-6. Every exported address comes with its evidence, and accepted evidence is never changed or lost.
-7. Only people who were given a role can see or change anything.
-8. An audience has everyone who may be contacted, once each, and its `except` lists hide no opt-out
-   that still stands.
-9. Only a reviewer other than its uploader rejects a batch, and only its uploader withdraws it.
-10. Whoever is reachable when a new upload names no zone would be reachable whichever zone it had
-    named.
-11. There's always an admin left, even if two demote each other at once.
-12. After any corrections, each audience has just the people that it would have if the replaced
-    batches had never held their sign-ups.
-13. No correction takes back an opt-out, and one with no sign-ups makes nobody reachable.
-14. Every row that was ever accepted stays in its address's history, with who accepted it and when.
-15. A batch is replaced just when a correction of it is accepted. That happens at most once, and is
+2. An opt-out stands unless a sign-up covering that topic is certainly later, and leaving a broad topic
+   also stops every topic beneath it.
+3. Importing the same lists in any order gives the same audience.
+4. An audience has everyone who may be contacted, once each and with their evidence. Its `except` lists
+   hide no opt-out that still stands.
+5. Only a reviewer other than its uploader accepts or rejects a batch, and only its uploader withdraws
+   it. It counts only once it's accepted, and accepting it does just what its preview showed.
+6. Accepted evidence is never changed or lost. Each row stays in its address's history, with its `when`
+   as it was written, and with who accepted it and when. A later version keeps every saved batch's rows
+   and answers, apart from merging the spellings in rule 7.
+7. An opt-out meets its owner's sign-ups whether an `i` was written plain, as `İ` or with U+0307, and
+   whenever each was saved.
+8. A stray quote never makes a good row vanish from a list that's taken.
+9. Whoever is reachable when a new upload names no zone would be reachable whichever zone it had named.
+10. A correction takes back only sign-ups, and never an opt-out. Each audience then has just the people
+    that it would have if the replaced batches had never held their sign-ups, so a correction with no
+    sign-ups makes nobody reachable.
+11. A batch is replaced just when a correction of it is accepted. That happens at most once, and is
     never undone.
-16. A new form of `when` never changes a saved batch's answers, or what an older form means. The one
-    exception is midnight, which in a new upload stands for its whole day.
-17. Evidence, histories and a batch's CSV give each `when` as it was written.
-18. A stray quote never makes a good row vanish from a list that's taken.
-19. An opt-out meets its owner's sign-ups whether an `i` was written plain, as `İ` or with U+0307, and
-    whenever each was saved.
-20. Apart from that merging, saved batches keep every row and answer.
-21. A new correction that has rows names a zone, if the batch that it replaces did.
+12. A new correction that has rows names a zone, if the batch that it replaces did.
+13. Only people who were given a role can see or change anything. There's always an admin left to give
+    one, even if two demote each other at once.
 
 ## Other rules
 
@@ -57,6 +40,7 @@
   (404 or 409), then its uploader's limit of 100 (409), and last whether it needs a zone (409).
 - Only the batch that a correction replaces decides whether it needs a zone, and not any that that one
   replaced. One that an earlier version left pending with no zone can still be accepted.
+- A batch from when UTC was the default counts as having named `UTC`, so its correction needs a zone.
 - A correction that another has beaten stays `pending` until it's rejected or withdrawn, and counts
   toward its uploader's 100. Its opt-outs never count, so upload them again.
 - Addresses are compared without case or surrounding spaces. Dots and +tags make a different address.
