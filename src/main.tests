@@ -1,6 +1,6 @@
 // These tests run the real server on a simulated network, disk and clock.
 import csv
-import json
+import json { Json }
 import random
 import tasks
 import time
@@ -13,6 +13,11 @@ import ./model { Ledger, Said, Subject }
 
 fn with_server(scene: fn()) {
   scenarios.run(main, settings: ["ADMIN_NAME=ada", "ADMIN_PASSWORD=ada long password"], scene)
+}
+
+fn restart() {
+  kill()
+  start([])
 }
 
 fn enter(path: Str, name: Str) -> TestClient {
@@ -45,8 +50,7 @@ test "topics form a tree, which survives a crash" with scenarios {
     for topic in ["all", "news"] { expect add_topic(ada, topic).text_at("error") == "exists" }
     expect add_topic(ada, "News").status() == 400
 
-    kill()
-    start([])
+    restart()
     expect ada.get("/topics").json_at("topics") == `["all","news","news.sport"]`
   })
 }
@@ -152,11 +156,7 @@ test "whatever fails as two admins demote each other, an admin is left" with sce
 }
 
 // Runs a scene with a marketer, a reviewer and a few topics.
-fn with_team(scene: fn(TestClient, TestClient)) {
-  with_team_for(["news", "news.sport", "offers"], scene)
-}
-
-fn with_team_for(topics: [Str], scene: fn(TestClient, TestClient)) {
+fn with_team(topics: [Str] = ["news", "news.sport", "offers"], scene: fn(TestClient, TestClient)) {
   with_server(() => {
     (mia, rex) = (hire("mia", "marketer"), hire("rex", "reviewer"))
     for topic in topics { expect add_topic(rex, topic).status() == 201 }
@@ -166,8 +166,13 @@ fn with_team_for(topics: [Str], scene: fn(TestClient, TestClient)) {
 
 const in_utc = "source=shop&zone=UTC"
 
+fn upload_file(client: TestClient, file: Str, query: Str = "source=shop") -> Reply {
+  client.post("/batches?{query}", file, :text)
+}
+
+// Uploads these rows under the usual header.
 fn upload(client: TestClient, rows: Str, query: Str = "source=shop") -> Reply {
-  client.post("/batches?{query}", "address,action,topic,when\n{rows}", :text)
+  upload_file(client, "address,action,topic,when\n{rows}", query)
 }
 
 test "an uploaded batch waits for review" with scenarios {
@@ -239,8 +244,8 @@ test "a list whose ditto marks hide a row is refused" with scenarios {
     (`action,topic,when,"`, `d@x.org,opt_out,news,2023,"`, "e@x.org,sign_up,news,2024,", 1),
   )
 
-  with_team_for(["news"], (mia, _) => {
-    refusal = mia.post("/batches?source=shop", "address,{header}\n{first}\n{second}\n", :text)
+  with_team(topics: ["news"], (mia, _) => {
+    refusal = upload_file(mia, "address,{header}\n{first}\n{second}\n")
     expect problem_lines(refusal) == [line]
     expect refusal.text_at("problems.0.message").contains("look for a stray quote")
     expect mia.get("/batches").int_at("batches.size") == 0
@@ -255,8 +260,8 @@ test "an ignored cell may span lines, or name an action" with scenarios {
     j@x.org,sign_up,news,2023,asked how to opt_out
     """
 
-  with_team_for(["news"], (mia, rex) => {
-    batch = mia.post("/batches?source=shop", file, :text)
+  with_team(topics: ["news"], (mia, rex) => {
+    batch = upload_file(mia, file)
     expect batch.status() == 201 and batch.int_at("sign_ups") == 2
     expect accept(rex, batch.text_at("id")).status() == 200
     expect audience(mia, "news") == "h@x.org j@x.org"
@@ -322,8 +327,8 @@ test "a withdrawal that overlaps the loss of a role is done or refused" with sce
     }))
 
     expect replies[0].status() == 204
-    outcome = (replies[1].status(), rex.get("/batches/{id}").text_at("status"))
-    expect outcome is (200, "withdrawn") | (403, "pending")
+    ended = (replies[1].status(), rex.get("/batches/{id}").text_at("status"))
+    expect ended is (200, "withdrawn") | (403, "pending")
   })
 }
 
@@ -392,7 +397,7 @@ test "an address's standing is explained for each topic, from accepted batches a
 
 // Runs a scene in which three accepted batches each have a row for a@x.org, and gives it their ids.
 fn with_three_batches(scene: fn(TestClient, [Text])) {
-  with_team_for(["news"], (mia, rex) => {
+  with_team(topics: ["news"], (mia, rex) => {
     scene(mia, List.filled_by(3, _ => import_rows(mia, rex, "a@x.org,sign_up,news,")))
   })
 }
@@ -851,7 +856,7 @@ fn batch_rows(client: TestClient, id: Str) -> List<Text> {
 }
 
 test "a batch downloads in the order of its lines, and can be uploaded again" with scenarios {
-  with_events((mia, rex) => {
+  with_team(topics: ["events", "news"], (mia, rex) => {
     rows = "Zoe@X.org,sign_up,news,2024-03\n+al@x.org,opt_out,all,\nzoe@x.org,opt_out,events,2023"
     id = upload(mia, rows, in_utc).text_at("id")
     expect batch_rows(mia, id) == [
@@ -863,7 +868,7 @@ test "a batch downloads in the order of its lines, and can be uploaded again" wi
     expect enter("/join", "sam").get("/batches/{id}/csv").status() == 403
 
     file = mia.get("/batches/{id}/csv").body.replace("<", "").replace(">", "")
-    again = mia.post("/batches?{in_utc}", file, :text)
+    again = upload_file(mia, file, in_utc)
     expect again.int_at("sign_ups") == 1 and again.int_at("opt_outs") == 2
     expect accept(rex, again.text_at("id")).status() == 200
     expect batch_rows(rex, again.text_at("id")) == batch_rows(rex, id)
@@ -893,21 +898,10 @@ test "a batch's download that overlaps its rejection is whole or refused" with s
   })
 }
 
-// In the tests of corrections, `a` stands for a@x.org, a space ends a row, and dates are in UTC.
-fn in_full(rows: Str) -> Text {
-  rows.words().map(row => "{row[..1]}@x.org{row[1..]}").join("\n")
-}
-
-fn with_events(scene: fn(TestClient, TestClient)) {
-  with_team_for(["events", "news", "news.sport"], scene)
-}
-
-fn import_short(mia: TestClient, rex: TestClient, rows: Str) -> Text {
-  import_rows(mia, rex, in_full(rows), in_utc)
-}
+const three_topics: [Str] = ["events", "news", "news.sport"]
 
 fn correct(client: TestClient, id: Str, rows: Str) -> Reply {
-  upload(client, in_full(rows), "source=fair&zone=UTC&replaces={id}&reason=slip")
+  upload(client, rows, "source=fair&zone=UTC&replaces={id}&reason=slip")
 }
 
 // Returns each topic in a preview, with how many would become reachable and unreachable.
@@ -923,12 +917,22 @@ fn batch_ids(client: TestClient, status: Str) -> List<Text> {
   List.filled_by(page.int_at("batches.size"), i => page.text_at("batches.{i}.id"))
 }
 
-// Returns the batch of each row in an address's history, and the one that took it back.
-fn history_of(client: TestClient, address: Str) -> List<Text> {
-  json.parse(client.get("/addresses/{address}/history").body).at("history").items().map(row => {
-    "{row.at("batch").text()} {row.at("taken_back_by").opt_text() else "counts"}"
-  })
+data HistoryRow is Json {
+  batch: Text,
+  line: Int,
+  when: Text,
+  accepted_by: Text,
+  accepted_at: Text,
+  taken_back_by: Text?,
 }
+
+fn history(client: TestClient, address: Str) -> List<HistoryRow> {
+  page = client.get("/addresses/{address.percent_encode()}/history")
+  json.decode<List<HistoryRow>>(page.json_at("history"))
+}
+
+// Returns a row's batch, and then "counts" or the batch that took it back.
+fn outcome(row: HistoryRow) -> Text { "{row.batch} {row.taken_back_by else "counts"}" }
 
 fn is_not_replaceable(reply: Reply) -> Bool {
   reply.status() == 409 and reply.text_at("error") == "not_replaceable"
@@ -936,12 +940,12 @@ fn is_not_replaceable(reply: Reply) -> Bool {
 
 test "a correction takes back a batch's sign-ups, and puts its own in their place" with scenarios {
   restarts = each(false, true)
-  with_events((mia, rex) => {
-    a = import_short(mia, rex, "a,sign_up,all,2024-05 b,sign_up,all,2024-05")
-    b = import_short(mia, rex, "b,sign_up,news,2023")
+  with_team(topics: three_topics, (mia, rex) => {
+    a = import_rows(mia, rex, "a@x.org,sign_up,all,2024-05\nb@x.org,sign_up,all,2024-05", in_utc)
+    b = import_rows(mia, rex, "b@x.org,sign_up,news,2023", in_utc)
     as_accepted = mia.get("/batches/{a}").body
 
-    uploaded = correct(mia, a, "a,sign_up,events,2024-05 c,sign_up,events,2024-05")
+    uploaded = correct(mia, a, "a@x.org,sign_up,events,2024-05\nc@x.org,sign_up,events,2024-05")
     c = uploaded.text_at("id")
     expect uploaded.text_at("status") == "pending" and uploaded.text_at("source") == "fair"
     expect uploaded.text_at("replaces") == a and uploaded.text_at("reason") == "slip"
@@ -958,10 +962,7 @@ test "a correction takes back a batch's sign-ups, and puts its own in their plac
 
     seen = revision(rex)
     expect accept_at(rex, c, seen).status() == 200 and revision(rex) == seen + 1
-    if restarts {
-      kill()
-      start([])
-    }
+    if restarts { restart() }
 
     expect audience(mia, "all") == ""
     expect audience(mia, "events") == "a@x.org c@x.org" and audience(mia, "news") == "b@x.org"
@@ -975,15 +976,15 @@ test "a correction takes back a batch's sign-ups, and puts its own in their plac
       == as_accepted.replace(`"accepted"`, `"replaced"`).replace("}", ",\"replaced_by\":\"{c}\"}")
     expect batch_ids(mia, "accepted") == [c, b] and batch_ids(mia, "replaced") == [a]
     expect mia.get("/addresses/b@x.org").text_at("topics.events.status") == "no_consent"
-    expect history_of(mia, "b@x.org") == ["{a} {c}", "{b} counts"]
+    expect history(mia, "b@x.org").map(outcome) == ["{a} {c}", "{b} counts"]
     expect batch_rows(mia, a) == ["a@x.org,sign_up,all,2024-05,2", "b@x.org,sign_up,all,2024-05,3"]
   })
 }
 
 test "a replaced batch's opt-outs go on counting" with scenarios {
-  with_events((mia, rex) => {
-    a = import_short(mia, rex, "d,opt_out,news,2024-03 e,opt_out,news,2024-03")
-    c = correct(rex, a, "d,sign_up,news,2024-03 e,sign_up,news,2024-04").text_at("id")
+  with_team(topics: three_topics, (mia, rex) => {
+    a = import_rows(mia, rex, "d@x.org,opt_out,news,2024-03\ne@x.org,opt_out,news,2024-03", in_utc)
+    c = correct(rex, a, "d@x.org,sign_up,news,2024-03\ne@x.org,sign_up,news,2024-04").text_at("id")
     expect accept(rex, c).status() == 403 and accept(admin(), c).status() == 200
 
     expect audience(mia, "news") == "e@x.org"
@@ -991,25 +992,31 @@ test "a replaced batch's opt-outs go on counting" with scenarios {
     expect news.text_at("audience.0.overridden_opt_out.batch") == a
     expect news.text_at("audience.0.overridden_opt_out.accepted_by") == "rex"
     expect mia.get("/addresses/d@x.org").text_at("topics.news.status") == "opted_out"
-    expect history_of(mia, "d@x.org") == ["{a} counts", "{c} counts"]
+    expect history(mia, "d@x.org").map(outcome) == ["{a} counts", "{c} counts"]
   })
 }
 
 test "a batch's uploader may accept its correction, and a repeated opt-out keeps its evidence"
     with scenarios {
-  with_events((mia, rex) => {
-    a = import_short(rex, admin(), "d,opt_out,news,2024-03")
+  with_team(topics: three_topics, (mia, rex) => {
+    a = import_rows(rex, admin(), "d@x.org,opt_out,news,2024-03", in_utc)
     standing = mia.get("/addresses/d@x.org").json_at("topics")
-    expect accept(rex, correct(mia, a, "d,opt_out,news,2024-03").text_at("id")).status() == 200
+    expect accept(rex, correct(mia, a, "d@x.org,opt_out,news,2024-03").text_at("id")).status()
+      == 200
     expect mia.get("/addresses/d@x.org").json_at("topics") == standing
   })
 }
 
 test "a correction may be a header alone, and opt-outs that were overridden stand again"
     with scenarios {
-  with_events((mia, rex) => {
-    a = import_short(mia, rex, "f,sign_up,news,2024 g,sign_up,news.sport,2024")
-    _ = import_short(mia, rex, "f,opt_out,news,2023 g,sign_up,news,2022 g,opt_out,news.sport,2023")
+  with_team(topics: three_topics, (mia, rex) => {
+    a = import_rows(mia, rex, "f@x.org,sign_up,news,2024\ng@x.org,sign_up,news.sport,2024", in_utc)
+    _ = import_rows(
+      mia,
+      rex,
+      "f@x.org,opt_out,news,2023\ng@x.org,sign_up,news,2022\ng@x.org,opt_out,news.sport,2023",
+      in_utc,
+    )
     c = correct(mia, a, "").text_at("id")
     expect previewed(rex, c) == ["news 0 1", "news.sport 0 2"] and batch_rows(rex, c) == []
 
@@ -1022,10 +1029,10 @@ test "a correction may be a header alone, and opt-outs that were overridden stan
 
 test "only one correction of a batch is accepted, and it can be corrected in turn" with scenarios {
   is_withdrawn = each(true, false)
-  with_events((mia, rex) => {
-    a = import_short(mia, rex, "h,sign_up,news,")
-    c = correct(mia, a, "i,sign_up,news,").text_at("id")
-    d = correct(mia, a, "j,sign_up,news,").text_at("id")
+  with_team(topics: three_topics, (mia, rex) => {
+    a = import_rows(mia, rex, "h@x.org,sign_up,news,", in_utc)
+    c = correct(mia, a, "i@x.org,sign_up,news,").text_at("id")
+    d = correct(mia, a, "j@x.org,sign_up,news,").text_at("id")
     seen = revision(rex)
     expect accept(rex, c).status() == 200 and audience(mia, "news") == "i@x.org"
 
@@ -1041,12 +1048,13 @@ test "only one correction of a batch is accepted, and it can be corrected in tur
 
     e = correct(mia, c, "").text_at("id")
     expect accept(rex, e).status() == 200 and audience(mia, "news") == ""
-    expect history_of(mia, "h@x.org") == ["{a} {c}"] and history_of(mia, "i@x.org") == ["{c} {e}"]
+    expect history(mia, "h@x.org").map(outcome) == ["{a} {c}"]
+      and history(mia, "i@x.org").map(outcome) == ["{c} {e}"]
   })
 }
 
 test "a bad correction saves nothing" with scenarios {
-  with_events((mia, rex) => {
+  with_team(topics: three_topics, (mia, rex) => {
     row = "a@x.org,sign_up,news,"
     (a, p) = (import_rows(mia, rex, row), upload(mia, row).text_at("id"))
     for query in [
@@ -1065,9 +1073,9 @@ test "a bad correction saves nothing" with scenarios {
     }
 
     for id in ["nothing", "x".repeat(10_000)] { expect correct(mia, id, "").status() == 404 }
-    expect is_not_replaceable(correct(mia, p, "a,sign_up,news,"))
-    expect correct(mia, a, "a,sign_up,nwes,").status() == 422
-    expect mia.post("/batches?{in_utc}&replaces={a}&reason=slip", "", :text).status() == 422
+    expect is_not_replaceable(correct(mia, p, "a@x.org,sign_up,news,"))
+    expect correct(mia, a, "a@x.org,sign_up,nwes,").status() == 422
+    expect upload_file(mia, "", "{in_utc}&replaces={a}&reason=slip").status() == 422
     expect upload(mia, "").status() == 422
     expect mia.get("/batches").int_at("batches.size") == 2
 
@@ -1078,9 +1086,9 @@ test "a bad correction saves nothing" with scenarios {
 }
 
 test "of two corrections that are accepted at once, just one is" with scenarios {
-  with_events((mia, rex) => {
-    (a, names) = (import_short(mia, rex, "h,sign_up,news,"), ["i", "j"])
-    ids = names.map(name => correct(mia, a, "{name},sign_up,news,").text_at("id"))
+  with_team(topics: three_topics, (mia, rex) => {
+    (a, names) = (import_rows(mia, rex, "h@x.org,sign_up,news,", in_utc), ["i", "j"])
+    ids = names.map(name => correct(mia, a, "{name}@x.org,sign_up,news,").text_at("id"))
     (reviewers, seen) = ([rex, admin()], revision(rex))
     replies = simulate(only: [], () => tasks.map_index(3, i => {
       if i < 2 { accept_at(reviewers[i], ids[i], seen) } else { correct(mia, a, "") }
@@ -1096,10 +1104,10 @@ test "of two corrections that are accepted at once, just one is" with scenarios 
 }
 
 test "whatever fails, a correction is saved once, and is accepted in one step" with scenarios {
-  with_events((mia, rex) => {
-    a = import_short(mia, rex, "h,sign_up,news, j,opt_out,news,")
+  with_team(topics: three_topics, (mia, rex) => {
+    a = import_rows(mia, rex, "h@x.org,sign_up,news,\nj@x.org,opt_out,news,", in_utc)
     (uploader, seen) = (mia.with_header("idempotency-key", "k"), revision(rex))
-    rows = "i,sign_up,news, j,sign_up,news,"
+    rows = "i@x.org,sign_up,news,\nj@x.org,sign_up,news,"
     was_acknowledged = simulate(() => {
       uploaded = correct(uploader, a, rows)
       uploaded.end is :status(201)
@@ -1127,7 +1135,7 @@ test "times on the local clock are weighed, shown as written, and can be correct
     b@x.org,opt_out,news,2024-03-05 15:30
     """
 
-  with_team_for(["news"], (mia, rex) => {
+  with_team(topics: ["news"], (mia, rex) => {
     id = upload(mia, rows, in_berlin).text_at("id")
     expect previewed(rex, id) == ["news 1 0"]
     expect accept(rex, id).status() == 200 and audience(mia, "news") == "a@x.org"
@@ -1136,13 +1144,12 @@ test "times on the local clock are weighed, shown as written, and can be correct
     expect page.text_at("audience.0.sign_up.when") == "2024-03-05 10:00:01"
     expect page.text_at("audience.0.sign_up.zone") == "Europe/Berlin"
 
-    kill()
-    start([])
+    restart()
     expect mia.get("/audiences/news").body == page.body
     expect_as_written(mia, id, rows)
 
     file = mia.get("/batches/{id}/csv").body
-    again = mia.post("/batches?{in_berlin}&replaces={id}&reason=slip", file, :text).text_at("id")
+    again = upload_file(mia, file, "{in_berlin}&replaces={id}&reason=slip").text_at("id")
     expect previewed(rex, again) == [] and accept(rex, again).status() == 200
     expect mia.get("/audiences/news").text_at("audience.0.sign_up.batch") == again
   })
@@ -1151,28 +1158,28 @@ test "times on the local clock are weighed, shown as written, and can be correct
 const in_berlin = "source=shop&zone=Europe/Berlin"
 
 test "a correction with rows has to name a zone if its batch did" with scenarios {
-  with_team_for(["news"], (mia, rex) => {
+  with_team(topics: ["news"], (mia, rex) => {
     berlin = import_rows(mia, rex, "a@x.org,opt_out,news,2024-03-05 10:00", in_berlin)
     zoneless = import_rows(mia, rex, "a@x.org,sign_up,news,2024-03-05T15:00+01:00")
     file = mia.get("/batches/{berlin}/csv").body
     query = "source=shop&replaces={berlin}&reason=slip"
 
-    refusal = mia.post("/batches?{query}", file, :text)
+    refusal = upload_file(mia, file, query)
     expect refusal.status() == 409 and refusal.text_at("error") == "zone_needed"
     expect refusal.text_at("message").contains("Europe/Berlin")
-    expect mia.post("/batches?{query}", "{file}b@x.org,opt_out,nwes,,3", :text).status() == 422
+    expect upload_file(mia, "{file}b@x.org,opt_out,nwes,,3", query).status() == 422
     expect mia.get("/batches").int_at("batches.size") == 2
 
-    same = mia.post("/batches?{query}&zone=Europe/Berlin", file, :text)
+    same = upload_file(mia, file, "{query}&zone=Europe/Berlin")
     expect same.status() == 201 and previewed(rex, same.text_at("id")) == []
-    expect mia.post("/batches?{query}&zone=UTC", file, :text).status() == 201
+    expect upload_file(mia, file, "{query}&zone=UTC").status() == 201
     expect upload(mia, "", query).status() == 201
-    expect mia.post("/batches?{query.replace(berlin, zoneless)}", file, :text).status() == 201
+    expect upload_file(mia, file, query.replace(berlin, zoneless)).status() == 201
   })
 }
 
 test "a correction's other refusals come before its missing zone" with scenarios {
-  with_team_for(["news"], (mia, rex) => {
+  with_team(topics: ["news"], (mia, rex) => {
     row = "a@x.org,opt_out,news,"
     id = upload(mia, row, in_berlin).text_at("id")
     query = "source=shop&replaces={id}&reason=slip"
@@ -1190,8 +1197,7 @@ fn expect_as_written(client: TestClient, id: Str, rows: Str) {
   lines = rows.lines()
   expect batch_rows(client, id) == List.filled_by(lines.size, i => "{lines[i]},{i + 2}")
   for cells in csv.rows(rows, ',') {
-    listed = json.parse(client.get("/addresses/{cells[0]}/history").body)
-    expect listed.at("history").items().any(row => row.at("when").text() == cells[3])
+    expect history(client, cells[0]).any(row => row.when == cells[3])
   }
 }
 
@@ -1274,7 +1280,7 @@ test "a day that's written as midnight lasts all day" with scenarios {
     c@x.org,sign_up,news,2024-03-05 09:00
     """
 
-  with_team_for(["news"], (mia, rex) => {
+  with_team(topics: ["news"], (mia, rex) => {
     id = import_rows(mia, rex, rows, in_utc)
     expect audience(mia, "news") == "b@x.org c@x.org"
 
@@ -1298,7 +1304,7 @@ test "midnight's day goes by its own offset, or else by its zone's clocks" with 
     g@x.org,sign_up,news,2024-10-28 00:01
     """
 
-  with_team_for(["news"], (mia, rex) => {
+  with_team(topics: ["news"], (mia, rex) => {
     _ = import_rows(mia, rex, rows, in_berlin)
     expect audience(mia, "news") == "e@x.org g@x.org"
   })
@@ -1381,20 +1387,13 @@ test "a correction removes an old batch's garbled sign-up" with scenarios {
     zoneless = upload(max, "d@x.org,sign_up,news,", "source=shop&replaces={garbled}&reason=slip")
     expect zoneless.text_at("error") == "zone_needed"
 
-    id = correct(max, garbled, "d,sign_up,news,2019-05-01").text_at("id")
+    id = correct(max, garbled, "d@x.org,sign_up,news,2019-05-01").text_at("id")
     expect accept(eve, id).status() == 200
 
-    kill()
-    start([])
+    restart()
     expect audience(eve, "news") == "a@x.org b@x.org c@x.org d@x.org"
-    expect history_of(eve, "jos%EF%BF%BD@x.org") == ["{garbled} {id}"]
+    expect history(eve, "jos\u{fffd}@x.org").map(outcome) == ["{garbled} {id}"]
   })
-}
-
-// Returns the line of each row in an address's history.
-fn history_lines(client: TestClient, address: Str) -> List<Int> {
-  page = json.parse(client.get("/addresses/{address.percent_encode()}/history").body)
-  page.at("history").items().map(row => row.at("line").int())
 }
 
 test "a dotted i is a plain one, and a dotless one isn't" with scenarios {
@@ -1407,11 +1406,11 @@ test "a dotted i is a plain one, and a dotless one isn't" with scenarios {
     irmak@x.org,opt_out,news,2024
     """
 
-  with_team_for(["news"], (mia, rex) => {
+  with_team(topics: ["news"], (mia, rex) => {
     _ = import_rows(mia, rex, rows, in_utc)
     expect audience(mia, "news") == "ipek@x.org ırmak@x.org"
     expect mia.get("/addresses/%C4%B0rem@x.org/history").text_at("address") == "irem@x.org"
-    expect history_lines(mia, "İrem@x.org") == [2, 3, 6]
+    expect history(mia, "İrem@x.org").map(row => row.line) == [2, 3, 6]
     expect problem_lines(upload(mia, "ann@GMAİL.COM,opt_out,news,")) == [2]
   })
 }
@@ -1431,8 +1430,8 @@ test "rows that were saved with a dotted i count under the plain one" with scena
   with_store(dotted_store, eve => {
     first = "066476e2db5740d72ba811cd821d4cde"
     expect audience(eve, "news") == "a@x.org ipek@x.org"
-    expect history_lines(eve, "irem@x.org") == [2, 3]
-    expect history_of(eve, "irem@x.org") == ["{first} counts", "{first} counts"]
+    expect history(eve, "irem@x.org").map(row => row.line) == [2, 3]
+    expect history(eve, "irem@x.org").map(outcome) == ["{first} counts", "{first} counts"]
     expect batch_rows(eve, first) == [
       "irem@x.org,sign_up,news,2020,2",
       "irem@x.org,opt_out,news,2024,3",
@@ -1446,8 +1445,7 @@ test "rows that were saved with a dotted i count under the plain one" with scena
     _ = import_rows(max, eve, "ipek@x.org,opt_out,news,2025")
     expect audience(eve, "news") == "a@x.org"
 
-    kill()
-    start([])
+    restart()
     expect audience(eve, "news") == "a@x.org"
   })
 }
@@ -1455,18 +1453,17 @@ test "rows that were saved with a dotted i count under the plain one" with scena
 test "rows of pending and replaced batches are respelled too, and just once" with scenarios {
   with_store(dotted_store, eve => {
     (replaced, pending) = ("066476e2db6ac86332654038748170e7", "066476e2db8620499270c23e33f13006")
-    expect history_of(eve, "inci@x.org") == ["{replaced} {batch_ids(eve, "accepted")[0]}"]
+    expect history(eve, "inci@x.org").map(outcome) == ["{replaced} {batch_ids(eve, "accepted")[0]}"]
 
     // The earlier version's preview had ilkin and ilker becoming reachable.
     expect accept_at(eve, pending, 4).text_at("error") == "stale"
     expect previewed(eve, pending) == ["news 1 0"]
 
     seen = revision(eve)
-    kill()
-    start([])
+    restart()
     expect accept_at(eve, pending, seen).status() == 200
     expect audience(eve, "news") == "a@x.org ipek@x.org isa@x.org"
-    expect history_lines(eve, "ilkin@x.org") == [2, 3, 4, 5]
+    expect history(eve, "ilkin@x.org").map(row => row.line) == [2, 3, 4, 5]
   })
 }
 
@@ -1523,9 +1520,7 @@ fn review(
 test "the server's previews, audiences and evidence are the model's" (imports: Imports)
     with scenarios {
   set_time_limit(120s)
-  with_server(() => {
-    (mia, rex) = (hire("mia", "marketer"), hire("rex", "reviewer"))
-    for subject in Subject.all[1..] { expect add_topic(rex, subject.topic).status() == 201 }
+  with_team(topics: Subject.all[1..].map(subject => subject.topic), (mia, rex) => {
     ids = imports.map(it => upload_said(mia, it.rows).text_at("id"))
 
     var ledger = Ledger {}
@@ -1548,8 +1543,7 @@ test "the server's previews, audiences and evidence are the model's" (imports: I
       }
     }
 
-    kill()
-    start([])
+    restart()
     for subject in Subject.all { check_audience(mia, subject, ledger) }
     for address in ["ann@x.org", "bo@x.org"] { check_history(mia, address, ledger) }
     for id, rows in ledger.batches {
@@ -1560,22 +1554,20 @@ test "the server's previews, audiences and evidence are the model's" (imports: I
 
 // Every row that was ever accepted is there, in the order of its upload.
 fn check_history(client: TestClient, address: Str, ledger: Ledger) {
-  page = client.get("/addresses/{address}/history")
+  listed = history(client, address)
   var expected = List<Text>()
   for id in ledger.batches.keys().sorted() {
     accepted_at = client.get("/batches/{id}").text_at("decided_at")
     for i, row in ledger.batches[id] {
       if "{row.who}@x.org" != address { continue }
-      shown = "history.{expected.size}"
-      expect page.int_at("{shown}.line") == i + 2
-      expect page.text_at("{shown}.accepted_by") == "rex"
-      expect page.text_at("{shown}.accepted_at") == accepted_at
+      shown = listed[expected.size]
+      expect shown.line == i + 2 and shown.accepted_by == "rex" and shown.accepted_at == accepted_at
       taken_back_by = if row.is_sign_up { ledger.replaced_by.get(id) } else { none }
       expected.push("{id} {taken_back_by else "counts"}")
     }
   }
 
-  expect history_of(client, address) == expected
+  expect listed.map(outcome) == expected
 }
 
 // Returns the preview's revision.
