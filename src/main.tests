@@ -10,35 +10,14 @@ import server/request_search
 import server/scenarios { Reply, TestClient, anonymous, as_user, kill, start }
 import server/two_worlds
 import ./model { Ledger, Said, Subject }
+import ./scenes/steps {
+  accept, accept_at, add_topic, admin, audience, batch_ids, batch_rows, correct, enter, hire,
+  history, import_rows, in_berlin, in_utc, outcome, previewed, problem_lines, restart, revision,
+  set_role, upload, upload_file, with_team,
+}
 
-fn with_server(scene: fn()) {
+pub fn with_server(scene: fn()) {
   scenarios.run(main, settings: ["ADMIN_NAME=ada", "ADMIN_PASSWORD=ada long password"], scene)
-}
-
-fn restart() {
-  kill()
-  start([])
-}
-
-fn enter(path: Str, name: Str) -> TestClient {
-  form = "name={name}&password={name}+long+password"
-  as_user(name).with_login(anonymous().post(path, form, :form))
-}
-
-fn admin() -> TestClient { enter("/login", "ada") }
-
-fn set_role(client: TestClient, name: Str, role: Str) -> Reply {
-  client.put("/people/{name}/role", "\{\"role\":\"{role}\"}")
-}
-
-fn hire(name: Str, role: Str) -> TestClient {
-  person = enter("/join", name)
-  expect set_role(admin(), name, role).status() == 204
-  person
-}
-
-fn add_topic(client: TestClient, topic: Str) -> Reply {
-  client.post("/topics", "\{\"topic\":\"{topic}\"}")
 }
 
 test "topics form a tree, which survives a crash" with scenarios {
@@ -155,26 +134,6 @@ test "whatever fails as two admins demote each other, an admin is left" with sce
   })
 }
 
-// Runs a scene with a marketer, a reviewer and a few topics.
-fn with_team(topics: [Str] = ["news", "news.sport", "offers"], scene: fn(TestClient, TestClient)) {
-  with_server(() => {
-    (mia, rex) = (hire("mia", "marketer"), hire("rex", "reviewer"))
-    for topic in topics { expect add_topic(rex, topic).status() == 201 }
-    scene(mia, rex)
-  })
-}
-
-const in_utc = "source=shop&zone=UTC"
-
-fn upload_file(client: TestClient, file: Str, query: Str = "source=shop") -> Reply {
-  client.post("/batches?{query}", file, :text)
-}
-
-// Uploads these rows under the usual header.
-fn upload(client: TestClient, rows: Str, query: Str = "source=shop") -> Reply {
-  upload_file(client, "address,action,topic,when\n{rows}", query)
-}
-
 test "an uploaded batch waits for review" with scenarios {
   with_team((mia, rex) => {
     rows = "ann@x.org,sign_up,news,2024\nann@x.org,opt_out,news,\nbo@x.org,sign_up,all,"
@@ -206,11 +165,6 @@ test "a bad upload saves nothing, and says what's wrong" with scenarios {
 
     expect mia.get("/batches").int_at("batches.size") == 0
   })
-}
-
-fn problem_lines(refusal: Reply) -> List<Int> {
-  expect refusal.status() == 422
-  List.filled_by(refusal.int_at("problems.size"), i => refusal.int_at("problems.{i}.line"))
 }
 
 test "a list with placeholder dates is refused" with scenarios {
@@ -276,14 +230,6 @@ test "a person has at most 100 batches waiting" with scenarios {
   })
 }
 
-fn revision(client: TestClient) -> Int { client.get("/audiences/all").int_at("revision") }
-
-fn accept_at(client: TestClient, id: Str, seen: Int) -> Reply {
-  client.post("/batches/{id}/accept", "\{\"revision\":{seen}\}")
-}
-
-fn accept(client: TestClient, id: Str) -> Reply { accept_at(client, id, revision(client)) }
-
 test "a batch is accepted by a reviewer who didn't upload it" with scenarios {
   with_team((mia, rex) => {
     id = upload(rex, "ann@x.org,sign_up,news,2024").text_at("id")
@@ -346,13 +292,6 @@ test "when three people decide a batch at once, one of them does" with scenarios
     winner = replies.first_where(reply => reply.status() == 200) else panic("one succeeded")
     expect mia.get("/batches/{id}").body == winner.body
   })
-}
-
-// Uploads these rows and has them accepted. Returns the batch's id.
-fn import_rows(mia: TestClient, rex: TestClient, rows: Str, query: Str = "source=shop") -> Text {
-  id = upload(mia, rows, query).text_at("id")
-  expect accept(rex, id).status() == 200
-  id
 }
 
 test "an address's standing is explained for each topic, from accepted batches alone"
@@ -494,20 +433,6 @@ test "a batch's days and months are read in its zone" with scenarios {
     _ = import_rows(mia, rex, "a/b@x.org,opt_out,news,2024-02", "source=shop&zone=America/New_York")
     expect mia.get("/addresses/a%2Fb@x.org").text_at("topics.news.status") == "opted_out"
   })
-}
-
-// Returns the addresses in a topic's audience, which it reads two at a time.
-fn audience(client: TestClient, topic: Str) -> Text {
-  var addresses = List<Text>(), from = ""
-  loop {
-    page = client.get("/audiences/{topic}?limit=2&from={from}")
-    for i in 0..page.int_at("audience.size") {
-      addresses.push(page.text_at("audience.{i}.address"))
-    }
-
-    if not page.contains(`"next"`) { return addresses.join(" ") }
-    from = page.text_at("next")
-  }
 }
 
 const around_the_end_of_march = """
@@ -848,13 +773,6 @@ test "a download that overlaps an acceptance is from before it, from after it, o
   })
 }
 
-// Returns the rows of a batch's CSV, after its header.
-fn batch_rows(client: TestClient, id: Str) -> List<Text> {
-  rows = csv.rows(client.get("/batches/{id}/csv").body, ',').map(cells => cells.join(","))
-  expect rows[0] == "address,action,topic,when,line"
-  rows[1..]
-}
-
 test "a batch downloads in the order of its lines, and can be uploaded again" with scenarios {
   with_team(topics: ["events", "news"], (mia, rex) => {
     rows = "Zoe@X.org,sign_up,news,2024-03\n+al@x.org,opt_out,all,\nzoe@x.org,opt_out,events,2023"
@@ -899,40 +817,6 @@ test "a batch's download that overlaps its rejection is whole or refused" with s
 }
 
 const three_topics: [Str] = ["events", "news", "news.sport"]
-
-fn correct(client: TestClient, id: Str, rows: Str) -> Reply {
-  upload(client, rows, "source=fair&zone=UTC&replaces={id}&reason=slip")
-}
-
-// Returns each topic in a preview, with how many would become reachable and unreachable.
-fn previewed(client: TestClient, id: Str) -> List<Text> {
-  json.parse(client.get("/batches/{id}/preview").body).at("topics").items().map(total => {
-    (gained, lost) = (total.at("become_reachable").int(), total.at("become_unreachable").int())
-    "{total.at("topic").text()} {gained} {lost}"
-  })
-}
-
-fn batch_ids(client: TestClient, status: Str) -> List<Text> {
-  page = client.get("/batches?status={status}")
-  List.filled_by(page.int_at("batches.size"), i => page.text_at("batches.{i}.id"))
-}
-
-data HistoryRow is Json {
-  batch: Text,
-  line: Int,
-  when: Text,
-  accepted_by: Text,
-  accepted_at: Text,
-  taken_back_by: Text?,
-}
-
-fn history(client: TestClient, address: Str) -> List<HistoryRow> {
-  page = client.get("/addresses/{address.percent_encode()}/history")
-  json.decode<List<HistoryRow>>(page.json_at("history"))
-}
-
-// Returns a row's batch, and then "counts" or the batch that took it back.
-fn outcome(row: HistoryRow) -> Text { "{row.batch} {row.taken_back_by else "counts"}" }
 
 fn is_not_replaceable(reply: Reply) -> Bool {
   reply.status() == 409 and reply.text_at("error") == "not_replaceable"
@@ -1154,8 +1038,6 @@ test "times on the local clock are weighed, shown as written, and can be correct
     expect mia.get("/audiences/news").text_at("audience.0.sign_up.batch") == again
   })
 }
-
-const in_berlin = "source=shop&zone=Europe/Berlin"
 
 test "a correction with rows has to name a zone if its batch did" with scenarios {
   with_team(topics: ["news"], (mia, rex) => {
