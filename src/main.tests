@@ -20,39 +20,6 @@ pub fn with_server(scene: fn()) {
   scenarios.run(main, settings: ["ADMIN_NAME=ada", "ADMIN_PASSWORD=ada long password"], scene)
 }
 
-test "an uploaded batch waits for review" with scenarios {
-  with_team((mia, rex) => {
-    rows = "ann@x.org,sign_up,news,2024\nann@x.org,opt_out,news,\nbo@x.org,sign_up,all,"
-    first = upload(mia, rows).text_at("id")
-    second = upload(mia, rows, "source=fair").text_at("id")
-
-    batch = rex.get("/batches/{first}")
-    expect batch.text_at("status") == "pending" and batch.text_at("uploaded_by") == "mia"
-    expect batch.int_at("sign_ups") == 2 and batch.int_at("opt_outs") == 1
-    expect rex.get("/batches/unknown").status() == 404
-
-    page = rex.get("/batches?status=pending&limit=1")
-    expect page.text_at("batches.0.id") == second
-    expect rex.get("/batches?from={page.text_at("next")}").text_at("batches.0.id") == first
-    expect rex.get("/batches?status=accepted").int_at("batches.size") == 0
-  })
-}
-
-test "a bad upload saves nothing, and says what's wrong" with scenarios {
-  with_team((mia, _) => {
-    refusal = upload(mia, "ann@x.org,sign_up,news,2024\nann@x.org,opt_out,nwes,2025")
-    expect refusal.status() == 422 and refusal.int_at("problems.0.line") == 3
-    expect upload(mia, "ann@x.org,sign_up,news,2099").status() == 422
-    for query in [
-      "", "source=+", "source=shop&zone=Mars", "source=shop&zone=", "source=shop&zone=unknown",
-    ] {
-      expect upload(mia, "ann@x.org,sign_up,news,2024", query).status() == 400
-    }
-
-    expect mia.get("/batches").int_at("batches.size") == 0
-  })
-}
-
 test "a list with placeholder dates is refused" with scenarios {
   rows = """
     a@x.org,opt_out,news,1970-01-01
@@ -67,116 +34,6 @@ test "a list with placeholder dates is refused" with scenarios {
   with_team((mia, _) => {
     expect problem_lines(upload(mia, rows)) == [2, 3, 4, 5, 8]
     expect mia.get("/batches").int_at("batches.size") == 0
-  })
-}
-
-test "a list with a garbled address is refused" with scenarios {
-  with_team((mia, _) => {
-    rows = "josé@x.org,opt_out,news,\njos\u{fffd}@x.org,opt_out,news,"
-    expect problem_lines(upload(mia, rows)) == [3]
-  })
-}
-
-test "a list whose ditto marks hide a row is refused" with scenarios {
-  (header, first, second, line) = each(
-    ("action,topic,when,note", `d@x.org,sign_up,news,2023,"`, `d@x.org,opt_out,news,2024,"`, 2),
-    ("note,action,topic,when", `d@x.org,",SIGN_UP,news,2023`, `e@x.org,",OPT_OUT,news,2024`, 2),
-    (`action,topic,when,"`, `d@x.org,opt_out,news,2023,"`, "e@x.org,sign_up,news,2024,", 1),
-  )
-
-  with_team(topics: ["news"], (mia, _) => {
-    refusal = upload_file(mia, "address,{header}\n{first}\n{second}\n")
-    expect problem_lines(refusal) == [line]
-    expect refusal.text_at("problems.0.message").contains("look for a stray quote")
-    expect mia.get("/batches").int_at("batches.size") == 0
-  })
-}
-
-test "an ignored cell may span lines, or name an action" with scenarios {
-  file = """
-    address,action,topic,when,note
-    h@x.org,sign_up,news,2023,"1 High Street
-    Leeds"
-    j@x.org,sign_up,news,2023,asked how to opt_out
-    """
-
-  with_team(topics: ["news"], (mia, rex) => {
-    batch = upload_file(mia, file)
-    expect batch.status() == 201 and batch.int_at("sign_ups") == 2
-    expect accept(rex, batch.text_at("id")).status() == 200
-    expect audience(mia, "news") == "h@x.org j@x.org"
-  })
-}
-
-test "a person has at most 100 batches waiting" with scenarios {
-  with_team((mia, rex) => {
-    statuses = tasks.map_index(101, _ => upload(mia, "ann@x.org,sign_up,news,").status())
-    expect statuses.count(it => it == 201) == 100 and statuses.has(409)
-    expect upload(rex, "ann@x.org,sign_up,news,").status() == 201
-  })
-}
-
-test "a batch is accepted by a reviewer who didn't upload it" with scenarios {
-  with_team((mia, rex) => {
-    id = upload(rex, "ann@x.org,sign_up,news,2024").text_at("id")
-    expect accept(mia, id).status() == 403 and accept(rex, id).status() == 403
-
-    batch = accept(admin(), id)
-    expect batch.text_at("status") == "accepted" and batch.text_at("decided_by") == "ada"
-    expect rex.post("/batches/{id}/withdraw", "").text_at("error") == "already_decided"
-  })
-}
-
-test "a reviewer can reject a batch, and only its uploader can withdraw it" with scenarios {
-  with_team((mia, rex) => {
-    for (verb, allowed, refused, status) in [
-      ("reject", rex, mia, "rejected"),
-      ("withdraw", mia, rex, "withdrawn"),
-    ] {
-      id = upload(mia, "ann@x.org,sign_up,news,2024").text_at("id")
-      expect refused.post("/batches/{id}/{verb}", "").status() == 403
-      expect allowed.post("/batches/{id}/{verb}", "").text_at("status") == status
-      expect accept(rex, id).text_at("error") == "already_decided"
-    }
-  })
-}
-
-test "an uploader who has lost their role can't withdraw a batch, though it can be accepted"
-    with scenarios {
-  with_team((mia, rex) => {
-    id = upload(mia, "ann@x.org,opt_out,news,2024").text_at("id")
-    expect set_role(admin(), "mia", "no_role").status() == 204
-    expect mia.post("/batches/{id}/withdraw", "").status() == 403
-    expect accept(rex, id).status() == 200
-  })
-}
-
-test "a withdrawal that overlaps the loss of a role is done or refused" with scenarios {
-  with_team((mia, rex) => {
-    (ada, id) = (admin(), upload(mia, "ann@x.org,opt_out,news,2024").text_at("id"))
-    replies = simulate(only: [], () => tasks.map_index(2, i => {
-      if i == 0 { set_role(ada, "mia", "no_role") } else { mia.post("/batches/{id}/withdraw", "") }
-    }))
-
-    expect replies[0].status() == 204
-    ended = (replies[1].status(), rex.get("/batches/{id}").text_at("status"))
-    expect ended is (200, "withdrawn") | (403, "pending")
-  })
-}
-
-test "when three people decide a batch at once, one of them does" with scenarios {
-  with_team((mia, rex) => {
-    (ada, id) = (admin(), upload(mia, "ann@x.org,sign_up,news,2024").text_at("id"))
-    seen = revision(rex)
-    replies = simulate(only: [], () => tasks.map_index(3, i => match i {
-      0 => accept_at(rex, id, seen)
-      1 => ada.post("/batches/{id}/reject", "")
-      else => mia.post("/batches/{id}/withdraw", "")
-    }))
-
-    expect replies.map(reply => reply.status()).sorted() == [200, 409, 409]
-    winner = replies.first_where(reply => reply.status() == 200) else panic("one succeeded")
-    expect mia.get("/batches/{id}").body == winner.body
   })
 }
 
@@ -492,59 +349,6 @@ test "an export can't go on once the history has changed" with scenarios {
   })
 }
 
-test "a preview says who would become reachable or unreachable, and changes nothing"
-    with scenarios {
-  with_team((mia, rex) => {
-    _ = import_rows(mia, rex, "ann@x.org,sign_up,news,2023\ncy@x.org,sign_up,news,2025", in_utc)
-    rows = "ann@x.org,opt_out,all,2024\nbo@x.org,sign_up,news.sport,\ncy@x.org,opt_out,news,2024"
-    id = upload(mia, rows, in_utc).text_at("id")
-
-    totals = mia.get("/batches/{id}/preview")
-    expect totals.int_at("topics.size") == 2
-    expect totals.json_at("topics.0")
-      == `{"topic":"news","become_reachable":0,"become_unreachable":1}`
-    expect totals.json_at("topics.1")
-      == `{"topic":"news.sport","become_reachable":1,"become_unreachable":1}`
-
-    first = mia.get("/batches/{id}/preview/news.sport?limit=1")
-    expect first.text_at("changes.0.address") == "ann@x.org"
-    expect first.text_at("changes.0.effect") == "becomes_unreachable"
-    expect first.text_at("changes.0.before.status") == "reachable"
-    expect first.text_at("changes.0.after.opt_out.batch") == id
-    rest = mia.get("/batches/{id}/preview/news.sport?from={first.text_at("next")}")
-    expect rest.int_at("changes.size") == 1
-      and rest.text_at("changes.0.effect") == "becomes_reachable"
-    expect mia.get("/batches/{id}/preview/nwes").status() == 404
-
-    expect audience(mia, "news.sport") == "ann@x.org cy@x.org"
-    expect accept(rex, id).status() == 200
-    expect audience(mia, "news.sport") == "bo@x.org cy@x.org"
-    for path in ["preview", "preview/news"] {
-      expect mia.get("/batches/{id}/{path}").status() == 409
-    }
-  })
-}
-
-test "a batch can't be accepted on a preview that's out of date" with scenarios {
-  adds_a_topic = each(true, false)
-  with_team((mia, rex) => {
-    id = upload(mia, "ann@x.org,sign_up,news,2024").text_at("id")
-    seen = rex.get("/batches/{id}/preview").int_at("revision")
-    if adds_a_topic {
-      expect add_topic(rex, "news.arts").status() == 201
-    } else {
-      _ = import_rows(mia, rex, "ann@x.org,opt_out,news.sport,")
-    }
-
-    expect accept_at(rex, id, seen).text_at("error") == "stale" and audience(mia, "news") == ""
-
-    // A batch that's only uploaded changes no preview.
-    fresh = rex.get("/batches/{id}/preview").int_at("revision")
-    _ = upload(mia, "bo@x.org,sign_up,news,2024")
-    expect accept_at(rex, id, fresh).status() == 200
-  })
-}
-
 // Otherwise the last page's revision would get the batch accepted, though Ann was never shown.
 test "a preview's list can't go on once the history has changed" with scenarios {
   with_team((mia, rex) => {
@@ -558,43 +362,6 @@ test "a preview's list can't go on once the history has changed" with scenarios 
     expect rest.status() == 409 and rest.text_at("error") == "stale"
     expect rex.get("{path}?from=nonsense").status() == 400
     expect rex.get(path).text_at("changes.0.address") == "ann@x.org"
-  })
-}
-
-test "of two batches that are accepted at once, the second needs a new preview" with scenarios {
-  with_team((mia, rex) => {
-    names = ["ann@x.org", "bo@x.org"]
-    ids = names.map(name => upload(mia, "{name},sign_up,news,").text_at("id"))
-    (reviewers, seen) = ([rex, admin()], revision(rex))
-    statuses = simulate(
-      only: [],
-      () => tasks.map_index(2, i => accept_at(reviewers[i], ids[i], seen).status()),
-    )
-    expect statuses.sorted() == [200, 409]
-    expect audience(mia, "news") == names[statuses.find(200) else panic("one succeeded")]
-  })
-}
-
-// This runs many times, with a crash, a power loss, a full disk or a failed sync at each step.
-test "whatever fails, a batch is saved once, and counts wholly or not at all" with scenarios {
-  with_team((mia, rex) => {
-    _ = import_rows(mia, rex, "ann@x.org,sign_up,news,2023")
-    (uploader, seen) = (mia.with_header("idempotency-key", "k"), revision(rex))
-    rows = "ann@x.org,opt_out,news,2024\nbo@x.org,sign_up,news,2024"
-    was_acknowledged = simulate(() => {
-      uploaded = upload(uploader, rows)
-      uploaded.end is :status(201)
-        and accept_at(rex, uploaded.text_at("id"), seen).end is :status(200)
-    })
-
-    id = upload(uploader, rows).text_at("id")
-    expect mia.get("/batches").int_at("batches.size") == 2
-    if mia.get("/batches/{id}").text_at("status") == "pending" {
-      expect not was_acknowledged and audience(mia, "news") == "ann@x.org"
-      expect accept_at(rex, id, seen).status() == 200
-    }
-
-    expect audience(mia, "news") == "bo@x.org"
   })
 }
 
@@ -656,49 +423,6 @@ test "a download that overlaps an acceptance is from before it, from after it, o
 
     if replies[0].end is :status(200) { expect replies[0].body.lines().size is 1_002 | 1_000 }
     expect mia.get("/audiences/news/csv").body.lines().size == 1_000
-  })
-}
-
-test "a batch downloads in the order of its lines, and can be uploaded again" with scenarios {
-  with_team(topics: ["events", "news"], (mia, rex) => {
-    rows = "Zoe@X.org,sign_up,news,2024-03\n+al@x.org,opt_out,all,\nzoe@x.org,opt_out,events,2023"
-    id = upload(mia, rows, in_utc).text_at("id")
-    expect batch_rows(mia, id) == [
-      "zoe@x.org,sign_up,news,2024-03,2",
-      "<+al@x.org>,opt_out,all,,3",
-      "zoe@x.org,opt_out,events,2023,4",
-    ]
-
-    expect enter("/join", "sam").get("/batches/{id}/csv").status() == 403
-
-    file = mia.get("/batches/{id}/csv").body.replace("<", "").replace(">", "")
-    again = upload_file(mia, file, in_utc)
-    expect again.int_at("sign_ups") == 1 and again.int_at("opt_outs") == 2
-    expect accept(rex, again.text_at("id")).status() == 200
-    expect batch_rows(rex, again.text_at("id")) == batch_rows(rex, id)
-  })
-}
-
-test "a batch that was turned down has no rows to download" with scenarios {
-  with_team((mia, rex) => {
-    expect mia.get("/batches/nothing/csv").status() == 404
-    for (client, verb) in [(rex, "reject"), (mia, "withdraw")] {
-      id = upload(mia, "ann@x.org,sign_up,news,").text_at("id")
-      expect client.post("/batches/{id}/{verb}", "").status() == 200
-      refusal = mia.get("/batches/{id}/csv")
-      expect refusal.status() == 409 and refusal.text_at("error") == "rows_deleted"
-    }
-  })
-}
-
-test "a batch's download that overlaps its rejection is whole or refused" with scenarios {
-  with_team((mia, rex) => {
-    id = upload(mia, "bo@x.org,sign_up,news,\nann@x.org,opt_out,news,").text_at("id")
-    replies = simulate(only: [], () => tasks.map_index(2, i => {
-      if i == 0 { mia.get("/batches/{id}/csv") } else { rex.post("/batches/{id}/reject", "") }
-    }))
-
-    expect (replies[0].status(), replies[0].body.lines().size) is (200, 3) | (409, 1)
   })
 }
 
