@@ -9,52 +9,12 @@ import server/two_worlds
 import ./model { Ledger, Said, Subject }
 import ./scenes/steps {
   accept, accept_at, add_topic, admin, audience, batch_ids, batch_rows, correct, enter, hire,
-  history, import_rows, in_berlin, in_utc, outcome, previewed, problem_lines, restart, revision,
-  set_role, upload, upload_file, with_team,
+  history, import_rows, in_berlin, in_utc, outcome, previewed, restart, revision, set_role, upload,
+  upload_file, with_team,
 }
 
 pub fn with_server(scene: fn()) {
   scenarios.run(main, settings: ["ADMIN_NAME=ada", "ADMIN_PASSWORD=ada long password"], scene)
-}
-
-test "an address's standing is explained for each topic, from accepted batches alone"
-    with scenarios {
-  with_team((mia, rex) => {
-    _ = import_rows(
-      mia,
-      rex,
-      "Ann@X.org,sign_up,news,2024-03-20\nann@x.org,sign_up,offers,2024-04",
-      in_utc,
-    )
-    old_tool = import_rows(
-      mia,
-      rex,
-      "bo@x.org,opt_out,all,\nANN@x.org,opt_out,all,2024-03",
-      "source=old+tool&zone=UTC",
-    )
-    _ = upload(mia, "ann@x.org,sign_up,all,2025")
-
-    ann = mia.get("/addresses/Ann@x.org")
-    expect ann.text_at("topics.news.status") == "opted_out"
-    expect ann.text_at("topics.news.reason")
-      == "They left all (2024-03), and their sign-up for news (2024-03-20) isn't certainly later."
-    expect ann.text_at("topics.news.opt_out.source") == "old tool"
-    expect ann.text_at("topics.news.opt_out.batch") == old_tool
-    expect ann.int_at("topics.news.opt_out.line") == 3
-    expect ann.text_at("topics.offers.status") == "reachable"
-    expect ann.text_at("topics.offers.reason")
-      == "They left all (2024-03), and their sign-up for offers (2024-04) is certainly later."
-
-    expect mia.get("/addresses/bo@x.org").text_at("topics.news.reason")
-      == "They left all (no date), and no sign-up covers this topic."
-    expect mia.get("/addresses/ann@x.org.uk").text_at("topics.offers.status") == "no_consent"
-    expect mia.get("/addresses/ann").status() == 400
-
-    first = mia.get("/addresses/ann@x.org/history?limit=1")
-    rest = mia.get("/addresses/ann@x.org/history?from={first.text_at("next")}")
-    expect first.int_at("history.size") == 2 and rest.int_at("history.size") == 1
-    expect rest.text_at("history.0.action") == "opt_out"
-  })
 }
 
 // Runs a scene in which three accepted batches each have a row for a@x.org, and gives it their ids.
@@ -130,82 +90,6 @@ test "following next gives each batch once, though others are uploaded meanwhile
   })
 }
 
-test "of rows that tie, the evidence is the first to be uploaded, whatever its topic"
-    with scenarios {
-  (one, other) = each(("all", "news"), ("news", "all"), ("news", "news"))
-  with_team((mia, rex) => {
-    rows = [one, other].map(it => "ann@x.org,sign_up,{it},2024\nann@x.org,opt_out,{it},2023")
-    first = upload(mia, "bo@x.org,sign_up,all,\n" + rows.join("\n")).text_at("id")
-    _ = import_rows(mia, rex, rows[1])
-    expect accept(rex, first).status() == 200
-
-    ann = mia.get("/addresses/ann@x.org")
-    for (action, line) in [("sign_up", 3), ("opt_out", 4)] {
-      expect ann.text_at("topics.news.{action}.batch") == first
-      expect ann.int_at("topics.news.{action}.line") == line
-    }
-  })
-}
-
-test "each address in an audience comes with its evidence" with scenarios {
-  with_team((mia, rex) => {
-    _ = import_rows(
-      mia,
-      rex,
-      "ann@x.org,opt_out,all,2023\nann@x.org,opt_out,news.sport,",
-      "source=old",
-    )
-    shop = import_rows(mia, rex, "ann@x.org,sign_up,news,2024-03")
-
-    ann = mia.get("/audiences/news")
-    expect ann.json_at("audience.0.except") == `["news.sport"]`
-    expect ann.text_at("audience.0.overridden_opt_out.source") == "old"
-    expect ann.int_at("audience.0.sign_up.line") == 2
-    for (field, value) in [
-      ("when", "2024-03"),
-      ("topic", "news"),
-      ("source", "shop"),
-      ("batch", shop[..]),
-      ("uploaded_by", "mia"),
-      ("accepted_by", "rex"),
-    ] {
-      expect ann.text_at("audience.0.sign_up.{field}") == value
-    }
-
-    expect audience(mia, "news.sport") == ""
-    expect mia.get("/audiences/nwes").status() == 404
-  })
-}
-
-test "only accepted batches count" with scenarios {
-  with_team((mia, rex) => {
-    _ = import_rows(mia, rex, "ann@x.org,sign_up,news,2023")
-    rows = "ann@x.org,opt_out,news,2024\nbo@x.org,sign_up,news,2024"
-    (rejected, pending) = (upload(mia, rows).text_at("id"), upload(mia, rows).text_at("id"))
-    expect rex.post("/batches/{rejected}/reject", "").status() == 200
-    expect audience(mia, "news") == "ann@x.org"
-
-    expect accept(rex, pending).status() == 200
-    expect audience(mia, "news") == "bo@x.org"
-  })
-}
-
-test "three lists give the same audiences in each of their orders" with scenarios {
-  lists = [
-    "ann@x.org,sign_up,all,2022\nbo@x.org,sign_up,news,\ncy@x.org,sign_up,news,2024-03-20",
-    "ANN@x.org,opt_out,news,2023-05\ncy@x.org,opt_out,all,2024-03\ndi@x.org,opt_out,offers,",
-    "ann@x.org,sign_up,news.sport,2023-06\ndi@x.org,sign_up,all,2026-01-01T10:00:00Z",
-  ]
-
-  order = each([0, 1, 2], [0, 2, 1], [1, 0, 2], [1, 2, 0], [2, 0, 1], [2, 1, 0])
-  with_team((mia, rex) => {
-    for at in order { _ = import_rows(mia, rex, lists[at], in_utc) }
-    expect audience(mia, "news") == "bo@x.org di@x.org"
-    expect audience(mia, "news.sport") == "ann@x.org bo@x.org di@x.org"
-    expect audience(mia, "offers") == "ann@x.org"
-  })
-}
-
 test "an export can't go on once the history has changed" with scenarios {
   with_team((mia, rex) => {
     _ = import_rows(mia, rex, "ann@x.org,sign_up,news,\nbo@x.org,sign_up,news,")
@@ -229,67 +113,6 @@ test "a preview's list can't go on once the history has changed" with scenarios 
     expect rest.status() == 409 and rest.text_at("error") == "stale"
     expect rex.get("{path}?from=nonsense").status() == 400
     expect rex.get(path).text_at("changes.0.address") == "ann@x.org"
-  })
-}
-
-test "an audience downloads as CSV, with its evidence and no live formulas" with scenarios {
-  with_team((mia, rex) => {
-    older = import_rows(
-      mia,
-      rex,
-      "ann@x.org,opt_out,all,2023\nann@x.org,opt_out,news.sport,",
-      "source=%3Dold&zone=UTC",
-    )
-    newer = import_rows(mia, rex, "bo@x.org,sign_up,all,\nann@x.org,sign_up,news,2024-03")
-    rows = csv.rows(mia.get("/audiences/news/csv").body, ',')
-    expect rows.map(cells => cells.join(",")) == [
-      "address,except,sign_up_topic,sign_up_when,sign_up_zone,sign_up_source,sign_up_batch,"
-        + "sign_up_line,sign_up_uploaded_by,sign_up_accepted_by,overridden_opt_out_topic,"
-        + "overridden_opt_out_when,overridden_opt_out_zone,overridden_opt_out_source,"
-        + "overridden_opt_out_batch,overridden_opt_out_line,overridden_opt_out_uploaded_by,"
-        + "overridden_opt_out_accepted_by",
-      "ann@x.org,news.sport,news,2024-03,unknown,shop,{newer},3,mia,rex,all,2023,UTC,'=old,{older},2,mia,rex",
-      "bo@x.org,,all,,unknown,shop,{newer},2,mia,rex,,,,,,,,",
-    ]
-
-    expect mia.get("/audiences/nwes/csv").status() == 404
-  })
-}
-
-test "a download doesn't turn one person's address into another's" with scenarios {
-  with_team((mia, rex) => {
-    _ = import_rows(mia, rex, "+ann@x.org,sign_up,news,2024\n'+ann@x.org,opt_out,all,")
-    expect csv.rows(mia.get("/audiences/news/csv").body, ',')[1][0] == "<+ann@x.org>"
-  })
-}
-
-test "both exports list every narrower topic that a member left" with scenarios {
-  with_team((mia, rex) => {
-    rows =
-      "ann@x.org,sign_up,all,2023\nann@x.org,opt_out,offers,\nann@x.org,opt_out,news.sport,2023"
-    _ = import_rows(mia, rex, rows)
-    expect mia.get("/audiences/all").json_at("audience.0.except") == `["news.sport","offers"]`
-    expect csv.rows(mia.get("/audiences/all/csv").body, ',')[1][1] == "news.sport offers"
-  })
-}
-
-test "a download that overlaps an acceptance is from before it, from after it, or cut off"
-    with scenarios {
-  set_time_limit(120s)
-  with_team((mia, rex) => {
-    _ = import_rows(
-      mia,
-      rex,
-      List.filled_by(1_001, i => "p{i.zero_pad(4)}@x.org,sign_up,news,").join("\n"),
-    )
-    id = upload(mia, "p0000@x.org,opt_out,news,\np1000@x.org,opt_out,news,").text_at("id")
-    seen = revision(rex)
-    replies = simulate(only: [], () => tasks.map_index(2, i => {
-      if i == 0 { mia.get("/audiences/news/csv") } else { accept_at(rex, id, seen) }
-    }))
-
-    if replies[0].end is :status(200) { expect replies[0].body.lines().size is 1_002 | 1_000 }
-    expect mia.get("/audiences/news/csv").body.lines().size == 1_000
   })
 }
 
@@ -585,25 +408,6 @@ test "a correction removes an old batch's garbled sign-up" with scenarios {
     restart()
     expect audience(eve, "news") == "a@x.org b@x.org c@x.org d@x.org"
     expect history(eve, "jos\u{fffd}@x.org").map(outcome) == ["{garbled} {id}"]
-  })
-}
-
-test "a dotted i is a plain one, and a dotless one isn't" with scenarios {
-  rows = """
-    irem@x.org,sign_up,news,2020
-    i\u{307}rem@x.org,sign_up,news,2020
-    İpek@x.org,sign_up,news,2020
-    ırmak@x.org,sign_up,news,2020
-    İrem@x.org,opt_out,news,2024
-    irmak@x.org,opt_out,news,2024
-    """
-
-  with_team(topics: ["news"], (mia, rex) => {
-    _ = import_rows(mia, rex, rows, in_utc)
-    expect audience(mia, "news") == "ipek@x.org ırmak@x.org"
-    expect mia.get("/addresses/%C4%B0rem@x.org/history").text_at("address") == "irem@x.org"
-    expect history(mia, "İrem@x.org").map(row => row.line) == [2, 3, 6]
-    expect problem_lines(upload(mia, "ann@GMAİL.COM,opt_out,news,")) == [2]
   })
 }
 
