@@ -43,6 +43,20 @@ test "an address's standing is explained for each topic, from accepted batches a
   })
 }
 
+test "with no opt-out, the reason names the sign-up that covers a topic, or says there's none" {
+  with_team(topics: ["news"], (mia, rex) => {
+    _ = import_rows(mia, rex, "a@x.org,sign_up,news,2024-03\nb@x.org,sign_up,all,")
+    (a, b) = (mia.get("/addresses/a@x.org"), mia.get("/addresses/b@x.org"))
+    expect a.text_at("topics.all.reason") == "No sign-up covers this topic."
+    expect a.text_at("topics.news.reason")
+      == "They signed up for news (2024-03), and no opt-out covers this topic."
+    for topic in ["all", "news"] {
+      expect b.text_at("topics.{topic}.reason")
+        == "They signed up for all (no date), and no opt-out covers this topic."
+    }
+  })
+}
+
 test "of rows that tie, the evidence is the first to be uploaded, whatever its topic" {
   (one, other) = each(("all", "news"), ("news", "all"), ("news", "news"))
   with_team((mia, rex) => {
@@ -75,5 +89,13 @@ test "a dotted i is a plain one, and a dotless one isn't" {
     expect mia.get("/addresses/%C4%B0rem@x.org/history").text_at("address") == "irem@x.org"
     expect history(mia, "İrem@x.org").map(row => row.line) == [2, 3, 6]
     expect problem_lines(upload(mia, "ann@GMAİL.COM,opt_out,news,")) == [2]
+  })
+}
+
+test "a final sigma is the same letter as its capital" {
+  with_team(topics: ["news"], (mia, rex) => {
+    _ = import_rows(mia, rex, "νίκος@x.org,sign_up,all,2020\nΝΊΚΟΣ@x.org,opt_out,news,2024", in_utc)
+    expect audience(mia, "news") == "" and audience(mia, "all") == "νίκοσ@x.org"
+    expect mia.get("/audiences/all").json_at("audience.0.except") == `["news"]`
   })
 }

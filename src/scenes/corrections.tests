@@ -3,7 +3,8 @@ import tasks
 import server/scenarios { Reply }
 import ./steps {
   accept, accept_at, admin, audience, batch_ids, batch_rows, correct, history, import_rows,
-  in_berlin, in_utc, outcome, previewed, restart, revision, upload, upload_file, with_team,
+  in_berlin, in_utc, is_refused_for, outcome, previewed, restart, revision, upload, upload_file,
+  with_team,
 }
 
 with scenarios
@@ -129,6 +130,20 @@ test "only one correction of a batch is accepted, and it can be corrected in tur
   })
 }
 
+test "a beaten correction stays pending and never counts, and the winner's zone is what matters" {
+  with_team(topics: ["news"], (mia, rex) => {
+    a = import_rows(mia, rex, "a@x.org,sign_up,news,2020", in_berlin)
+    _ = import_rows(mia, rex, "b@x.org,sign_up,news,2020", in_berlin)
+    beaten = correct(mia, a, "b@x.org,opt_out,news,2024").text_at("id")
+    winner = import_rows(mia, rex, "", "source=shop&replaces={a}&reason=slip")
+
+    zoneless = upload(mia, "c@x.org,sign_up,news,", "source=shop&replaces={winner}&reason=slip")
+    expect zoneless.status() == 201 and accept(rex, zoneless.text_at("id")).status() == 200
+    expect audience(mia, "news") == "b@x.org c@x.org" and history(mia, "b@x.org").size == 1
+    expect mia.get("/batches/{beaten}").text_at("status") == "pending"
+  })
+}
+
 // What's refused
 
 test "a bad correction saves nothing" {
@@ -181,6 +196,25 @@ test "a correction with rows has to name a zone if its batch did" {
     expect upload_file(mia, file, "{query}&zone=UTC").status() == 201
     expect upload(mia, "", query).status() == 201
     expect upload_file(mia, file, query.replace(berlin, zoneless)).status() == 201
+  })
+}
+
+test "a correction that's refused for its missing zone doesn't use up its idempotency key" {
+  with_team(topics: ["news"], (mia, rex) => {
+    (uploader, row) = (mia.with_header("idempotency-key", "k"), "a@x.org,sign_up,news,2020")
+    query = "source=shop&replaces={import_rows(mia, rex, row, in_berlin)}&reason=slip"
+    refusal = upload(uploader, row, query)
+    expect refusal.status() == 409 and refusal.text_at("error") == "zone_needed"
+    expect upload(uploader, row, "{query}&zone=UTC").status() == 201
+  })
+}
+
+test "a correction's parameters are checked first, then its list, and then the batch it names" {
+  with_team(topics: ["news"], (mia, _) => {
+    (bad_row, query) = ("bad,sign_up,news,", "source=shop&replaces=nothing")
+    expect is_refused_for("reason", upload(mia, bad_row, query))
+    expect upload(mia, bad_row, "{query}&reason=slip").status() == 422
+    expect upload(mia, "a@x.org,sign_up,news,", "{query}&reason=slip").status() == 404
   })
 }
 

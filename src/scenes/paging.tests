@@ -1,6 +1,6 @@
 // Reading a list a page at a time, by `limit`, `from` and `next`.
-import server/scenarios { Reply, TestClient }
-import ./steps { admin, import_rows, upload, with_team }
+import server/scenarios { TestClient }
+import ./steps { admin, import_rows, is_refused_for, upload, with_team }
 
 with scenarios
 
@@ -13,12 +13,29 @@ fn with_three_batches(scene: fn(TestClient, [Text])) {
 
 const a_history = "/addresses/a@x.org/history"
 
-fn is_bad_from(reply: Reply) -> Bool { reply.status() == 400 and reply.text_at("field") == "from" }
+test "a page has 100 items unless it's given a limit, which is from 1 to 1,000" {
+  with_team(topics: ["news"], (mia, _) => {
+    rows = List.filled_by(101, i => "p{i}@x.org,sign_up,news,").join("\n")
+    changes = "/batches/{upload(mia, rows).text_at("id")}/preview/news"
+    first = mia.get(changes)
+    expect first.int_at("changes.size") == 100 and first.text_at("next") != ""
+
+    for path in [changes[..], "/batches", "/audiences/news", a_history] {
+      for limit in ["0", "1001", "x"] {
+        expect is_refused_for("limit", mia.get("{path}?limit={limit}"))
+      }
+
+      for query in ["limit=1000", "from="] { expect mia.get("{path}?{query}").status() == 200 }
+    }
+
+    expect is_refused_for("status", mia.get("/batches?status=done"))
+  })
+}
 
 test "a from that isn't a page's next is refused, and an empty one is the first page" {
   path = each("/batches", a_history)
   with_three_batches((mia, _) => {
-    for from in ["2", "garbage"] { expect is_bad_from(mia.get("{path}?from={from}")) }
+    for from in ["2", "garbage"] { expect is_refused_for("from", mia.get("{path}?from={from}")) }
     expect mia.get("{path}?from=2").body == mia.get("/audiences/news?from=2").body
     expect mia.get("{path}?from=").body == mia.get(path).body
   })
@@ -39,7 +56,7 @@ test "no list starts again for a from that it didn't give" (drawn: Text) {
       others = by_batch + if by_address.has(path) { [] } else { by_address }
       nexts = others.filter(it => it != path).map(it => mia.get("{it}?limit=1").text_at("next"))
       for from in nexts + ["?{drawn}"] {
-        expect is_bad_from(mia.get("{path}?from={from.percent_encode()}"))
+        expect is_refused_for("from", mia.get("{path}?from={from.percent_encode()}"))
       }
     }
 
@@ -53,7 +70,7 @@ test "no list starts again for a from that it didn't give" (drawn: Text) {
         if from.replace("\r", "").replace("\n", "") == next {
           expect reply.body == mia.get("{path}?from={next}").body
         } else {
-          expect is_bad_from(reply)
+          expect is_refused_for("from", reply)
         }
       }
     }

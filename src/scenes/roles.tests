@@ -1,11 +1,25 @@
-// Who may do what, and how that is given and taken away.
+// Who is signed in, what their role allows, and how roles are given and taken away.
 import tasks
 import server/scenarios { TestClient, anonymous, start }
 import ../access
 import ../main { with_server }
-import ./steps { add_topic, admin, enter, hire, set_role }
+import ./steps { add_topic, admin, enter, hire, restart, set_role, with_team }
 
 with scenarios
+
+// Sessions
+
+test "logging out ends just that session, for good, and the health check needs none" {
+  with_team(topics: ["news"], (_, _) => {
+    (ended, kept) = (enter("/login", "mia"), enter("/login", "mia"))
+    expect ended.post("/logout", "").status() == 204
+    expect ended.get("/topics").status() == 401 and kept.get("/topics").status() == 200
+
+    restart()
+    expect ended.get("/topics").status() == 401 and kept.get("/topics").status() == 200
+    expect anonymous().get("/healthz").status() == 200
+  })
+}
 
 // Roles
 

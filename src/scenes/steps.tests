@@ -47,7 +47,6 @@ pub fn with_team(
 // Uploading
 
 pub const in_utc = "source=shop&zone=UTC"
-
 pub const in_berlin = "source=shop&zone=Europe/Berlin"
 
 pub fn upload_file(client: TestClient, file: Str, query: Str = "source=shop") -> Reply {
@@ -62,12 +61,6 @@ pub fn upload(client: TestClient, rows: Str, query: Str = "source=shop") -> Repl
 // Uploads a correction of the batch `id`, in UTC.
 pub fn correct(client: TestClient, id: Str, rows: Str) -> Reply {
   upload(client, rows, "source=fair&zone=UTC&replaces={id}&reason=slip")
-}
-
-// Returns the lines that a list was refused for.
-pub fn problem_lines(refusal: Reply) -> List<Int> {
-  expect refusal.status() == 422
-  List.filled_by(refusal.int_at("problems.size"), i => refusal.int_at("problems.{i}.line"))
 }
 
 // Reviewing
@@ -144,3 +137,16 @@ pub fn history(client: TestClient, address: Str) -> List<HistoryRow> {
 
 // Returns a row's batch, and then "counts" or the batch that took it back.
 pub fn outcome(row: HistoryRow) -> Text { "{row.batch} {row.taken_back_by else "counts"}" }
+
+// Refusals
+
+// Returns the lines that a list was refused for.
+pub fn problem_lines(refusal: Reply) -> List<Int> {
+  expect refusal.status() == 422
+  List.filled_by(refusal.int_at("problems.size"), i => refusal.int_at("problems.{i}.line"))
+}
+
+// Returns whether this is a 400 that names the field.
+pub fn is_refused_for(field: Str, reply: Reply) -> Bool {
+  reply.status() == 400 and reply.text_at("field") == field
+}

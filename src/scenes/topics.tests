@@ -1,7 +1,7 @@
 // Adding and listing topics.
 import server/scenarios
 import ../main { with_server }
-import ./steps { add_topic, admin, restart }
+import ./steps { add_topic, admin, audience, import_rows, restart, with_team }
 
 with scenarios
 
@@ -16,5 +16,17 @@ test "topics form a tree, which survives a crash" {
 
     restart()
     expect ada.get("/topics").json_at("topics") == `["all","news","news.sport"]`
+  })
+}
+
+test "a new topic has the sign-ups above it, and a download is named for its topic or batch" {
+  with_team(topics: ["news"], (mia, rex) => {
+    id = import_rows(mia, rex, "a@x.org,sign_up,news,2024-03\nb@x.org,sign_up,all,")
+    expect add_topic(rex, "news.arts").status() == 201
+    expect audience(mia, "news.arts") == "a@x.org b@x.org"
+
+    for (path, name) in [("audiences/news.arts", "news.arts-3"), ("batches/{id}", id[..])] {
+      expect mia.get("/{path}/csv").header("content-disposition").contains("\"{name}.csv\"")
+    }
   })
 }

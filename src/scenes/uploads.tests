@@ -68,6 +68,23 @@ test "a bad upload saves nothing, and says what's wrong" {
   })
 }
 
+test "a row's problem is its first bad cell, of address, action, topic and when" {
+  rows = """
+    bad,maybe,nwes,soon
+    a@x.org,maybe,nwes,soon
+    a@x.org,opt_out,nwes,soon
+    a@x.org,opt_out,news,soon
+    """
+
+  with_team(topics: ["news"], (mia, _) => {
+    refusal = upload(mia, rows)
+    expect problem_lines(refusal) == [2, 3, 4, 5]
+    for i, column in ["address", "action", "topic", "when"] {
+      expect refusal.text_at("problems.{i}.message").starts_with("{column} must")
+    }
+  })
+}
+
 test "a list with a garbled address is refused" {
   with_team((mia, _) => {
     rows = "josé@x.org,opt_out,news,\njos\u{fffd}@x.org,opt_out,news,"
@@ -87,6 +104,21 @@ test "a list whose ditto marks hide a row is refused" {
     expect problem_lines(refusal) == [line]
     expect refusal.text_at("problems.0.message").contains("look for a stray quote")
     expect mia.get("/batches").int_at("batches.size") == 0
+  })
+}
+
+test "a quote that isn't closed is a list's only problem" {
+  file = """
+    address,action,topic,when,note
+    bad,sign_up,news,,
+    d@x.org,sign_up,news,2023,"
+    e@x.org,opt_out,news,2024,
+    """
+
+  with_team(topics: ["news"], (mia, _) => {
+    refusal = upload_file(mia, file)
+    expect problem_lines(refusal) == [3]
+    expect refusal.text_at("problems.0.message") == "a quote isn't closed"
   })
 }
 
