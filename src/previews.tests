@@ -2,16 +2,14 @@
 import tasks
 import zone { Zone }
 import ./audiences
-import ./batches { Batch, Correction, Signature }
 import ./lists
 import ./model { Ledger, Said, Subject }
-
-const by_rex = Signature { member_id: "rex", name: "rex", at: Moment.epoch() }
+import ./samples { batch_by_mia, correction_of, signed_by }
 
 fn with_topics() -> State {
   var state = State()
   for subject in Subject.all {
-    if subject is not :everything { state.add_topic(subject.topic, by_rex) }
+    if subject is not :everything { state.add_topic(subject.topic, signed_by("rex")) }
   }
 
   state
@@ -29,14 +27,9 @@ fn read_rows(state: State, said: [Said], zone: Zone?) -> List<lists.Row> {
 }
 
 fn upload(edit state: State, id: Str, said: [Said], replaces: Str? = none) {
-  correction = replaces.map(it => Correction { replaces: it, reason: "slip" })
   rows = read_rows(state, said.filter(row => row.is_in_utc), Zone.new_utc())
     + read_rows(state, said.filter(row => not row.is_in_utc), none)
-  state.add_batch(
-    id,
-    Batch { source: "shop", zone: "UTC", sign_ups: 0, opt_outs: 0, uploaded: by_rex, correction },
-    rows,
-  )
+  state.add_batch(id, replaces.map(correction_of) else batch_by_mia, rows)
 }
 
 fn check_audience(state: State, accepted: [Said], subject: Subject) {
@@ -96,7 +89,7 @@ test "each preview and each audience is the model's, whichever batch is accepted
 
     expect totals(state, id) == expected
 
-    state.decide(id, :accepted, by_rex)
+    state.decide(id, :accepted, signed_by("rex"))
     ledger = accepted
     for subject in Subject.all { check_audience(state, ledger.rows(), subject) }
   }
@@ -114,7 +107,7 @@ test "however often rows are repeated, reading them takes little memory" (
   var state = with_topics()
   for id in 0..100 {
     upload(edit state, "{id}", List.filled_by(50, i => rows[i % rows.size]))
-    if is_accepted { state.decide("{id}", :accepted, by_rex) }
+    if is_accepted { state.decide("{id}", :accepted, signed_by("rex")) }
   }
 
   upload(edit state, "next", rows)

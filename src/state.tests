@@ -1,23 +1,8 @@
 // These tests break each rule in `State.rules` on purpose. The routes never do, so nothing else
 // would notice if a rule were weakened or removed.
 import server/members
+import ./samples { batch_by_mia, correction_of, signed_by }
 import ./timing
-
-fn signed_by(member_id: Str) -> Signature {
-  Signature { member_id, name: member_id, at: Moment.epoch() }
-}
-
-const batch_by_mia = Batch {
-  source: "shop",
-  zone: "UTC",
-  sign_ups: 0,
-  opt_outs: 1,
-  uploaded: signed_by("mia"),
-}
-
-fn correction_of(id: Str) -> Batch {
-  Batch { ..batch_by_mia, correction: batches.Correction { replaces: id, reason: "slip" } }
-}
 
 const anns_opt_out = lists.Row {
   line: 2,
