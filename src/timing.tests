@@ -11,6 +11,18 @@ fn is_after(later: Str, earlier: Str) -> Bool {
   in_zone("UTC", later).is_certainly_after(in_zone("UTC", earlier))
 }
 
+// Checks every zone at the start of this day, and then at each change of its clocks until 2040.
+fn for_each_clock_change(since: Str, check: fn(Zone, Moment)) {
+  for name in tzdata.names() {
+    local = tzdata.load(name) else panic("no such zone")
+    var change = time.parse("{since}T00:00:00Z") else panic("that's a time")
+    while local.to_local(change).date.year < 2040 {
+      check(local, change)
+      change = local.next_change(change) else break
+    }
+  }
+}
+
 test "these are certainly in order" {
   (earlier, later) = each(
     ("2024-02", "2024-03"),
@@ -100,17 +112,12 @@ test "a day has each of its instants where the clocks change around midnight" {
 
 test "in every zone, a day has the instants on both sides of each change of its clocks" {
   set_time_limit(120s)
-  for name in tzdata.names() {
-    local = tzdata.load(name) else panic("no such zone")
-    var change = time.parse("1800-01-01T00:00:00Z") else panic("that's a time")
-    while local.to_local(change).date.year < 2030 {
-      change = local.next_change(change) else break
-      for instant in [change - 1us, change] {
-        day = parse("{local.to_local(instant).date}", local) else panic("that's a day")
-        expect day.earliest <= instant.micros() <= day.latest
-      }
+  for_each_clock_change(since: "1800-01-01", (local, change) => {
+    for instant in [change - 1us, change] {
+      day = parse("{local.to_local(instant).date}", local) else panic("that's a day")
+      expect day.earliest <= instant.micros() <= day.latest
     }
-  }
+  })
 }
 
 test "with no zone, a date runs from its start at +14:00 to its end at -12:00" {
@@ -128,21 +135,15 @@ test "with no zone, a date runs from its start at +14:00 to its end at -12:00" {
 // were further from UTC, but a list can't have those years.
 test "a date with no zone includes the same date in every zone" {
   set_time_limit(120s)
-  for name in tzdata.names() {
-    local = tzdata.load(name) else panic("no such zone")
-    var change = time.parse("1971-01-01T00:00:00Z") else panic("that's a time")
-    while local.to_local(change).date.year < 2040 {
-      for days in -1..=1 {
-        day = local.to_local(change + 24h * days).date
-        for written in ["{day}", "{day.year_month()}", "{day.year}"] {
-          (vague, exact) = (anywhere(written), parse(written, local) else panic("that's a date"))
-          expect vague.earliest <= exact.earliest and exact.latest <= vague.latest
-        }
+  for_each_clock_change(since: "1971-01-01", (local, change) => {
+    for days in -1..=1 {
+      day = local.to_local(change + 24h * days).date
+      for written in ["{day}", "{day.year_month()}", "{day.year}"] {
+        (vague, exact) = (anywhere(written), parse(written, local) else panic("that's a date"))
+        expect vague.earliest <= exact.earliest and exact.latest <= vague.latest
       }
-
-      change = local.next_change(change) else break
     }
-  }
+  })
 }
 
 test "a time lasts as long as its last digit" {
@@ -205,23 +206,16 @@ test "a time with no offset runs from its earliest reading to the end of its lat
 // A time that's read too narrowly would let a sign-up override an opt-out that may be later.
 test "around each change of any zone's clocks, what they show includes the real instant" {
   set_time_limit(120s)
-  for name in tzdata.names() {
-    local = tzdata.load(name)
-    clocks = local else panic("no such zone")
-    var change = time.parse("1971-01-02T00:00:00Z") else panic("that's a time")
-    while clocks.to_local(change).date.year < 2040 {
-      for instant in [change - 1h, change - 1us, change, change + 1h - 1us] {
-        for pattern in ["%F %H:%M", "%FT%T", "%F 00:00:00"] {
-          written = clocks.format(pattern, instant)
-          (vague, exact) = (anywhere(written), parse(written, local) else panic("that's a time"))
-          expect exact.earliest <= instant.micros() <= exact.latest
-          expect vague.earliest <= exact.earliest and exact.latest <= vague.latest
-        }
+  for_each_clock_change(since: "1971-01-02", (local, change) => {
+    for instant in [change - 1h, change - 1us, change, change + 1h - 1us] {
+      for pattern in ["%F %H:%M", "%FT%T", "%F 00:00:00"] {
+        written = local.format(pattern, instant)
+        (vague, exact) = (anywhere(written), parse(written, local) else panic("that's a time"))
+        expect exact.earliest <= instant.micros() <= exact.latest
+        expect vague.earliest <= exact.earliest and exact.latest <= vague.latest
       }
-
-      change = clocks.next_change(change) else break
     }
-  }
+  })
 }
 
 const midnights: [Str] = [" 00:00", "T00:00:00", " 00:00:00.0", "T00:00:00.0000000000"]
