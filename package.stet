@@ -10,7 +10,7 @@ limits src/main.stet
   only src/accounts may use http.SignedIn.admit, http.Anyone.admit
   // This lets one admin set another's role.
   only src/accounts may use members.allowed_by_app
-  // So every change is proved to keep the rules in src/state.stet.
+  // So every change is proved to keep the rules in src/state_rules.stet.
   nobody may use saved_state.Tx.skip_proof
   // This moves saved rows, which no route may do.
   only src/main may use src/state.respell_saved_rows

@@ -1,5 +1,5 @@
-// The stored data, and the rules that every change to it has to keep.
-part respelling
+// The stored data, and the changes that are made to it.
+part respelling, state_rules
 
 import error
 import server/rules
@@ -70,49 +70,6 @@ pub fn State.topic_names(self) -> List<Text> {
 pub fn State.add_topic(edit self, topic: Str, take by: Signature) {
   @topics.insert(topic, by)
   @revision += 1
-}
-
-// Nothing that an audience or a preview is worked out from has changed. That's the topics, which
-// batches are accepted or replaced, the rows of those and of any batch that's still pending, and
-// which batch each corrects.
-spec fn State.looks_the_same_as(self, before: State) -> Bool {
-  (every topic: Text {
-    (@topics.row(topic) is none) == (before.topics.row(topic) is none)
-  })
-    and (every id: Text {
-      (@stage_of(id) == some(:accepted)) == (before.stage_of(id) == some(:accepted))
-        and @was_accepted(id) == before.was_accepted(id)
-        and if before.batches.row(id) is some(was) {
-          @batches.row(id) is some(batch) and batch.correction == was.correction
-        }
-    })
-    and every key: (Text, Text) {
-      if before.stage_of(key.1) is not none
-          and @stage_of(key.1) is some(:pending | :accepted | :replaced) {
-        @entries.row(key) == before.entries.row(key)
-      }
-    }
-}
-
-// A batch that was ever accepted keeps its rows, where they came from, and who accepted them and
-// when. If it has been replaced, it stays so.
-spec fn State.keeps_the_history_of(self, before: State) -> Bool {
-  (every id: Text {
-    if before.batches.row(id) is some(was) and was.stage is :accepted | :replaced {
-      @batches.row(id) is some(batch)
-        and batch.stage is :accepted | :replaced
-        and batch.source == was.source
-        and batch.zone == was.zone
-        and batch.uploaded == was.uploaded
-        and batch.decided == was.decided
-        and if was.stage is :replaced { batch == was }
-    }
-  })
-    and every key: (Text, Text) {
-      if before.stage_of(key.1) is some(:accepted | :replaced) {
-        @entries.row(key) == before.entries.row(key)
-      }
-    }
 }
 
 pub spec fn State.stage_of(self, id: Str) -> Stage? { @batches.row(id)?.stage }
@@ -313,171 +270,4 @@ fn State.mark_replaced(edit self, id: Str, correction_id: Str) {
 
   batch = @batches.get(id) else panic("an accepted batch exists")
   @batches.put(id, Batch { ..batch, stage: :replaced, replaced_by: correction_id })
-}
-
-pub State is saved_state.Stored {
-  keeps_members = true
-
-  // This runs after every change, whichever route made it. If a rule is broken, nothing is saved.
-  fn rules(before: State, after: State, edit tx: Tx) {
-    // A new table won't compile until it's listed here.
-    State { topics: _, batches: _, entries: _, revision: _, respellings: _ } = after
-
-    // So an admin is always left. Unlike the rules below, this one is checked but not proved.
-    by_another_admin =
-      tx.members.new_roles().all(it => tx.role >= access.admin and it.id != tx.user_id)
-    tx.guard_rule("only an admin sets a role, and never their own", by_another_admin)
-
-    topics_stay = after.topics.all_changes(before.topics, (_, earlier, _) => {
-      earlier is none and tx.role >= access.reviewer
-    })
-
-    kept_topics_stay = tx.keeps_rule("only a reviewer adds a topic, and it then stays", topics_stay)
-    proved require kept_topics_stay
-
-    form_a_tree = after.topics.all_changes(before.topics, (topic, _, _) => {
-      topics.parent(topic) is some(above) and after.has_topic(above)
-    })
-
-    kept_form_a_tree = tx.keeps_rule("a topic is added beneath one that exists", form_a_tree)
-    proved require kept_form_a_tree
-
-    starts_pending = after.batches.all_changes(before.batches, (_, earlier, later) => {
-      earlier is not none
-        or (later is some(batch)
-          and batch.stage is :pending
-          and batch.uploaded.member_id == tx.user_id
-          and tx.role >= access.marketer)
-    })
-
-    kept_starts_pending =
-      tx.keeps_rule("a batch starts out pending, in its uploader's name", starts_pending)
-    proved require kept_starts_pending
-
-    // With no zone, its opt-outs would outlast the batch's, and could never be taken back.
-    keeps_a_zone = after.batches.all_changes(before.batches, (_, earlier, later) => {
-      batch = later else return true
-      correction = batch.correction else return true
-      earlier is not none
-        or (batch.sign_ups == 0 and batch.opt_outs == 0)
-        or batch.zone != batches.no_zone
-        or before.batches.get(correction.replaces)?.zone == some(batches.no_zone)
-    })
-
-    kept_keeps_a_zone =
-      tx.keeps_rule("a new correction with rows names a zone if its batch did", keeps_a_zone)
-    proved require kept_keeps_a_zone
-
-    decided_once = after.batches.all_changes(before.batches, (_, earlier, later) => {
-      was = earlier else return true
-      batch = later else return false
-      if batch.stage is :replaced {
-        was.stage is :accepted
-          and batch == Batch { ..was, stage: :replaced, replaced_by: batch.replaced_by }
-      } else {
-        was.stage is :pending
-          and batch.decided?.member_id == tx.user_id
-          and batch == Batch { ..was, stage: batch.stage, decided: batch.decided }
-      }
-    })
-
-    kept_decided_once = tx.keeps_rule(
-      "a batch is decided once, may be replaced once if it's accepted, and is otherwise never changed",
-      decided_once,
-    )
-    proved require kept_decided_once
-
-    replaced_by_correction = after.batches.all_changes(before.batches, (id, _, later) => {
-      batch = later else return true
-      if batch.replaced_by is some(correction_id) {
-        after.is_accepted(correction_id)
-          and not before.is_accepted(correction_id)
-          and before.would_replace(correction_id) == some(id)
-      } else if batch.stage is :accepted and batch.correction is some(correction) {
-        before.is_accepted(correction.replaces)
-          and after.batches.get(correction.replaces) is some(replaced)
-          and replaced.replaced_by == some(id)
-      } else {
-        true
-      }
-    })
-
-    kept_replaced_by_correction = tx.keeps_rule(
-      "a batch is replaced just when a correction of it is accepted",
-      replaced_by_correction,
-    )
-    proved require kept_replaced_by_correction
-
-    second_person = after.batches.all_changes(before.batches, (_, _, later) => {
-      batch = later else return true
-      batch.stage is not :accepted
-        or (tx.role >= access.reviewer and tx.user_id != batch.uploaded.member_id)
-    })
-
-    kept_second_person =
-      tx.keeps_rule("only a reviewer who didn't upload a batch accepts it", second_person)
-    proved require kept_second_person
-
-    turned_down_fairly = after.batches.all_changes(before.batches, (_, _, later) => {
-      batch = later else return true
-      is_uploader = tx.user_id == batch.uploaded.member_id
-      match batch.stage {
-        :rejected => tx.role >= access.reviewer and not is_uploader
-        :withdrawn => tx.role >= access.marketer and is_uploader
-        :pending | :accepted | :replaced => true
-      }
-    })
-
-    kept_turned_down_fairly = tx.keeps_rule(
-      "only another reviewer rejects a batch, and only its uploader withdraws it",
-      turned_down_fairly,
-    )
-    proved require kept_turned_down_fairly
-
-    // The rest would refuse to move a row. `respell` has claims instead, and no route can call it.
-    if after.respellings != before.respellings { return }
-
-    rows_are_fixed = after.entries.all_changes(before.entries, ((_, id), earlier, later) => {
-      match (earlier, later) {
-        (none, _) => not before.batches.has(id) and after.batches.has(id)
-        (_, none) => after.batches.get(id)?.stage is some(:rejected | :withdrawn)
-        else => false
-      }
-    })
-
-    kept_rows_are_fixed = tx.keeps_rule(
-      "rows arrive with their batch, never change, and go only if it's turned down",
-      rows_are_fixed,
-    )
-    proved require kept_rows_are_fixed
-
-    // Evidence finds its source and its reviewer by the batch that a statement names.
-    name_their_batch = after.entries.all_changes(before.entries, ((_, id), _, later) => {
-      entry = later else return true
-      entry.statements.all(statement => statement.batch == id)
-    })
-
-    kept_name_their_batch = tx.keeps_rule("a row names the batch that it came in", name_their_batch)
-    proved require kept_name_their_batch
-
-    no_audience_changed = after.topics.all_changes(before.topics, (_, _, _) => false)
-      and after.batches.all_changes(
-        before.batches,
-        (_, _, later) => later?.stage is not some(:accepted | :replaced),
-      )
-    is_counted = after.revision > before.revision
-      or (after.revision == before.revision and no_audience_changed)
-    kept_is_counted =
-      tx.keeps_rule("the revision goes up when a topic is added or a batch is accepted", is_counted)
-    proved require kept_is_counted
-
-    // So a preview or an export stays true for as long as the revision is the same.
-    if not tx.skips_proof {
-      proved require if after.revision == before.revision { after.looks_the_same_as(before) }
-    }
-
-    if not tx.skips_proof {
-      proved require after.keeps_the_history_of(before)
-    }
-  }
 }

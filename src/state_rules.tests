@@ -1,16 +1,8 @@
 // These tests break each rule in `State.rules` on purpose. The routes never do, so nothing else
 // would notice if a rule were weakened or removed.
 import server/members
-import ./samples { batch_by_mia, correction_of, signed_by }
+import ./samples { anns_opt_out, batch_by_mia, correction_of, signed_by }
 import ./timing
-
-const anns_opt_out = lists.Row {
-  line: 2,
-  address: "ann@x.org",
-  action: :opt_out,
-  topic: "news",
-  when: timing.undated,
-}
 
 // Returns whether the rules let this member make this edit, when Mia's batch "first" is pending and
 // her batch "done" is accepted. "fix" is a pending correction of "done". "wrong" has been replaced
@@ -215,35 +207,4 @@ test "the revision goes up when a topic is added or a batch is accepted" {
     state.decide("first", :accepted, signed_by("rex"))
     state.revision -= 1
   })
-}
-
-// What an earlier version saved an address as, and what it is now.
-table Spelling | saved: Str              | plain: Str {
-  plain_i      | "iris@x.org"            | "iris@x.org"
-  capital      | "İris@x.org"            | "iris@x.org"
-  both         | "i\u{307}rİs@x.org"     | "iris@x.org"
-  dotless      | "ırİs@x.org"            | "ıris@x.org"
-  accent_above | "İ\u{301}@x.org"        | "í@x.org"
-  accent_below | "\u{1ecb}\u{307}@x.org" | "\u{1ecb}@x.org"
-  other_letter | "iż@x.org"              | "iż@x.org"
-}
-
-fn State.add_spelled(edit self, id: Str, spellings: [Spelling], as_written: fn(Spelling) -> Text) {
-  @add_batch(id, batch_by_mia, List.filled_by(spellings.size, i => {
-    lists.Row { ..anns_opt_out, line: i + 2, address: as_written(spellings[i]) }
-  }))
-}
-
-test "respelled rows are stored just as if they had been uploaded today" (
-  uploads: List<List<Spelling>>,
-) {
-  var saved = State(), fresh = State()
-  for id, spellings in uploads {
-    saved.add_spelled("{id}", spellings, it => it.saved)
-    fresh.add_spelled("{id}", spellings, it => it.plain)
-  }
-
-  for id in saved.batches_to_respell() { saved.respell(id) }
-  expect saved.entries.all().to_list() == fresh.entries.all().to_list()
-  expect saved.batches_to_respell().is_empty()
 }
