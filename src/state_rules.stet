@@ -60,19 +60,6 @@ pub State is saved_state.Stored {
     )
     proved require kept_turned_down
 
-    // The rest would refuse to move a row. `respell` has claims instead, and no route can call it.
-    if after.respellings != before.respellings { return }
-
-    kept_rows_fixed = tx.keeps_rule(
-      "rows arrive with their batch, never change, and go only if it's turned down",
-      rows_are_fixed(before, after),
-    )
-    proved require kept_rows_fixed
-
-    kept_batch_named =
-      tx.keeps_rule("a row names the batch that it came in", rows_name_their_batch(before, after))
-    proved require kept_batch_named
-
     kept_revision = tx.keeps_rule(
       "the revision goes up when a topic is added or a batch is accepted",
       revision_goes_up(before, after),
@@ -84,8 +71,28 @@ pub State is saved_state.Stored {
       proved require if after.revision == before.revision { after.looks_the_same_as(before) }
     }
 
+    // The start-up respelling is let off the three rules that name this, and no others. `respell`
+    // has claims in their place, and no route can call it.
+    is_respelling = after.respellings != before.respellings
+
+    // To move a row, the respelling has to remove it and add it again.
+    kept_rows_fixed = tx.keeps_rule(
+      "rows arrive with their batch, never change, and go only if it's turned down",
+      is_respelling or rows_are_fixed(before, after),
+    )
+    proved require kept_rows_fixed
+
+    // The respelling does keep this rule, since it moves rows unchanged and within their batch. But
+    // that can't be proved, because a proof can't assume that the saved rows kept it.
+    kept_batch_named = tx.keeps_rule(
+      "a row names the batch that it came in",
+      is_respelling or rows_name_their_batch(before, after),
+    )
+    proved require kept_batch_named
+
+    // The rows that the respelling moves may be an accepted batch's.
     if not tx.skips_proof {
-      proved require after.keeps_the_history_of(before)
+      proved require is_respelling or after.keeps_the_history_of(before)
     }
   }
 }
@@ -181,24 +188,6 @@ fn batches_are_turned_down_fairly(before: State, after: State, tx: Tx) -> Bool {
   })
 }
 
-fn rows_are_fixed(before: State, after: State) -> Bool {
-  after.entries.all_changes(before.entries, ((_, id), earlier, later) => {
-    match (earlier, later) {
-      (none, _) => not before.batches.has(id) and after.batches.has(id)
-      (_, none) => after.batches.get(id)?.stage is some(:rejected | :withdrawn)
-      else => false
-    }
-  })
-}
-
-// Evidence finds its source and its reviewer by the batch that a statement names.
-fn rows_name_their_batch(before: State, after: State) -> Bool {
-  after.entries.all_changes(before.entries, ((_, id), _, later) => {
-    entry = later else return true
-    entry.statements.all(statement => statement.batch == id)
-  })
-}
-
 fn revision_goes_up(before: State, after: State) -> Bool {
   no_audience_changed = after.topics.all_changes(before.topics, (_, _, _) => false)
     and after.batches.all_changes(
@@ -228,6 +217,24 @@ spec fn State.looks_the_same_as(self, before: State) -> Bool {
         @entries.row(key) == before.entries.row(key)
       }
     }
+}
+
+fn rows_are_fixed(before: State, after: State) -> Bool {
+  after.entries.all_changes(before.entries, ((_, id), earlier, later) => {
+    match (earlier, later) {
+      (none, _) => not before.batches.has(id) and after.batches.has(id)
+      (_, none) => after.batches.get(id)?.stage is some(:rejected | :withdrawn)
+      else => false
+    }
+  })
+}
+
+// Evidence finds its source and its reviewer by the batch that a statement names.
+fn rows_name_their_batch(before: State, after: State) -> Bool {
+  after.entries.all_changes(before.entries, ((_, id), _, later) => {
+    entry = later else return true
+    entry.statements.all(statement => statement.batch == id)
+  })
 }
 
 // A batch that was ever accepted keeps its rows, where they came from, and who accepted them and

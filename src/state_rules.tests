@@ -208,3 +208,23 @@ test "the revision goes up when a topic is added or a batch is accepted" {
     state.revision -= 1
   })
 }
+
+test "the respelling may move a row, but is held to the rules about everything else" {
+  var before = State {}
+  before.add_batch("old", batch_by_mia, [lists.Row { ..anns_opt_out, address: "İrem@x.org" }])
+
+  var after = copy before, tx = saved_state.fake_tx("", Moment.epoch(), 0)
+  after.respell("old")
+  saved_state.run_rules(before, after, edit tx)
+  expect tx.broken_rule is none and after.entries.all().keys() == [("irem@x.org", "old")]
+
+  expect not may_rex(state => {
+    state.respell("done")
+    state.revision -= 2
+  })
+
+  expect not may_rex(state => {
+    state.respell("done")
+    state.batches.remove("done")
+  })
+}
