@@ -252,6 +252,7 @@ pub fn State.decide(edit self, id: Str, stage: Stage, take by: Signature) {
 
   batch = @batches.get(id) else panic("only a batch that exists is decided")
   if stage is :accepted and batch.correction is some(correction) {
+    // allow(slow-guard): its loop is one lookup by key, and runs once for each accepted correction.
     @mark_replaced(correction.replaces, id)
   }
 
