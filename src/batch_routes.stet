@@ -8,9 +8,9 @@ import server/sheets
 import server/verbs { Verbs }
 import ./access { Marketer }
 import ./batches { Batch, Correction, Reason, Source, Stage }
-import ./cursors
+import ./cursors { Paging }
 import ./lists
-import ./replies { BatchReply, PageSize }
+import ./replies { BatchReply }
 import ./state { database, signature, State }
 
 const max_pending_per_person = 100
@@ -96,12 +96,12 @@ fn upload(marketer: Marketer, request: Request, given: Upload, file: http.Body) 
   })
 }
 
-data Wanted is http.Query { status: Stage? = none, from: Text = "", limit: PageSize = 100 }
+data Wanted is http.Query { status: Stage? = none }
 data BatchList is Json { batches: List<BatchReply>, next: Text? }
 
-fn list(_: Marketer, request: Request, wanted: Wanted) -> BatchList {
+fn list(_: Marketer, request: Request, wanted: Wanted, paging: Paging) -> BatchList {
   database.read(request, state => {
-    page = cursors.page(state.batches.all().reversed(), wanted.from, wanted.limit, (id, batch) => {
+    page = cursors.page(state.batches.all().reversed(), paging, (id, batch) => {
       if wanted.status is some(stage) and batch.stage != stage { return none }
       some(replies.batch(id, batch))
     })

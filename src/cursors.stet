@@ -1,11 +1,13 @@
-// Reads and makes the cursors that lists are paged by, which are a page's `next` and `from`.
+// How every list is paged. A cursor is one page's `next`, which a client sends back as `from`.
 import codec
 import error
 import server/http
 import server/store
-import ./replies { PageSize }
 import ./state { State }
 
+pub type PageSize = Int where 1 <= it <= 1_000
+
+// For the first page, `from` is left out or empty, and either is read as none.
 pub data Paging is http.Query { from: Text? = none, limit: PageSize = 100 }
 
 const not_a_next: Literal = "must be an earlier page's next"
@@ -13,16 +15,23 @@ const not_a_next: Literal = "must be an earlier page's next"
 // Returns a page of a table's rows. A row that `to_item` gives an item for must never be removed.
 pub fn page<K: store.SavedKey + Equal, V: Copy + Owned, Item: Owned>(
   rows: store.Iter<K, V>,
-  from: Str,
-  limit: Int,
+  paging: Paging,
   to_item: fn(K, V) -> Item?,
 ) -> store.Page<Item> {
-  // The store starts again at a cursor that it can't read. One that it can is past the first row.
-  if from != "" and first_key(rows, from) == first_key(rows, "") {
-    _ = error.check_field<Text>("from", none, not_a_next)
-  }
+  from = paging.from.map(cursor => error.check_field("from", if_readable(rows, cursor), not_a_next))
+  rows.page(from else store_start, paging.limit, to_item)
+}
 
-  rows.page(from, limit, to_item)
+// The store's cursor for a first page.
+const store_start = ""
+
+// Returns the cursor if the store can read it. The store doesn't say, and just starts again at one
+// that it can't. But one that it can is past the first row.
+fn if_readable<K: store.SavedKey + Equal, V: Copy + Owned>(
+  rows: store.Iter<K, V>,
+  cursor: Str,
+) -> Text? {
+  if first_key(rows, cursor) == first_key(rows, store_start) { none } else { cursor }
 }
 
 fn first_key<K: store.SavedKey, V: Copy + Owned>(rows: store.Iter<K, V>, from: Str) -> List<K> {

@@ -5,9 +5,9 @@ import server/http { Request, WithSlashes }
 import server/verbs { Verbs }
 import ./access { Marketer }
 import ./addresses { Address }
-import ./cursors
+import ./cursors { Paging }
 import ./history
-import ./replies { Evidence, Explanation, Paging }
+import ./replies { Evidence, Explanation }
 import ./state { database }
 
 pub fn add_routes(edit router: http.Router<Text>) {
@@ -45,7 +45,7 @@ fn list_history(
   wanted = normalized(address)
   database.read(request, state => {
     entries = state.entries.all().under(wanted)
-    page = cursors.page(entries, paging.from, paging.limit, ((_, id), entry) => {
+    page = cursors.page(entries, paging, ((_, id), entry) => {
       if not state.was_accepted(id) { return none }
       some(entry.statements.map(statement => replies.evidence(state, statement)))
     })

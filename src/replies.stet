@@ -1,13 +1,9 @@
 // What clients are sent. These aren't the stored types, so that a new field isn't sent by accident.
 import csv
 import json { Json }
-import server/http
 import ./batches { Batch, Stage }
 import ./consent { Action, Statement, Status, Verdict }
 import ./state { State }
-
-pub type PageSize = Int where 1 <= it <= 1_000
-pub data Paging is http.Query { from: Text = "", limit: PageSize = 100 }
 
 pub data BatchReply is Json {
   id: Text,
