@@ -3,11 +3,13 @@ import csv
 import error
 import json { Json }
 import tzdata
+import zone { Zone }
 import server/http { Created, Reply, Request, Response }
+import server/saved_state { Tx }
 import server/sheets
 import server/verbs { Verbs }
 import ./access { Marketer }
-import ./batches { Batch, Correction, Reason, Source, Stage }
+import ./batches { Batch, Correction, Reason, Signature, Source, Stage }
 import ./cursors { Paging }
 import ./lists
 import ./replies { BatchReply }
@@ -43,7 +45,39 @@ fn Upload.correction(self) -> Correction? {
   }
 }
 
-data Refusal is Json { error: Text, message: Text, problems: List<lists.Problem>? = none }
+fn Upload.load_zone(self) -> Zone? {
+  error.check_field("zone", tzdata.load(try @zone), "must be a name such as Europe/Berlin")
+}
+
+// Returns what the list is checked against. Topics are never removed, so these are all still there
+// when the batch is saved.
+fn Upload.context(self) -> lists.Context {
+  lists.Context {
+    zone: @load_zone(),
+    topics: Set.of(database.state().topic_names()),
+    now: Clock.now(),
+    needs_a_row: @replaces is none,
+  }
+}
+
+fn Upload.batch(self, rows: [lists.Row], correction: Correction?, by: Signature) -> Batch {
+  Batch {
+    source: @source,
+    zone: @zone else batches.no_zone,
+    sign_ups: rows.count(row => row.action is :sign_up),
+    opt_outs: rows.count(row => row.action is :opt_out),
+    uploaded: by,
+    correction,
+  }
+}
+
+fn check_may_upload(state: State, tx: Tx, correction: Correction?) {
+  access.check_role(tx.role, access.marketer)
+  if correction is some(it) { state.check_replaceable(it.replaces) }
+  if state.pending_count(tx.user_id) >= max_pending_per_person {
+    fail error.conflict("Too many of your batches are waiting for review.", code: "too_many")
+  }
+}
 
 fn upload(marketer: Marketer, request: Request, given: Upload, file: http.Body) -> Response {
   // What's stored is all that was read from the file.
@@ -52,45 +86,15 @@ fn upload(marketer: Marketer, request: Request, given: Upload, file: http.Body) 
   }
 
   correction = given.correction()
-  zone = given.zone.map(name => {
-    error.check_field("zone", tzdata.load(name), "must be a name such as Europe/Berlin")
-  })
-
-  // Topics are never removed, so these are all still there when the batch is saved.
-  context = lists.Context {
-    topics: Set.of(database.state().topic_names()),
-    zone,
-    now: Clock.now(),
-    needs_a_row: correction is none,
-  }
-
-  rows = lists.parse(file.bytes, context) catch e {
-    message = "Nothing was saved. Mend these lines, and upload the list again."
-    return http.json(422, json.encode(Refusal { error: "bad_list", message, problems: e.problems }))
-  }
+  context = given.context()
+  rows = lists.parse(file.bytes, context) catch e { return replies.bad_list(e.problems) }
 
   database.write(request, marketer.caller, (state, tx) => {
-    access.check_role(tx.role, access.marketer)
-    if correction is some(it) { state.check_replaceable(it.replaces) }
-    if state.pending_count(tx.user_id) >= max_pending_per_person {
-      fail error.conflict("Too many of your batches are waiting for review.", code: "too_many")
-    }
+    check_may_upload(state, tx, correction)
+    batch = given.batch(rows, correction, signature(tx))
+    if state.forgotten_zone(batch) is some(name) { return replies.zone_needed(name) }
 
     id = tx.new_id()
-    batch = Batch {
-      source: given.source,
-      zone: given.zone else batches.no_zone,
-      sign_ups: rows.count(row => row.action is :sign_up),
-      opt_outs: rows.count(row => row.action is :opt_out),
-      uploaded: signature(tx),
-      correction,
-    }
-
-    if state.forgotten_zone(batch) is some(name) {
-      message = "The batch to correct was read in {name}, so name that zone or another."
-      return http.json(409, json.encode(Refusal { error: "zone_needed", message }))
-    }
-
     state.add_batch(id, batch, rows)
     Created(replies.batch(id, batch)).respond()
   })

@@ -1,8 +1,10 @@
 // What clients are sent. These aren't the stored types, so that a new field isn't sent by accident.
 import csv
 import json { Json }
+import server/http { Response }
 import ./batches { Batch, Stage }
 import ./consent { Action, Statement, Status, Verdict }
+import ./lists
 import ./state { State }
 
 pub data BatchReply is Json {
@@ -112,4 +114,22 @@ pub fn address_cell(address: Str) -> Text {
   var trial = csv.Writer.for_people(',')
   trial.write_cell(address)
   if trial.take_text().contains("'{address}") { "<{address}>" } else { address }
+}
+
+// Other refusals are failures, which `http.coded_errors` turns into replies. These two say more
+// than a failure can, so they're built here, with the same `error` and `message`. As with a
+// failure, nothing is saved, and the request's idempotency key isn't used up.
+data BadList is Json { error: Text, message: Text, problems: List<lists.Problem> }
+data ZoneNeeded is Json { error: Text, message: Text }
+
+// A failure has no place for the problems' lines.
+pub fn bad_list(take problems: List<lists.Problem>) -> Response {
+  message = "Nothing was saved. Mend these lines, and upload the list again."
+  http.json(422, json.encode(BadList { error: "bad_list", message, problems }))
+}
+
+// A failure's message is logged, so it can't hold text that a client sent, such as a zone's name.
+pub fn zone_needed(zone: Str) -> Response {
+  message = "The batch to correct was read in {zone}, so name that zone or another."
+  http.json(409, json.encode(ZoneNeeded { error: "zone_needed", message }))
 }
