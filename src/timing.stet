@@ -1,5 +1,5 @@
 // When something happened, as far as a list says.
-import time { Date, TimeOfDay, YearMonth }
+import time { Date, TimeOfDay, Timestamp, YearMonth }
 import zone { Zone }
 
 // It happened at some instant from `earliest` to `latest`, in microseconds since 1970.
@@ -48,73 +48,99 @@ pub fn parse(written: Str, local: Zone?) -> When? {
   claim if result is some(when) { when.written == written }
 
   if written == "" { return undated }
-  if Date.parse(written) is some(day) { return from_days(written, day, day, local) }
+  clocks: Clocks = if local is some(named) { :in_zone(named) } else { :anywhere }
+  if Date.parse(written) is some(day) { return from_days(written, day, day, clocks) }
   if YearMonth.parse(written) is some(month) {
-    return from_days(written, month.first_day(), month.last_day(), local)
+    return from_days(written, month.first_day(), month.last_day(), clocks)
   }
 
   if written.size == 4 and written.to_u64() is some(year) {
-    return from_days(written, try Date.of(Int(year), 1, 1), try Date.of(Int(year), 12, 31), local)
+    return from_days(written, try Date.of(Int(year), 1, 1), try Date.of(Int(year), 12, 31), clocks)
   }
 
-  parse_time(written, local)
+  parse_time(written, clocks)
 }
 
-const last_millisecond = TimeOfDay { hour: 23, minute: 59, second: 59, ms: 999 }
-
-fn from_days(written: Str, first: Date, last: Date, local: Zone?) -> When {
-  start = local?.start_of_day(first) else (first.start_of_day() - furthest_ahead)
-  (_, end) = readings(last.at(last_millisecond), local)
-  When { written, earliest: start.micros(), latest: end.micros() + 999 }
-}
+// The clocks that a date or a time goes by. An offset is how far they are ahead of UTC.
+type Clocks = in_zone(read Zone) | at_offset(Duration) | anywhere
 
 // Clocks run from UTC+14:00 to UTC-12:00.
 const furthest_ahead = 14h
 const furthest_behind = 12h
 
-// Returns the first and last instants that a local time could mean, given the one that it would
-// mean in UTC. If the clocks repeated or skipped it, it may go by the offset on either side of that
+// Returns the first and last instants at which these clocks could show a time, given the one at
+// which UTC's would. If they repeated or skipped it, it may go by the offset on either side of that
 // change.
-fn readings(as_utc: Moment, local: Zone?) -> (Moment, Moment) {
-  named = local else return (as_utc - furthest_ahead, as_utc + furthest_behind)
-  wall = zone.LocalTime { date: time.date(as_utc), time: time.time_of_day(as_utc) }
-  finer = as_utc - wall.date.at(wall.time)  // A LocalTime stops at milliseconds.
-  match named.to_moment(wall) {
-    :unique(only) => (only + finer, only + finer)
-    :ambiguous(first, last) | :skipped(first, last) => (first + finer, last + finer)
+fn Clocks.readings(self, as_utc: Moment) -> (Moment, Moment) {
+  match self {
+    :anywhere => (as_utc - furthest_ahead, as_utc + furthest_behind)
+    :at_offset(ahead) => (as_utc - ahead, as_utc - ahead)
+    :in_zone(named) => {
+      wall = zone.LocalTime { date: time.date(as_utc), time: time.time_of_day(as_utc) }
+      finer = as_utc - wall.date.at(wall.time)  // A LocalTime stops at milliseconds.
+      match named.to_moment(wall) {
+        :unique(only) => (only + finer, only + finer)
+        :ambiguous(first, last) | :skipped(first, last) => (first + finer, last + finer)
+      }
+    }
   }
+}
+
+fn Clocks.start_of_day(self, day: Date) -> Moment {
+  if self is :in_zone(named) { named.start_of_day(day) } else { @readings(day.start_of_day()).0 }
+}
+
+const last_millisecond = TimeOfDay { hour: 23, minute: 59, second: 59, ms: 999 }
+
+fn from_days(written: Str, first: Date, last: Date, clocks: Clocks) -> When {
+  (_, end) = clocks.readings(last.at(last_millisecond))
+  When { written, earliest: clocks.start_of_day(first).micros(), latest: end.micros() + 999 }
 }
 
 const clock_start = "2024-03-05T".size
 const clock_character = ascii_set("0123456789:.")
 
-fn parse_time(written: Str, local: Zone?) -> When? {
+fn parse_time(written: Str, local: Clocks) -> When? {
   rest = try written.slice(clock_start, written.size)
   clock = rest[..rest.skip(0, clock_character)]
   (day, offset) = (written[..clock_start], rest[clock.size..])
+  (as_utc, clocks) = try parse_parts(day, clock, offset, local)
+
+  // Many tools write a bare day as its midnight, so that stands for the whole day.
+  if is_midnight(clock) {
+    return from_days(written, time.date(as_utc), time.date(as_utc), clocks)
+  }
+
+  (first, last) = clocks.readings(as_utc)
+  When { written, earliest: first.micros(), latest: last.micros() + length_in_micros(clock) - 1 }
+}
+
+// Returns the instant that a day and a time would mean in UTC, and the clocks that they go by.
+fn parse_parts(day: Str, clock: Str, offset: Str, local: Clocks) -> (Moment, Clocks)? {
   if clock.contains(":60") { return none }  // A leap second would be read as the next day.
-  if offset == "" and day.ends_with("t") { return none }  // Only RFC 3339 allows that for a T.
 
   // This fills in what RFC 3339 needs, and a list may leave out.
   seconds = if has_seconds(clock) { "" } else { ":00" }
-  start = try time.parse("{day}{clock}{seconds}{if offset == "" { "Z" } else { offset }}")
-  if offset == "" and is_midnight(clock) {
-    return from_days(written, time.date(start), time.date(start), local)
+  if offset == "" {
+    if day.ends_with("t") { return none }  // Only RFC 3339 allows that for a T.
+    return (try time.parse("{day}{clock}{seconds}Z"), local)
   }
 
-  (first, last) = if offset == "" { readings(start, local) } else { (start, start) }
-  When { written, earliest: first.micros(), latest: last.micros() + length_in_micros(clock) - 1 }
+  (instant, minutes) = Timestamp.parse_zoned("{day}{clock}{seconds}{offset}") catch _ {
+    return none
+  }
+
+  ahead = 1m * minutes
+  (instant.moment() + ahead, :at_offset(ahead))
 }
 
 fn has_seconds(clock: Str) -> Bool { clock.size > "10:00".size }
 
-// Many tools write a bare day this way, so it stands for the whole day.
 fn is_midnight(clock: Str) -> Bool { clock.bytes.all(byte => byte is '0' | ':' | '.') }
 
 // A time is only as exact as its last digit, so 10:00 may be anywhere in that minute, and 10:00:00
 // anywhere in that second.
 fn length_in_micros(clock: Str) -> Int {
-  if is_midnight(clock) { return 24h.micros() }
   if not has_seconds(clock) { return 1m.micros() }
   (_, fraction) = clock.cut('.')
   places = if fraction is some(digits) { digits.size } else { 0 }
