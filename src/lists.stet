@@ -5,6 +5,7 @@ import json { Json }
 import zone { Zone }
 import ./addresses { Address }
 import ./consent { Action }
+import ./stray_quotes
 import ./timing { When }
 
 pub const max_rows = 20_000
@@ -53,56 +54,10 @@ fn refusal(line: Int, message: Str) -> BadList { BadList { problems: [Problem { 
 // Where each cell that's needed is in a row, and how many cells a row has.
 data Columns { address: Int, action: Int, topic: Int, when: Int, count: Int }
 
-// Fails if stray quotes, such as ditto marks, may have made these cells out of more rows than they
-// should hold, which is one, or none for a header.
-fn check_quotes(reader: csv.Reader, topics: Set<Text>, own_rows: Int) {
-  if not reader.row.any(spans_lines) { return }
-
-  // All that's between two stray quotes is read as one cell.
-  if reader.row.any(cell => spans_lines(cell) and names_an_action(cell)) {
-    fail Problem {
-      line: reader.line,
-      message: "a cell must not hold both a line break and sign_up or opt_out, so look for a stray quote",
-    }
-  }
-
-  // With one in the header, or more than two, a hidden row's action may be in another cell.
-  if could_be_rows(reader.row, topics, own_rows + 1) {
-    fail Problem {
-      line: reader.line,
-      message: "two rows must not run together, so look for a stray quote",
-    }
-  }
-}
-
-fn spans_lines(cell: Str) -> Bool { cell.has('\n') or cell.has('\r') }
-
-fn names_an_action(cell: Str) -> Bool {
-  lower = cell.lower_ascii()
-  Action.all.any(action => lower.contains(action.name))
-}
-
-// Returns whether these cells, read as though they had no quotes, have an action, a topic and an
-// address for each of this many rows.
-fn could_be_rows(cells: [Text], topics: Set<Text>, count: Int) -> Bool {
-  unquoted = cells.join(",").lower_ascii().replace(`"`, "").replace("\n", ",")
-  has_parts(unquoted, count, part => Action.from_name(part) is not none)
-    and has_parts(unquoted, count, part => topics.has(part))
-    and has_parts(unquoted, count, part => part.has('@') and addresses.normalize(part) is not none)
-}
-
-fn has_parts(text: Str, count: Int, is_wanted: fn(Str) -> Bool) -> Bool {
-  var found = 0
-  for part in text.split(',') {
-    if is_wanted(part.trim()) { found += 1 }
-    if found == count { return true }
-  }
-
-  false
-}
-
 fn parse_header(reader: csv.Reader, topics: Set<Text>) -> Columns {
-  check_quotes(reader, topics, own_rows: 0) catch problem { fail BadList { problems: [problem] } }
+  if stray_quotes.problem_in(reader.row, topics, own_rows: 0) is some(message) {
+    fail refusal(reader.line, message)
+  }
 
   Columns {
     address: find_column(reader, "address"),
@@ -150,7 +105,10 @@ fn parse_rows(text: Str, context: Context) -> List<Row> {
 fn parse_row(reader: csv.Reader, columns: Columns, context: Context) -> Row {
   line = reader.line
   cells = reader.row
-  check_quotes(reader, context.topics, own_rows: 1)
+  if stray_quotes.problem_in(cells, context.topics, own_rows: 1) is some(message) {
+    fail Problem { line, message }
+  }
+
   if cells.size != columns.count {
     fail Problem { line, message: "a row must have one cell for each column" }
   }
