@@ -113,7 +113,16 @@ fn parse_row(reader: csv.Reader, columns: Columns, context: Context) -> Row {
     fail Problem { line, message: "a row must have one cell for each column" }
   }
 
-  address = addresses.normalize(cells[columns.address].trim())
+  // A row's problem is the first of these to fail.
+  address = parse_address(cells[columns.address].trim(), line)
+  action = parse_action(cells[columns.action].trim(), line)
+  topic = parse_topic(cells[columns.topic].trim(), line, context.topics)
+  when = parse_when(cells[columns.when].trim(), line, context)
+  Row { line, address, action, topic, when }
+}
+
+fn parse_address(cell: Str, line: Int) -> Address {
+  address = addresses.normalize(cell)
     else fail Problem { line, message: "address must be one email address, with an ASCII domain" }
 
   // `normalize` allows this, since an address that's already saved can still be looked up.
@@ -124,23 +133,32 @@ fn parse_row(reader: csv.Reader, columns: Columns, context: Context) -> Row {
     }
   }
 
-  action = Action.from_name(cells[columns.action].trim().lower_ascii())
-    else fail Problem { line, message: "action must be sign_up or opt_out" }
+  address
+}
 
-  topic = cells[columns.topic].trim().lower_ascii()
-  if not context.topics.has(topic) {
+fn parse_action(cell: Str, line: Int) -> Action {
+  Action.from_name(cell.lower_ascii())
+    else fail Problem { line, message: "action must be sign_up or opt_out" }
+}
+
+fn parse_topic(cell: Str, line: Int, topics: Set<Text>) -> Text {
+  topic = cell.lower_ascii()
+  if not topics.has(topic) {
     fail Problem { line, message: "topic must be one that exists" }
   }
 
-  written = cells[columns.when].trim()
-  if timing.is_placeholder(written) {
+  topic
+}
+
+fn parse_when(cell: Str, line: Int, context: Context) -> When {
+  if timing.is_placeholder(cell) {
     fail Problem {
       line,
       message: "when must be after 1970, so leave the cell empty if the date isn't known",
     }
   }
 
-  when = (if written.size <= max_when_bytes { timing.parse(written, context.zone) } else { none })
+  when = (if cell.size <= max_when_bytes { timing.parse(cell, context.zone) } else { none })
     else fail Problem {
       line,
       message: "when must be empty, or like 2024, 2024-03, 2024-03-05, 2024-03-05 10:00:00 or 2024-03-05T10:00:00Z",
@@ -148,5 +166,5 @@ fn parse_row(reader: csv.Reader, columns: Columns, context: Context) -> Row {
 
   // A sign-up that's dated next year would override every opt-out until then.
   if when.is_in_the_future(context.now) { fail Problem { line, message: "when is in the future" } }
-  Row { line, address, action, topic, when }
+  when
 }
