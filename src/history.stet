@@ -24,10 +24,11 @@ pub spec fn counts(
 
 // Every row that counts for an address, found by looking at the whole table.
 pub spec fn counted(state: State, address: Str) -> [Statement] {
-  counted_after(state, address, none)
+  counted_replacing(state, address, none)
 }
 
-pub spec fn counted_after(state: State, address: Str, replacing: Str?) -> [Statement] {
+// The rows that would count if the batch `replacing` were replaced too.
+pub spec fn counted_replacing(state: State, address: Str, replacing: Str?) -> [Statement] {
   opaque
 
   claim every statement in result {
@@ -74,7 +75,7 @@ pub fn about(state: State, address: Str, replacing: Str? = none) -> Summary {
     }
   }
 
-  claim consent.have_same_rows(result.rows, counted_after(state, address, replacing))
+  claim consent.have_same_rows(result.rows, counted_replacing(state, address, replacing))
 
   // This holds one entry at a time, and doesn't read those that are pending.
   var summary = Summary()

@@ -52,7 +52,7 @@ pub spec fn effect_of(state: State, id: Str, address: Str, topic: Str) -> Effect
 }
 
 spec fn with_batch(state: State, id: Str, address: Str) -> [Statement] {
-  kept = history.counted_after(state, address, state.would_replace(id))
+  kept = history.counted_replacing(state, address, state.would_replace(id))
   pending = state.entries.row((address, id)) else return kept
   kept + pending.statements
 }
