@@ -7,7 +7,7 @@ import server/sheets
 import server/verbs { Verbs }
 import ./access { Marketer }
 import ./audiences
-import ./cursors { Paging }
+import ./cursors { AddressPaging }
 import ./replies { Evidence }
 import ./state { database, State }
 
@@ -45,7 +45,7 @@ fn read_page(state: State, topic: Str, from: Str?, limit: Int) -> AudiencePage {
   AudiencePage { topic, revision: state.revision, audience, next }
 }
 
-fn list(_: Marketer, request: Request, topic: Str, paging: Paging) -> AudiencePage {
+fn list(_: Marketer, request: Request, topic: Str, paging: AddressPaging) -> AudiencePage {
   database.read(request, state => read_page(state, topic, paging.from, paging.limit))
 }
 

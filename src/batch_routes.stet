@@ -1,6 +1,7 @@
 // Uploading batches, and looking them up.
 import csv
 import error
+import format
 import json { Json }
 import tzdata
 import zone { Zone }
@@ -10,7 +11,7 @@ import server/sheets
 import server/verbs { Verbs }
 import ./access { Marketer }
 import ./batches { Batch, Correction, Reason, Signature, Source, Stage }
-import ./cursors { Paging }
+import ./cursors { RowPaging }
 import ./lists
 import ./replies { BatchReply }
 import ./state { database, signature, State }
@@ -100,12 +101,13 @@ fn upload(marketer: Marketer, request: Request, given: Upload, file: http.Body) 
   })
 }
 
-data Wanted is http.Query { status: Stage? = none }
+// The paging is part of this record, so that a query's faults are looked for in one pass.
+data Wanted is http.Query { status: Stage? = none, paging: format.Flat<RowPaging> }
 data BatchList is Json { batches: List<BatchReply>, next: Text? }
 
-fn list(_: Marketer, request: Request, wanted: Wanted, paging: Paging) -> BatchList {
+fn list(_: Marketer, request: Request, wanted: Wanted) -> BatchList {
   database.read(request, state => {
-    page = cursors.page(state.batches.all().reversed(), paging, (id, batch) => {
+    page = cursors.page(state.batches.all().reversed(), wanted.paging.value, (id, batch) => {
       if wanted.status is some(stage) and batch.stage != stage { return none }
       some(replies.batch(id, batch))
     })

@@ -7,36 +7,41 @@ import ./state { State }
 
 pub type PageSize = Int where 1 <= it <= 1_000
 
-// For the first page, `from` is left out or empty, and either is read as none.
-pub data Paging is http.Query { from: Text? = none, limit: PageSize = 100 }
+const default_limit = 100
+
+// Each kind of cursor has its query, and in both an empty `from` asks for the first page. They're
+// apart because clients can tell: only RowPaging refuses an empty `from` that's sent twice.
+pub data RowPaging is http.Query { from: Text = "", limit: PageSize = default_limit }
+pub data AddressPaging is http.Query { from: Text? = none, limit: PageSize = default_limit }
 
 const not_a_next: Literal = "must be an earlier page's next"
+
+// Lists of a table's rows, which go by the store's own cursors
 
 // Returns a page of a table's rows. A row that `to_item` gives an item for must never be removed.
 pub fn page<K: store.SavedKey + Equal, V: Copy + Owned, Item: Owned>(
   rows: store.Iter<K, V>,
-  paging: Paging,
+  paging: RowPaging,
   to_item: fn(K, V) -> Item?,
 ) -> store.Page<Item> {
-  from = paging.from.map(cursor => error.check_field("from", if_readable(rows, cursor), not_a_next))
-  rows.page(from else store_start, paging.limit, to_item)
+  from = error.check_field("from", if_readable(rows, paging.from), not_a_next)
+  rows.page(from, paging.limit, to_item)
 }
 
-// The store's cursor for a first page.
-const store_start = ""
-
-// Returns the cursor if the store can read it. The store doesn't say, and just starts again at one
+// Returns `from` if the store can read it. The store doesn't say, and just starts again at a cursor
 // that it can't. But one that it can is past the first row.
 fn if_readable<K: store.SavedKey + Equal, V: Copy + Owned>(
   rows: store.Iter<K, V>,
-  cursor: Str,
+  from: Str,
 ) -> Text? {
-  if first_key(rows, cursor) == first_key(rows, store_start) { none } else { cursor }
+  if from == "" or first_key(rows, from) != first_key(rows, "") { from } else { none }
 }
 
 fn first_key<K: store.SavedKey, V: Copy + Owned>(rows: store.Iter<K, V>, from: Str) -> List<K> {
   rows.page(from, 1, (key, _) => some(key)).items
 }
+
+// Lists of addresses, which are an audience and a preview's list
 
 // A place in a list of addresses. It's only good at its revision, so that one export or preview
 // never mixes two histories. An export could otherwise keep someone whose opt-out was accepted

@@ -5,7 +5,7 @@ import server/http { Request, WithSlashes }
 import server/verbs { Verbs }
 import ./access { Marketer }
 import ./addresses { Address }
-import ./cursors { Paging }
+import ./cursors { RowPaging }
 import ./history
 import ./replies { Evidence, Explanation }
 import ./state { database }
@@ -40,7 +40,7 @@ fn list_history(
   _: Marketer,
   request: Request,
   address: WithSlashes,
-  paging: Paging,
+  paging: RowPaging,
 ) -> HistoryPage {
   wanted = normalized(address)
   database.read(request, state => {

@@ -6,7 +6,7 @@ import server/saved_state { Tx }
 import server/verbs { Verbs }
 import ./access { Marketer, Reviewer }
 import ./batches { Stage }
-import ./cursors { Paging }
+import ./cursors { AddressPaging }
 import ./previews { Effect, Total }
 import ./replies { Explanation }
 import ./state { database, signature, State }
@@ -35,7 +35,13 @@ fn preview(_: Marketer, request: Request, id: Str) -> Preview {
 data ChangeReply is Json { address: Text, effect: Effect, before: Explanation, after: Explanation }
 data ChangePage is Json { revision: Int, changes: List<ChangeReply>, next: Text? }
 
-fn preview_topic(_: Marketer, request: Request, id: Str, topic: Str, paging: Paging) -> ChangePage {
+fn preview_topic(
+  _: Marketer,
+  request: Request,
+  id: Str,
+  topic: Str,
+  paging: AddressPaging,
+) -> ChangePage {
   database.read(request, state => {
     state.check_acceptable(id)
     if not state.has_topic(topic) { fail error.not_found() }

@@ -41,6 +41,26 @@ test "a from that isn't a page's next is refused, and an empty one is the first 
   })
 }
 
+test "a from that's sent twice is refused, unless it's empty and the list is of addresses" {
+  with_three_batches((mia, _) => {
+    changes = "/batches/{upload(mia, "b@x.org,sign_up,news,").text_at("id")}/preview/news"
+    for path in ["/batches", a_history] {
+      expect is_refused_for("from", mia.get("{path}?from=&from="))
+    }
+
+    for path in ["/audiences/news", changes[..]] {
+      expect mia.get("{path}?from=&from=").body == mia.get(path).body
+      expect is_refused_for("from", mia.get("{path}?from=&from=2"))
+    }
+  })
+}
+
+test "the list of batches reports a from that can't be decoded before a bad status" {
+  with_team((mia, _) => {
+    expect is_refused_for("from", mia.get("/batches?status=done&from=%ff"))
+  })
+}
+
 test "no list starts again for a from that it didn't give" (drawn: Text) {
   set_time_limit(120s)
   with_three_batches((mia, _) => {
