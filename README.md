@@ -1,49 +1,186 @@
 # Mailing Consent Merger
 
-An HTTP service that folds subscriber lists from many sources into one consent history, and explains
-who may be contacted about each topic. A marketer uploads a list and previews its effect, a reviewer
-accepts it, and each audience is then exported with the evidence for every address.
+Marketing teams inherit mailing lists from shops, events and old tools, and those lists disagree about
+who agreed to what. This HTTP service folds them into one consent history, and explains who may be
+contacted about each topic.
 
-Someone may be contacted about a topic if a sign-up covers it, and every opt-out that covers it is
-certainly earlier than such a sign-up. A row covers its own topic and all those beneath it.
-NOTES.md has the finer rules.
+A marketer uploads a list of sign-ups and opt-outs, which becomes a *batch*. A reviewer previews its
+effect and accepts it. After that, each topic's *audience* can be exported with the evidence for every
+address.
 
-## Running it
+Topics form a tree, and a row covers its own topic and all those beneath it. Someone may be contacted
+about a topic if a sign-up covers it, and every opt-out that covers it is certainly earlier than such a
+sign-up. NOTES.md has the finer rules.
+
+## Starting the server
+
+Build the server, and start it with the name and password of its first admin:
 
     stet build
     ADMIN_NAME=ada ADMIN_PASSWORD='a long password' tmp/main
 
-It listens on 127.0.0.1:8080 (`HOST`, `PORT`), and keeps its data in data/ (`DATA`). Set `HOSTS` to
-the names that it's reached by. One server serves one organization. In another shell:
+It listens on 127.0.0.1:8080, unless you set `HOST` or `PORT`. It keeps its data in data/, unless you
+set `DATA`. If it's reached by other names, list them in `HOSTS`. One server serves one organization.
+
+## Importing a list
+
+Run these steps in order, in another shell, against a new server.
+
+**1. Sign in.** Ada logs in and Mia joins, and each gets a `token` to send with later requests. The
+helper `field` picks one value out of a reply.
 
 ```sh
 api=127.0.0.1:8080
 field() { sed "s/.*\"$1\":\"*\([^\",}]*\).*/\1/"; }
 ada="Authorization: Bearer $(curl -s $api/login --json '{"name":"ada","password":"a long password"}' | field token)"
 mia="Authorization: Bearer $(curl -s $api/join --json '{"name":"mia","password":"another long one"}' | field token)"
+```
+
+**2. Give a role, and add topics.** Ada makes Mia a marketer, which gets an empty reply. She then adds
+two topics, and each reply repeats its topic, as in `{"topic":"news"}`.
+
+```sh
 curl -s $api/people/mia/role -X PUT -H "$ada" --json '{"role":"marketer"}'
 curl -s $api/topics -H "$ada" --json '{"topic":"news"}'
 curl -s $api/topics -H "$ada" --json '{"topic":"news.sport"}'
+```
 
-batch=$(curl -s "$api/batches?source=old+shop" -H "$mia" -H 'Content-Type: text/csv' --data-binary \
+**3. Upload the list.** Mia says where it came from, and which time zone its dates are in. The reply
+describes the new batch, which is `pending` with 3 `sign_ups` and 2 `opt_outs`. We keep its `id`.
+
+```sh
+batch=$(curl -s "$api/batches?source=old+shop&zone=UTC" -H "$mia" -H 'Content-Type: text/csv' --data-binary \
 'address,action,topic,when
 ann@example.com,opt_out,all,2024-03
 ann@example.com,sign_up,news,2024-04-02T09:30:00Z
 bo@example.com,opt_out,news,2024-03
 bo@example.com,sign_up,news.sport,2024-03-20
 cy@example.com,sign_up,news.sport,' | field id)
-
-revision=$(curl -s $api/batches/$batch/preview -H "$ada" | field revision)
-curl -s $api/batches/$batch/preview/news.sport -H "$ada"
-curl -s $api/batches/$batch/accept -H "$ada" --json "{\"revision\":$revision}"
-curl -s $api/audiences/news.sport/csv -H "$mia"    # Ann and Cy
-curl -s $api/addresses/bo@example.com -H "$mia"    # why not Bo
 ```
 
-### Correcting a batch
+**4. Preview it.** Nothing counts yet. The first request asks how many people each topic would gain or
+lose, and gets the reply below. The second lists those people for `news.sport`. They're Ann and Cy, and
+each comes with the evidence `before` and `after`.
+
+```sh
+curl -s $api/batches/$batch/preview -H "$ada"
+curl -s $api/batches/$batch/preview/news.sport -H "$ada"
+```
+```json
+{"revision":2,"topics":[
+  {"topic":"news","become_reachable":1,"become_unreachable":0},
+  {"topic":"news.sport","become_reachable":2,"become_unreachable":0}]}
+```
+
+**5. Accept it.** Mia can't accept her own batch, so Ada does. She sends the preview's `revision`, which
+is refused if the history has changed since. The reply is the batch, which is now `accepted`.
+
+```sh
+curl -s $api/batches/$batch/accept -H "$ada" --json '{"revision":2}'
+```
+
+**6. Export an audience.** This gives a CSV file with a row for Ann and one for Cy. Each row says which
+sign-up allows the mailing, where that came from, and who accepted it. Ann's also gives the opt-out that
+her sign-up overrode.
+
+```sh
+curl -s $api/audiences/news.sport/csv -H "$mia"
+```
+
+**7. Ask why someone is missing.** This explains where Bo stands on each topic. For `news.sport` he's
+`opted_out`, and the `reason` is "They left news (2024-03), and their sign-up for news.sport (2024-03-20)
+isn't certainly later."
+
+```sh
+curl -s $api/addresses/bo@example.com -H "$mia"
+```
+
+## Preparing a list
+
+A list is a UTF-8 CSV file of up to 20,000 rows, 200 columns and 16 MiB. Split a longer one, since
+order doesn't matter. Its header has to name these four columns, and any others are ignored.
+
+| Column | Holds |
+|-|-|
+| `address` | An email address |
+| `action` | `sign_up` or `opt_out` |
+| `topic` | A topic that has been added, such as `news.sport`, or `all`, which is above every other |
+| `when` | A date or a time, or nothing if that isn't known |
+
+If any row is bad, none of the list is saved. The upload gets 422, with up to 100 `problems` and their
+lines, so mend those and upload it again.
+
+### Check the addresses
+
+Addresses are compared without case. Before the `@`, both `İ` (U+0130) and an `i` of either case
+followed by U+0307 are plain `i`, in uploads, lookups and exports. Dotless `ı` is a different letter.
+
+Any other spelling is another person, and you get no warning. So an opt-out misses its owner if it has
+a curly apostrophe for a straight one, full-width letters, `SS` for `ß`, or a `'` that a spreadsheet
+put in front.
+
+Look out for garbled letters too. An address with the replacement character U+FFFD makes a bad row, but
+`josÃ©@x.org` and `jos?@x.org` are taken, as other people than `josé@x.org`.
+
+### Write each date as exactly as you know it
+
+A `when` stands for every instant that it could mean, and one list may mix all of these forms.
+
+| What you know | With no offset | With an offset |
+|-|-|-|
+| The year, month or day | `2024`, `2024-03` or `2024-03-05` | |
+| The minute | `2024-03-05 10:00` | `2024-03-05T10:00+01:00` |
+| The second | `2024-03-05 10:00:00` | `2024-03-05T10:00:00Z` |
+| A fraction of a second | `2024-03-05T10:00:00.250` | `2024-03-05 10:00:00.250-05:00` |
+
+A time is a day, then one space or a `T`, then `HH:MM` or `HH:MM:SS` on the 24-hour clock. Only seconds
+may have a fraction. Don't write a range, since `10:00-11:00` is read as a time with an offset.
+
+**Midnight stands for its whole day,** since many tools write a bare day that way. That's any time whose
+digits are all zero. So `2024-03-05 00:00:00` means just what `2024-03-05` does, and
+`2024-03-05T00:00-05:00` means that day at that offset.
+
+**If you don't know the date, leave the cell empty.** Old tools write `1970-01-01`, `1899-12-30` or
+`0000` for that, so a year that's written as 1970 or earlier makes a bad row. No other placeholder is
+recognized, so one such as `1980-01-01` or `2000-01-01` counts as a real date. An opt-out with no date
+is never overridden, and a sign-up with no date overrides nothing.
+
+A row is also bad if its `when` is wholly in the future, or has a day that doesn't exist, an hour above
+23, a minute or second above 59, an hour alone, AM or PM, or a date with slashes.
+
+### Name the time zone
+
+Add the list's zone to the upload, as in `&zone=America/New_York` or `&zone=UTC`. Everything in the list
+goes by that zone's clocks, except for a time that has its own offset. Name a place if you can. `EST` is
+taken but has no summer time, and `Factory` is taken as if it were an exact zone.
+
+If you name none, the batch and its evidence give the zone as `unknown`. Each date or time with no
+offset may then be anywhere's, so it runs from its start at UTC+14:00 to its end at UTC-12:00. Even
+within one list, 5 March is certainly before 8 March but not before 7 March, and two times have to be
+over 26 hours apart. So an afternoon's sign-up won't override that morning's opt-out.
+
+A time that the zone's clocks repeated or skipped may go by the offset on either side of that change.
+So on those nights in Berlin, a sign-up at 02:50 isn't certainly later than an opt-out at 02:10.
+
+### Remove stray quotes
+
+All that's between two ditto marks (`"`) is read as one cell, which could hide an opt-out. So a header
+or a row is refused if it looks as though it has swallowed another row, even in an ignored column:
+
+- One of its cells holds both a line break and `sign_up` or `opt_out`, in any case.
+- It's a row that spans lines, and has a second address, a second action and a second topic.
+- It's a header that spans lines, and has one of each.
+
+Other ignored cells may span lines, as street addresses do. If an honest row is refused, remove the
+ignored column that's at fault.
+
+## Correcting a batch
 
 A batch that was accepted by mistake is replaced by a correction, which is reviewed like any other
-batch. Going on from above, Di signed up for events, but her row says `all`:
+batch. These steps go on from those above.
+
+**1. Make the mistake.** Di signed up for events, but her row says `all`, and Ada accepts it. The helper
+`accept` sends a batch's current `revision`, and prints the accepted batch.
 
 ```sh
 accept() {
@@ -55,21 +192,27 @@ wrong=$(curl -s "$api/batches?source=fair&zone=UTC" -H "$mia" -H 'Content-Type: 
 'address,action,topic,when
 di@example.com,sign_up,all,2024-05' | field id)
 accept $wrong
+```
 
+**2. Upload the mended list.** Mia downloads the batch's rows and mends them. Her upload names the batch
+that it `replaces`, and gives a `reason` of 1 to 200 bytes that isn't blank. It's saved as a pending batch.
+
+```sh
 curl -s $api/batches/$wrong/csv -H "$mia" | sed 's/"all"/"events"/' > mended.csv
 right=$(curl -s "$api/batches?source=fair&zone=UTC&replaces=$wrong&reason=wrong+topic" -H "$mia" \
   -H 'Content-Type: text/csv' --data-binary @mended.csv | field id)
-curl -s $api/batches/$right/preview -H "$ada"             # Di would leave everything but events
-accept $right
-curl -s $api/batches/$wrong -H "$mia"                     # replaced, with replaced_by
-curl -s $api/addresses/di@example.com/history -H "$mia"   # her first sign-up has taken_back_by
 ```
 
-The `reason` has 1 to 200 bytes, and isn't blank. Take the angle brackets off any address that has them.
+**3. Review it.** The preview shows one person leaving each of `all`, `news` and `news.sport`. Once it's
+accepted, the old batch is `replaced`, and its `replaced_by` names the correction. Di's history has both
+of her sign-ups, and the first has `taken_back_by`.
 
-The file doesn't carry the old batch's zone, so name that again, or a different one. If that batch named
-a zone, a correction that has rows and names none gets 409 `zone_needed`. The message gives the zone,
-and nothing is saved.
+```sh
+curl -s $api/batches/$right/preview -H "$ada"
+accept $right
+curl -s $api/batches/$wrong -H "$mia"
+curl -s $api/addresses/di@example.com/history -H "$mia"
+```
 
 All of the old batch's sign-ups stop counting, so the correction has to repeat those that were right.
 It may be a header alone, to put nothing in their place. To remove a saved sign-up with a garbled
@@ -79,91 +222,18 @@ address, leave out its row. Sign-ups in other batches still count, even identica
 the correction repeats them. Only a sign-up that's certainly later overrides one. So an opt-out whose
 time was cut down to a day still lasts all of that day, even if a correction gives its time.
 
+Take care over these when you mend a downloaded file:
+- It doesn't carry the old batch's zone, so name that again, or a different one. If that batch named a
+  zone, a correction that has rows and names none gets 409 `zone_needed`. The message gives the zone,
+  and nothing is saved.
+- Take the angle brackets off any address that has them.
+- It has no byte-order mark, so tell a spreadsheet that it's UTF-8, or letters may be garbled.
+- A file that has lost its line breaks, as it does with `curl -d`, may be read as a header alone. So
+  check the counts in the reply.
+
 Only one correction of a batch is ever accepted, and previewing or accepting another then gets 409
 `not_replaceable`. An accepted correction can be corrected in turn, which brings no earlier sign-ups
 back.
-
-### Replacing an admin
-
-1. Restart the server with a new `ADMIN_NAME` and `ADMIN_PASSWORD`, which adds a second admin. It has
-   to be a name that nobody has used, since an existing account isn't made an admin.
-2. Log in as the new admin, and send `{"role":"no_role"}` to `PUT /people/ada/role`, with the old
-   admin's name for `ada`. `marketer` and `reviewer` work too.
-
-That applies from the old admin's next request, and a restart with their `ADMIN_NAME` doesn't undo it.
-Those whom they gave a role keep it. Nobody can change their own role, so an admin is always left.
-
-### Upgrading
-
-It opens the data of every earlier version, but going back to one may then take a backup.
-
-Rows that were saved under an address with `İ`, or with `i` and U+0307, are moved to its plain spelling
-as the server starts, each with its batch and line. That raises the `revision`, so preview any pending
-batch again. It took 10 s for a million such rows, and it carries on at the next start if it's cut short.
-
-## Lists
-
-A list is a UTF-8 CSV file of up to 20,000 rows, 200 columns and 16 MiB. Split a longer one, since
-order doesn't matter. It needs these columns, and any others are ignored.
-
-| Column | Holds |
-|-|-|
-| `address` | An email address |
-| `action` | `sign_up` or `opt_out` |
-| `topic` | A topic that has been added, such as `news.sport`, or `all`, which is above every other |
-| `when` | A time, `2024-03-05`, `2024-03`, `2024`, or nothing |
-
-A time is a day, then one space or a `T`, then `HH:MM` or `HH:MM:SS` on the 24-hour clock. Only seconds
-may have a fraction. It may end with an offset, and then goes by that, whatever the upload's zone. One
-list may mix all the forms. A time with no seconds may be anywhere in its minute.
-
-| | With no offset | With an offset |
-|-|-|-|
-| No seconds | `2024-03-05 10:00` | `2024-03-05T10:00+01:00` |
-| Seconds | `2024-03-05 10:00:00` | `2024-03-05T10:00:00Z` |
-| A fraction | `2024-03-05T10:00:00.250` | `2024-03-05 10:00:00.250-05:00` |
-
-**Midnight stands for its whole day,** since many tools write a bare day that way. That's any time whose
-digits are all zero. So `2024-03-05 00:00:00` means just what `2024-03-05` does, and
-`2024-03-05T00:00-05:00` means that day at that offset. A batch that an earlier version saved keeps its
-readings, and a correction that repeats its rows has them read in this way.
-
-Days, months, years and times with no offset are in the zone that the upload names, as in
-`&zone=America/New_York` or `&zone=UTC`. If it names none, each may be anywhere's, and runs from its
-start at UTC+14:00 to its end at UTC-12:00. So even within one list, 5 March is certainly before
-8 March, but not before 7 March, and two such times have to be over 26 hours apart. **Name the zone,**
-or an afternoon's sign-up won't override that morning's opt-out. With none, the batch and its evidence
-give the zone as `unknown`.
-
-A time that the zone's clocks repeated or skipped may go by the offset on either side of that change.
-So on those nights in Berlin, a sign-up at 02:50 isn't certainly later than an opt-out at 02:10.
-
-These make a bad row: a day that doesn't exist, an hour above 23, a minute or second above 59, an hour
-alone, AM or PM, a date with slashes, and a `when` that's wholly in the future.
-
-A `when` whose year, as written, is 1970 or earlier makes a bad row, since old tools write
-`1970-01-01`, `1899-12-30` or `0000` for "unknown". Leave the cell empty instead. No other placeholder
-is recognized, so one such as `1980-01-01` or `2000-01-01` counts as a real date.
-
-Addresses are compared without case. Before the `@`, both `İ` (U+0130) and an `i` of either case
-followed by U+0307 are plain `i`, in uploads, lookups and exports. Dotless `ı` is a different letter.
-
-An address with the replacement character U+FFFD makes a bad row too. No other garbling is recognized,
-so `josÃ©@x.org` and `jos?@x.org` count as other people than `josé@x.org`.
-
-A cell that holds both a line break and `sign_up` or `opt_out`, in any case, makes a bad row, even in
-an ignored column or the header. Look for a stray quote there, since all that's between two ditto marks
-(`"`) is read as one cell. Other ignored cells may span lines, as street addresses do. But a row that
-spans lines is also bad if it has a second address, a second action and a second topic, or a header if
-it has one of each, since that's how two rows look when they've run together.
-
-A list with a bad row gets 422 with up to 100 `problems` and their lines, and none of it is saved.
-
-These get no warning:
-- Other spellings of an address, such as one with a curly apostrophe, are other people.
-- `EST` has no summer time, so name a place, such as `America/New_York`.
-- `10:00-11:00` is a time with an offset, and not a range.
-- A correction that has lost its line breaks may be read as a header alone, so check its counts.
 
 ## Routes
 
@@ -197,7 +267,45 @@ no `next`, even after an empty page. An empty `from` means the first page, and o
 as a `next` gets 400 for the field `from`. A write that's repeated with the same `Idempotency-Key`
 header is done once.
 
-## How sure it is
+## Looking after the server
+
+### Memory and speed
+
+On a four-core machine, a million accepted rows took about 430 MB of memory, 4 s to start up and 5 s
+to download as CSV. A full batch took 0.3 s to upload. A preview took about 1 s for each million rows
+that its addresses had. One that takes 30 s, as it may when many run at once, gets 504.
+
+All rows stay in memory, pending ones too. Near three quarters of `STET_MEMORY` (or the machine's),
+writes get 503 or 507, and even turning down a large batch may. Turn down the newest first, or raise it.
+
+Only one server can use a data folder at a time, and it won't start if the data there is damaged.
+
+### Replacing an admin
+
+1. Restart the server with a new `ADMIN_NAME` and `ADMIN_PASSWORD`, which adds a second admin. It has
+   to be a name that nobody has used, since an existing account isn't made an admin.
+2. Log in as the new admin, and send `{"role":"no_role"}` to `PUT /people/ada/role`, with the old
+   admin's name for `ada`. `marketer` and `reviewer` work too.
+
+That applies from the old admin's next request, and a restart with their `ADMIN_NAME` doesn't undo it.
+Those whom they gave a role keep it. Nobody can change their own role, so an admin is always left.
+
+### Upgrading
+
+The server opens the data of every earlier version. Take a backup first, since an earlier version may
+not open that data again.
+
+A saved batch keeps the dates that it was read with. Earlier versions took midnight as an exact time, so
+their batches still do. A correction that repeats those rows has them read as whole days.
+
+Rows that were saved under an address with `İ`, or with `i` and U+0307, are moved to its plain spelling
+as the server starts, each with its batch and line. That raises the `revision`, so preview any pending
+batch again. It took 10 s for a million such rows, and it carries on at the next start if it's cut short.
+
+## What's proved and what's tested
+
+`stet prove` checks the proofs, which hold for every input. `stet test --scripts` runs the tests, which
+try only some.
 
 **Proved of the rule,** for any history:
 - "Certainly later" means later at every instant that each of the two dates could stand for. A row
@@ -275,27 +383,20 @@ whose cells have been read, and end before a reply is made. A server that refuse
 keep the rules about routes.
 
 **Only tested:**
-- Reading CSV, addresses, dates and times, including time zones, changes of the clocks and
-  placeholders. That includes the spellings of `i`, and that no stray quote makes a row vanish.
-- That an upload is read in the `zone` that it names, that a correction is tied to the batch that its
-  `replaces` names, and which corrections are refused.
-- That midnight stands for its day, that any other time with seconds and an offset means what it always
-  did, and that batches saved by an earlier version keep their answers.
-- That a fair request succeeds, and that an upload's 201 means it's saved.
-- That each page starts where the last one ended, that an audience's CSV has every page, and that the
-  list of batches and a history refuse a bad `from`.
-- The JSON and CSV that are sent, with their evidence and reasons. That includes a batch's own rows,
-  and that an address's history lists all of its rows and marks those that were taken back.
-- That someone gets just the role that an admin chose, who may read, and that someone with no role
-  can't tell what was imported.
-- What survives races, crashes and a full disk.
+- CSV, addresses, dates and times are read as this page says, including time zones, changes of the
+  clocks, placeholders and the spellings of `i`. No stray quote makes a row vanish.
+- An upload is read in the `zone` that it names, a correction is tied to the batch that its `replaces`
+  names, and the right corrections are refused.
+- Midnight stands for its day, and any other time with seconds and an offset is as exact as it's
+  written. Batches that were saved by an earlier version keep their answers.
+- A fair request succeeds, and an upload's 201 means that it's saved.
+- Each page starts where the last one ended, and an audience's CSV has every page. The list of batches
+  and a history refuse a bad `from`.
+- The JSON and CSV that are sent have the right evidence and reasons. A batch's CSV has its own rows,
+  and an address's history lists all of its rows and marks those that were taken back.
+- Someone gets just the role that an admin chose, only those with a role may read, and someone with no
+  role can't tell what was imported.
+- A batch is saved once, and counts wholly or not at all, despite races, crashes and a full disk.
 
 On generated lists and corrections, the server's own previews, exports and histories are compared with
 a plain model.
-
-On a four-core machine, a million accepted rows took about 430 MB of memory, 4 s to start up and 5 s
-to download as CSV. A full batch took 0.3 s to upload. A preview took about 1 s for each million rows
-that its addresses had.
-
-All rows stay in memory, pending ones too. Near three quarters of `STET_MEMORY` (or the machine's),
-writes get 503 or 507, and even turning down a large batch may. Turn down the newest first, or raise it.
