@@ -11,8 +11,9 @@
 5. Only a reviewer other than its uploader accepts or rejects a batch, and only its uploader withdraws
    it. It counts only once it's accepted, and accepting it does just what its preview showed.
 6. Accepted evidence is never changed or lost. Each row stays in its address's history, with its `when`
-   as it was written, and with who accepted it and when. A later version keeps every saved batch's rows
-   and answers, apart from merging the spellings in rule 7.
+   as it was written, and with who accepted it and when. A later version keeps every saved batch's rows,
+   zone and answers, even if its list would now be refused or read another way. The one exception is
+   that it merges the spellings in rule 7, in a batch's CSV too.
 7. An opt-out meets its owner's sign-ups whether an `i` was written plain, as `İ` or with U+0307, and
    whenever each was saved.
 8. A stray quote never makes a good row vanish from a list that's taken.
@@ -30,12 +31,10 @@
 
 - A narrow sign-up can follow a broad opt-out. Someone who leaves `news`, and certainly later signs up
   for `news.sport`, may be contacted about that and what's beneath it, and nothing else in `news`.
-- An opt-out with no date is never overridden.
 - A broad sign-up covers topics that are added later, so only a reviewer may add one.
 - An opt-out counts only once its batch is accepted, like any other row. So review batches promptly,
   and don't reject one without uploading its opt-outs again.
-- The history only grows. A correction stops a batch's sign-ups from counting, but a person can't be
-  erased.
+- A person can't be erased from the history.
 - A correction's parameters are checked first (400), then its list (422), then the batch that it names
   (404 or 409), then its uploader's limit of 100 (409), and last whether it needs a zone (409).
 - Only the batch that a correction replaces decides whether it needs a zone, and not any that that one
@@ -43,26 +42,23 @@
 - A batch from when UTC was the default counts as having named `UTC`, so its correction needs a zone.
 - A correction that another has beaten stays `pending` until it's rejected or withdrawn, and counts
   toward its uploader's 100. Its opt-outs never count, so upload them again.
-- Addresses are compared without case or surrounding spaces. Dots and +tags make a different address.
-  They're exported with their case folded, which also turns a final ς into σ.
-  A dotted `i` keeps any other accent, so `İ` with a dot below is `ị`.
-  One that's written in over 1,024 bytes is refused, however short it would become.
-  A domain outside ASCII has to be written in its xn-- form.
+- Spaces around an address are ignored, but dots and +tags make a different one. It's exported with its
+  case folded, which also turns a final ς into σ. A dotted `i` keeps any other accent, so `İ` with a dot
+  below is `ị`.
+- An address that's written in over 1,024 bytes is refused, however short it would become. A domain
+  outside ASCII has to be written in its xn-- form.
 - A time other than midnight is as exact as its last digit, so 10:00:00.5 isn't certainly later than
-  10:00:00, nor is 10:00:59 than 10:00. A leap second is refused.
+  10:00:00, nor is 10:00:59 than 10:00.
 - A time with no offset that its zone's clocks showed twice runs from its first showing to the end of
   its second. One that they skipped runs between its readings by the offsets before and after the
   change. So in Berlin, 02:30 on either night runs from 00:30 to the end of 01:30 in UTC.
 - A time with an offset may have a lower-case `t` or `z`, and an offset such as `+01` or `+0100`, with
   or without seconds. A time with no offset can't have a lower-case `t`.
-- A row whose date or time is wholly in the future is refused. The current month or minute is allowed.
-  With no zone, it's in the future only if it hasn't begun at UTC+14:00.
+- The current month or minute isn't in the future. With no zone, a date or a time is in the future only
+  if it hasn't begun at UTC+14:00.
 - A `zone` that isn't a zone's name gets 400, even if it's empty or `unknown`. A misspelled parameter,
   such as `&timezone=`, is ignored, so that upload names no zone.
 - A file that can't be read as CSV, as with an odd number of ditto marks, gets just that one problem.
-- A list is checked and its dates are read once, as it's uploaded. A saved batch keeps its rows, its
-  zone and its answers, even if that list would now be refused or read another way. But an address that
-  was saved with a dotted `i` is shown with a plain one, in its batch's CSV too.
 - A topic's name is lower-case words of letters, digits, `-` and `_`, joined by dots, in at most 200
   bytes. A new one can't begin with `-`. There are at most 1,000 besides `all`, and none is ever
   renamed or removed.
@@ -74,11 +70,10 @@
   or a preview's list that's under way: the next page gets 409 `stale`, and an audience's CSV breaks
   off. A batch's CSV is read at one moment, so nothing that's decided meanwhile affects it.
 - The list of batches and an address's history refuse another list's `next` with 400, even if it's from
-  another address's history.
+  another address's history. They refuse an empty `from` that's sent twice, which the other lists take.
 - In an audience's or a batch's CSV, an address that a spreadsheet could run is in angle brackets, as
   `<+ann@x.org>`, and an upload needs it without them. Any other such cell begins with `'`. JSON gives
   both exactly.
-- A rejected or withdrawn batch stays in the list of batches, and its rows are deleted.
 - A person may have 100 batches waiting for review, and those can still be accepted after they lose
   their role. Pending batches share no quota, so one marketer's can take about 2 GB until they're
   turned down.
