@@ -74,11 +74,15 @@
 - In an audience's or a batch's CSV, an address that a spreadsheet could run is in angle brackets, as
   `<+ann@x.org>`, and an upload needs it without them. Any other such cell begins with `'`. JSON gives
   both exactly.
+- An audience's CSV has no byte-order mark, so a spreadsheet may garble letters outside ASCII.
+- An address with `/./` or `/../` in it is taken and exported, but looking it up gets 400 `odd_path`.
+- A download that's under way may still finish after its caller loses their role.
 - A person may have 100 batches waiting for review, and those can still be accepted after they lose
   their role. Pending batches share no quota, so one marketer's can take about 2 GB until they're
   turned down.
 - Anyone who can reach the server may join under any free name, so an admin should check whose a name
   is before giving it a role. Accounts aren't deleted. An admin is trusted not to give a second
   account of their own a role, which would let them accept their own batch.
+- Names that only look alike are different, so `аda` with a Cyrillic а can join beside `ada`.
 - Someone who joins under an email address can't be given a role, since nothing confirms whose it is.
   An admin whose `ADMIN_NAME` is one can.
