@@ -70,7 +70,7 @@
   or a preview's list that's under way: the next page gets 409 `stale`, and an audience's CSV breaks
   off. A batch's CSV is read at one moment, so nothing that's decided meanwhile affects it.
 - The list of batches and an address's history refuse another list's `next` with 400, even if it's from
-  another address's history. They refuse an empty `from` that's sent twice, which the other lists take.
+  another address's history. They refuse an empty `from` that's sent twice, though other lists take it.
 - In an audience's or a batch's CSV, an address that a spreadsheet could run is in angle brackets, as
   `<+ann@x.org>`, and an upload needs it without them. Any other such cell begins with `'`. JSON gives
   both exactly.

@@ -195,7 +195,8 @@ accept $wrong
 ```
 
 **2. Upload the mended list.** Mia downloads the batch's rows and mends them. Her upload names the batch
-that it `replaces`, and gives a `reason` of 1 to 200 bytes that isn't blank. It's saved as a pending batch.
+that it `replaces`, and gives a `reason` of 1 to 200 bytes that isn't blank. The reply is a new
+pending batch.
 
 ```sh
 curl -s $api/batches/$wrong/csv -H "$mia" | sed 's/"all"/"events"/' > mended.csv

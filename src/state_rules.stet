@@ -1,5 +1,5 @@
 // The rules that every change to the stored data has to keep. `rules` lists them, and each then has
-// a function below, in the same order. They don't share code with the routes, so that one slip
+// a function below, in the same order. Some repeat a route's own check on purpose, so that one slip
 // can't change both.
 part of state
 
